@@ -1,0 +1,98 @@
+// Splits notes into paragraphs, and each paragraph into its words and its marks.
+import scan
+import unicode
+import ./marks { Mistake, Part }
+
+pub data Paragraph { line: Int, parts: List<Part> }
+
+const brackets = ascii_set("[]")
+
+// A run of lines with no blank one among them.
+data Block { line: Int, text: Text }
+
+fn blocks(text: Str) -> List<Block> {
+  var found = List<Block>(), is_open = false
+  for index, line in text.lines() {
+    if unicode.trim(line).is_empty() {
+      is_open = false
+    } else if is_open {
+      found[found.size - 1].text.add("\n{line.trim_end()}")
+    } else {
+      found.push(Block { line: index + 1, text: line.trim_end() })
+      is_open = true
+    }
+  }
+
+  found
+}
+
+type Reader { scanner: scan.Scanner, line: Int }
+
+fn Reader.read_until(edit self, stops: AsciiSet) -> Text {
+  text = @scanner.eat_until_one_of(stops)
+  @line += text.count("\n")
+  text
+}
+
+// Reads up to the next mark. Doubled brackets stay doubled, so that the output can be read again.
+fn Reader.read_words(edit self) -> Text {
+  var words = ""
+  loop {
+    words.add(@read_until(brackets))
+    if @scanner.eat("[[") {
+      words.add("[[")
+    } else if @scanner.eat("]]") {
+      words.add("]]")
+    } else {
+      return words
+    }
+  }
+}
+
+fn Reader.read_mark(edit self) -> Part {
+  line = @line
+  if not @scanner.eat("[") { fail Mistake { line, message: "a ] has no [ before it" } }
+  label = @read_until(brackets)
+  if not @scanner.eat("]") { fail Mistake { line, message: "a [ has no ] after it" } }
+  marks.read_mark(label, line)
+}
+
+// A line that begins with a distance begins a paragraph, so a list of places needs no blank lines.
+fn paragraphs_in(block: Block) -> List<Paragraph> {
+  var reader = Reader { scanner: scan.new(block.text), line: block.line }
+  var found = List<Paragraph>(), current = Paragraph { line: block.line, parts: [] }
+  loop {
+    words = reader.read_words()
+    if reader.scanner.is_at_end() {
+      current.add_words(words)
+      return found + [current]
+    }
+
+    line = reader.line
+    mark = reader.read_mark()
+    if mark is :at(_) | :further(_)
+        and words.cut_last('\n') is (above, some(indent))
+        and indent.is_blank() {
+      current.add_words(above)
+      found.push(current)
+      current = Paragraph { line, parts: [] }
+      current.add_words(indent)
+    } else {
+      current.add_words(words)
+    }
+
+    current.parts.push(mark)
+  }
+}
+
+fn Paragraph.add_words(edit self, words: Str) {
+  if not words.is_empty() { @parts.push(:words(words)) }
+}
+
+pub fn read(text: Str) -> List<Paragraph> {
+  var found = List<Paragraph>()
+  for block in blocks(text) { found.append(paragraphs_in(block)) }
+  found
+}
+
+pub fn written(parts: [Part]) -> Text { parts.map(part => part.written()).join("") }

@@ -1,0 +1,37 @@
+fn rewritten(text: Str) -> List<Text> { read(text).map(paragraph => written(paragraph.parts)) }
+
+fn mistake_in(text: Str) -> Text {
+  _ = read(text) catch mistake { return "{mistake.line}: {mistake.message}" }
+  "none"
+}
+
+test "marks are found among the words" {
+  expect read("At [km 12.5], tea.")
+    == [Paragraph { line: 1, parts: [:words("At "), :at(12.5), :words(", tea.")] }]
+}
+
+test "a mark may be in capitals, loosely spaced, or wrapped" {
+  expect rewritten("At [ KM\n\u{a0}012.500 ] and [+3 Km]") == ["At [km 12.5] and [+3 km]"]
+}
+
+test "a blank line ends a paragraph, and so does a line that begins with a distance" {
+  text = "\u{feff}Title\r\n[km 0] a\r\nb\r\n  [+1 km] c\r\n \r\n\r\nd\r\ne [km 2]"
+  expect rewritten(text) == ["Title", "[km 0] a\nb", "  [+1 km] c", "d\ne [km 2]"]
+  expect read(text).map(paragraph => paragraph.line) == [1, 2, 4, 7]
+}
+
+test "doubled brackets are words" {
+  expect read("[[sic]] [[[km 1]]]")[0].parts == [:words("[[sic]] [["), :at(1), :words("]]")]
+}
+
+test "a broken mark is refused, with its line" {
+  expect mistake_in("a\n\nb\n[km 1\n\nc]") == "4: a [ has no ] after it"
+  expect mistake_in("[km\n1] km 2]") == "2: a ] has no [ before it"
+  expect mistake_in("[mile 3]") == "1: [mile 3] isn't a mark. For plain brackets, write [[ and ]]"
+}
+
+test "a distance is never rounded or guessed at" {
+  number = each("-1", "+1", "1,200", "1.2345", "ten", "9223372036854776")
+  expect mistake_in("[km {number}]") == "1: \"{number}\" isn't a distance such as 12 or 12.345"
+  expect mistake_in("[+ km]") == "1: \"\" isn't a distance such as 12 or 12.345"
+}

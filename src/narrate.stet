@@ -1,0 +1,25 @@
+// Tells a route as paragraphs of words and marks.
+import ./marks { Part }
+import ./route { Item, Remark, Route }
+
+// What an item at this place says to a rider of this route.
+fn part_for(route: Route, place: Size, item: Item) -> Part {
+  require place < route.places.size
+
+  match item {
+    :words(text) => :words(text)
+    :distance => :at(route.places[place].km)
+  }
+}
+
+fn remark_parts(remark: Remark) -> List<Part> { [:words(remark)] }
+
+pub fn paragraphs(route: Route) -> List<List<Part>> {
+  var told = route.preface.map(remark_parts)
+  for index, place in route.places {
+    told.push(place.items.map(item => part_for(route, index, item)))
+    if route.legs.get(index) is some(leg) { told.append(leg.remarks.map(remark_parts)) }
+  }
+
+  told + route.postscript.map(remark_parts)
+}

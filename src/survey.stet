@@ -1,0 +1,93 @@
+// Builds a route from paragraphs, and refuses marks that don't describe one.
+import ./marks { Km, Mistake, km_text }
+import ./prose { Paragraph }
+import ./route { Item, Leg, Place, Remark, Route }
+
+// The route as far as it has been read.
+type Survey {
+  preface: List<Remark> = [],
+  places: List<Place> = [],
+  legs: List<Leg> = [],
+  remarks: List<Remark> = [],  // those since the latest place
+  origin: Km = 0,              // the first place's distance as it was written, which needn't be 0
+  reached: Km = 0,             // the same for the latest place
+}
+
+// Returns the distance that a paragraph gives, or none if it's only a remark.
+fn Survey.distance_of(self, paragraph: Paragraph) -> Km? {
+  line = paragraph.line
+  var found: Km? = none
+  for part in paragraph.parts {
+    km = match part {
+      :at(written) => written
+      :further(step) => @further(step, line)
+      else => continue
+    }
+
+    if found is not none {
+      fail Mistake { line, message: "two distances in one paragraph. Give each place its own" }
+    }
+
+    if km < @reached {
+      fail Mistake { line, message: "km {km_text(km)} comes after km {km_text(@reached)}" }
+    }
+
+    found = km
+  }
+
+  found
+}
+
+fn Survey.further(self, step: Km, line: Int) -> Km {
+  if @places.is_empty() {
+    fail Mistake { line, message: "there's no earlier place to count from. Begin with [km 0]" }
+  }
+
+  @reached.checked_add(step) else fail Mistake { line, message: "the distance is too large" }
+}
+
+fn Survey.add_place(edit self, paragraph: Paragraph, km: Km) {
+  remarks = replace(edit @remarks, [])
+  if @places.is_empty() {
+    @preface = remarks
+    @origin = km
+  } else {
+    @legs.push(Leg { remarks })
+  }
+
+  var items = List<Item>()
+  for part in paragraph.parts {
+    items.push(match part {
+      :words(text) => :words(text)
+      :at(_) | :further(_) => :distance
+    })
+  }
+
+  @places.push(Place { km: km - @origin, items })
+  @reached = km
+}
+
+pub fn route_in(paragraphs: [Paragraph]) -> Route {
+  var survey = Survey {}
+  for paragraph in paragraphs {
+    if survey.distance_of(paragraph) is some(km) {
+      survey.add_place(paragraph, km)
+    } else {
+      survey.remarks.push(prose.written(paragraph.parts))
+    }
+  }
+
+  if survey.legs.is_empty() {
+    fail Mistake {
+      line: paragraphs.last()?.line else 1,
+      message: "a route needs at least two places, each with a distance such as [km 0]",
+    }
+  }
+
+  Route {
+    preface: survey.preface,
+    places: survey.places,
+    legs: survey.legs,
+    postscript: survey.remarks,
+  }
+}

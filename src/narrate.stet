@@ -7,12 +7,12 @@ fn part_for(route: Route, place: Size, item: Item) -> Part {
   require place < route.places.size
 
   match item {
-    :words(text) => :words(text)
+    :phrase(phrase) => :phrase(phrase)
     :distance => :at(route.places[place].km)
   }
 }
 
-fn remark_parts(remark: Remark) -> List<Part> { [:words(remark)] }
+fn remark_parts(remark: Remark) -> List<Part> { remark.map(phrase => Part.phrase(phrase)) }
 
 pub fn paragraphs(route: Route) -> List<List<Part>> {
   var told = route.preface.map(remark_parts)

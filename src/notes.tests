@@ -35,3 +35,8 @@ test "distances that don't make a route are refused" {
   expect mistake_in("[+1 km]") == "1: there's no earlier place to count from. Begin with [km 0]"
   expect mistake_in("[km 1]\n[+9223372036854775 km]") == "2: the distance is too large"
 }
+
+test "a marked side swaps wherever it stands, and so do the ends of a journey" {
+  expect told("[from Osh to Sary Tash]\n[km 0] Inn, [left]\n\nRiver, [right]\n[km 1]\n\n[Left]")
+    == ["[from Sary Tash to Osh]", "[km 0]", "River, [left]", "[km 1] Inn, [right]", "[right]"]
+}

@@ -86,7 +86,7 @@ fn paragraphs_in(block: Block) -> List<Paragraph> {
 }
 
 fn Paragraph.add_words(edit self, words: Str) {
-  if not words.is_empty() { @parts.push(:words(words)) }
+  if not words.is_empty() { @parts.push(:phrase(:words(words))) }
 }
 
 pub fn read(text: Str) -> List<Paragraph> {

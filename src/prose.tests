@@ -1,3 +1,5 @@
+fn words(text: Str) -> Part { :phrase(:words(text)) }
+
 fn rewritten(text: Str) -> List<Text> { read(text).map(paragraph => written(paragraph.parts)) }
 
 fn mistake_in(text: Str) -> Text {
@@ -7,7 +9,7 @@ fn mistake_in(text: Str) -> Text {
 
 test "marks are found among the words" {
   expect read("At [km 12.5], tea.")
-    == [Paragraph { line: 1, parts: [:words("At "), :at(12.5), :words(", tea.")] }]
+    == [Paragraph { line: 1, parts: [words("At "), :at(12.5), words(", tea.")] }]
 }
 
 test "a mark may be in capitals, loosely spaced, or wrapped" {
@@ -21,7 +23,7 @@ test "a blank line ends a paragraph, and so does a line that begins with a dista
 }
 
 test "doubled brackets are words" {
-  expect read("[[sic]] [[[km 1]]]")[0].parts == [:words("[[sic]] [["), :at(1), :words("]]")]
+  expect read("[[sic]] [[[km 1]]]")[0].parts == [words("[[sic]] [["), :at(1), words("]]")]
 }
 
 test "a broken mark is refused, with its line" {
@@ -34,4 +36,10 @@ test "a distance is never rounded or guessed at" {
   number = each("-1", "+1", "1,200", "1.2345", "ten", "9223372036854776")
   expect mistake_in("[km {number}]") == "1: \"{number}\" isn't a distance such as 12 or 12.345"
   expect mistake_in("[+ km]") == "1: \"\" isn't a distance such as 12 or 12.345"
+}
+
+test "a journey has exactly two ends" {
+  expect rewritten("[From Sary  Tash TO Osh]") == ["[from Sary Tash to Osh]"]
+  expect mistake_in(each("[from Osh]", "[from to Osh]", "[from a to]", "[from a to b to c]"))
+    == "1: write [from PLACE to PLACE], with just one \"to\""
 }

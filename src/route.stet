@@ -1,11 +1,11 @@
 // A route, and what it is to ride it the other way.
-import ./marks { Km }
+import ./marks { Km, Phrase }
 
-// A paragraph with no distance in it.
-pub type Remark = Text
+// Free text, such as a paragraph with no distance in it.
+pub type Remark = List<Phrase>
 
 // What a place's paragraph holds, in the order that it was written.
-pub type Item = words(Text) | distance
+pub type Item = phrase(Phrase) | distance
 
 pub data Place { km: Km, items: List<Item> }
 
@@ -32,15 +32,40 @@ pub fn Route.last(self) -> Size { @legs.size }
 
 pub fn Route.length(self) -> Km { @places[@last()].km }
 
+fn reversed_phrase(phrase: Phrase) -> Phrase {
+  match phrase {
+    :words(text) => :words(text)
+    :side(side) => :side(side.opposite)
+    :journey(origin, goal) => :journey(goal, origin)
+  }
+}
+
+fn reversed_remark(remark: Remark) -> Remark { remark.map(reversed_phrase) }
+
+fn Item.reversed(self) -> Item {
+  match self {
+    :phrase(phrase) => :phrase(reversed_phrase(phrase))
+    :distance => :distance
+  }
+}
+
+fn Place.reversed(self, length: Km) -> Place {
+  require @km <= length
+
+  Place { km: length - @km, items: @items.map(item => item.reversed()) }
+}
+
+fn Leg.reversed(self) -> Leg { Leg { remarks: @remarks.map(reversed_remark) } }
+
 pub fn Route.reversed(self) -> Route {
   claim result.length() == @length()
   claim result.places.size == @places.size
   claim every i, place in @places { result.places[@last() - i].km == @length() - place.km }
 
   Route {
-    preface: @preface,
-    places: @places.reversed().map(place => Place { km: @length() - place.km, items: place.items }),
-    legs: @legs.reversed(),
-    postscript: @postscript,
+    preface: @preface.map(reversed_remark),
+    places: @places.reversed().map(place => place.reversed(@length())),
+    legs: @legs.reversed().map(leg => leg.reversed()),
+    postscript: @postscript.map(reversed_remark),
   }
 }

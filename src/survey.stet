@@ -58,7 +58,7 @@ fn Survey.add_place(edit self, paragraph: Paragraph, km: Km) {
   var items = List<Item>()
   for part in paragraph.parts {
     items.push(match part {
-      :words(text) => :words(text)
+      :phrase(phrase) => :phrase(phrase)
       :at(_) | :further(_) => :distance
     })
   }
@@ -67,13 +67,27 @@ fn Survey.add_place(edit self, paragraph: Paragraph, km: Km) {
   @reached = km
 }
 
+fn remark_in(paragraph: Paragraph) -> Remark {
+  var remark: Remark = []
+  for part in paragraph.parts {
+    :phrase(phrase) = part else fail Mistake {
+      line: paragraph.line,
+      message: "{part.written()} needs a distance such as [km 12] in its paragraph",
+    }
+
+    remark.push(phrase)
+  }
+
+  remark
+}
+
 pub fn route_in(paragraphs: [Paragraph]) -> Route {
   var survey = Survey {}
   for paragraph in paragraphs {
     if survey.distance_of(paragraph) is some(km) {
       survey.add_place(paragraph, km)
     } else {
-      survey.remarks.push(prose.written(paragraph.parts))
+      survey.remarks.push(remark_in(paragraph))
     }
   }
 

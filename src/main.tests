@@ -1,8 +1,8 @@
 // These tests run the real main on a simulated machine.
 import server/scenarios { CommandResult, run_command, start_command, write_file }
 
-const there = "[km 0] Osh\n[km 5] Mady\n"
-const back = "[km 0] Mady\n\n[km 5] Osh\n"
+const there = "[km 0] [start] Osh\n[km 5] [finish] Mady\n"
+const back = "[km 0] [start] Mady\n\n[km 5] [finish] Osh\n"
 
 fn with_tool(scene: fn()) {
   scenarios.run(main, autostart: false, files: [("in", there)], scene)

@@ -10,6 +10,17 @@ pub table Side | opposite: Side {
   right        | :left
 }
 
+pub table Bend | verb: Str {
+  slight       | "bear"
+  square       | "turn"
+  sharp        | "turn sharp"
+}
+
+pub type Turn = straight | bend(Bend, Side)
+
+// A road's name, or none if the notes don't give it.
+pub type Road = Text?
+
 // Words, or a mark that needs no place on the route and so can stand anywhere.
 pub type Phrase =
   | words(Text)
@@ -21,6 +32,9 @@ pub type Part =
   | phrase(Phrase)
   | at(Km)       // the distance from the start
   | further(Km)  // the distance from the place before
+  | start(Road)
+  | junction(Turn, Road)  // the road is the one being entered
+  | finish
 
 // Something that's wrong with the notes, and that only their owner can mend.
 pub data Mistake { line: Int, message: Text }
@@ -47,6 +61,20 @@ fn read_journey(words: [Str], line: Int) -> Phrase {
   fail Mistake { line, message: "write [from PLACE to PLACE], with just one \"to\"" }
 }
 
+fn read_turn(keywords: [Text]) -> Turn? {
+  if keywords is ["go", "straight"] { return :straight }
+  side = try Side.from_name(try keywords.last())
+  verb = keywords[..keywords.size - 1].join(" ")
+  :bend(try Bend.all.first_where(bend => bend.verb == verb), side)
+}
+
+// Reads a mark such as "bear left onto the old road".
+fn read_junction(words: [Str], keywords: [Text]) -> Part? {
+  onto = keywords.find("onto") else return :junction(try read_turn(keywords), none)
+  if onto == words.size - 1 { return none }
+  :junction(try read_turn(keywords[..onto]), words[onto + 1..].join(" "))
+}
+
 // Reads the text between a mark's brackets. Its keywords may be in either case.
 pub fn read_mark(label: Str, line: Int) -> Part {
   words = unicode.words(label)
@@ -56,7 +84,10 @@ pub fn read_mark(label: Str, line: Int) -> Part {
     ["from", ..] => :phrase(read_journey(words[1..], line))
     ["km", number] => :at(read_km(number, line))
     [number, "km"] if number.starts_with("+") => :further(read_km(number[1..], line))
-    else => fail Mistake {
+    ["start"] => :start(none)
+    ["start", "on", _, ..] => :start(words[2..].join(" "))
+    ["finish"] => :finish
+    else => read_junction(words, keywords) else fail Mistake {
       line,
       message: "[{words.join(" ")}] isn't a mark. For plain brackets, write [[ and ]]",
     }
@@ -71,10 +102,22 @@ fn Phrase.written(self) -> Text {
   }
 }
 
+fn Turn.written(self) -> Text {
+  match self {
+    :straight => "go straight"
+    :bend(bend, side) => "{bend.verb} {side.name}"
+  }
+}
+
 pub fn Part.written(self) -> Text {
   match self {
     :phrase(phrase) => phrase.written()
     :at(km) => "[km {km_text(km)}]"
     :further(km) => "[+{km_text(km)} km]"
+    :start(none) => "[start]"
+    :start(some(road)) => "[start on {road}]"
+    :junction(turn, none) => "[{turn.written()}]"
+    :junction(turn, some(road)) => "[{turn.written()} onto {road}]"
+    :finish => "[finish]"
   }
 }

@@ -9,6 +9,8 @@ fn part_for(route: Route, place: Size, item: Item) -> Part {
   match item {
     :phrase(phrase) => :phrase(phrase)
     :distance => :at(route.places[place].km)
+    :terminus => if place == 0 { :start(route.legs[0].road) } else { :finish }
+    :junction(turn) => :junction(turn, route.legs[place].road)
   }
 }
 

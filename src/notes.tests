@@ -9,34 +9,77 @@ fn mistake_in(text: Str) -> Text {
 }
 
 test "distances are counted from the other end, exactly" {
-  expect told("[km 0] Osh\n\nBridge at [km 0.1]\n[+0.2 km] Shop\n[km 10.001] Gulcha")
-    == ["[km 0] Gulcha", "[km 9.701] Shop", "Bridge at [km 9.901]", "[km 10.001] Osh"]
+  expect told("[km 0] [start] Osh\n\nBridge at [km 0.1]\n[+0.2 km] Shop\n[km 10.001] [finish] Mady")
+    == [
+      "[km 0] [start] Mady",
+      "[km 9.701] Shop",
+      "Bridge at [km 9.901]",
+      "[km 10.001] [finish] Osh",
+    ]
 }
 
 test "notes that begin part of the way along a road are reversed from km 0" {
-  expect told("[km 100] a\n[km 103] b\n[km 110] c") == ["[km 0] c", "[km 7] b", "[km 10] a"]
+  expect told("[km 100] [start] a\n[km 103] b\n[km 110] [finish] c")
+    == ["[km 0] [start] c", "[km 7] b", "[km 10] [finish] a"]
 }
 
 test "places at the same distance change order too" {
-  expect told("[km 0] a\n[km 0] b\n[km 0] c") == ["[km 0] c", "[km 0] b", "[km 0] a"]
+  expect told("[km 0] [start] a\n[km 0] b\n[km 0] [finish] c")
+    == ["[km 0] [start] c", "[km 0] b", "[km 0] [finish] a"]
 }
 
 test "remarks stay between their two places, and at the top and the bottom" {
-  expect told("Title\n\n[km 0] a\n\nOne.\n\nTwo.\n\n[km 1] b\n[km 3] c\n\nGood luck")
-    == ["Title", "[km 0] c", "[km 2] b", "One.", "Two.", "[km 3] a", "Good luck"]
+  expect told("Title\n\n[km 0] [start]\n\nOne.\n\nTwo.\n\n[km 1]\n[km 3] [finish]\n\nGood luck")
+    == ["Title", "[km 0] [start]", "[km 2]", "One.", "Two.", "[km 3] [finish]", "Good luck"]
 }
 
 test "distances that don't make a route are refused" {
   too_few = "a route needs at least two places, each with a distance such as [km 0]"
   expect mistake_in("") == "1: {too_few}"
-  expect mistake_in("Title\n\n[km 0]") == "3: {too_few}"
-  expect mistake_in("[km 5]\n[km 4.9]") == "2: km 4.9 comes after km 5"
+  expect mistake_in("Title\n\n[km 0] [start]") == "3: {too_few}"
+  expect mistake_in("[km 5] [start]\n[km 4.9]") == "2: km 4.9 comes after km 5"
   expect mistake_in("[km 0] [km 1]") == "1: two distances in one paragraph. Give each place its own"
   expect mistake_in("[+1 km]") == "1: there's no earlier place to count from. Begin with [km 0]"
-  expect mistake_in("[km 1]\n[+9223372036854775 km]") == "2: the distance is too large"
+  expect mistake_in("[km 1] [start]\n[+9223372036854775 km]") == "2: the distance is too large"
 }
 
 test "a marked side swaps wherever it stands, and so do the ends of a journey" {
-  expect told("[from Osh to Sary Tash]\n[km 0] Inn, [left]\n\nRiver, [right]\n[km 1]\n\n[Left]")
-    == ["[from Sary Tash to Osh]", "[km 0]", "River, [left]", "[km 1] Inn, [right]", "[right]"]
+  expect told("[from A to B]\n[km 0] [start] [left]\n\nLake [right]\n[km 1] [finish]\n\n[Left]")
+    == ["[from B to A]", "[km 0] [start]", "Lake [left]", "[km 1] [finish] [right]", "[right]"]
+}
+
+test "each turn swaps sides, and names the road that's now being entered" {
+  text = """
+    [km 0] [start on Lenin Street]
+    [km 1] At the mosque, [turn left onto M41].
+    [km 2] Shop.
+    [km 3] [bear right]
+    [km 4] [Turn Sharp Left ONTO the Old Road]
+    [km 5] [go straight onto A371]
+    [km 6] [finish]
+    """
+  expect told(text) == [
+    "[km 0] [start on A371]",
+    "[km 1] [go straight onto the Old Road]",
+    "[km 2] [turn sharp right]",
+    "[km 3] [bear left onto M41]",
+    "[km 4] Shop.",
+    "[km 5] At the mosque, [turn right onto Lenin Street].",
+    "[km 6] [finish]",
+  ]
+}
+
+test "a start, a turn or a finish that's out of place is refused" {
+  one_start = "the first place, and no other, needs [start] or [start on ROAD]"
+  crowded = "a paragraph has room for one start, turn or finish. Give each its own distance"
+  expect mistake_in("[km 0]\n[km 1] [finish]") == "1: {one_start}"
+  expect mistake_in("[km 0] [start]\n[km 1] [start]") == "2: {one_start}"
+  expect mistake_in("[km 0] [start]\n[km 1]\n\nBye") == "2: the last place needs [finish]"
+  expect mistake_in("[km 0] [start]\n[km 1] [finish]\n[km 2]")
+    == "3: this place comes after the [finish]"
+  expect mistake_in("[km 0] [start] [turn left]") == "1: {crowded}"
+  expect mistake_in("[km 0] [start]\n[km 1] [turn left] {each("[finish]", "[turn right]")}")
+    == "2: {crowded}"
+  expect mistake_in("[km 0] [start]\n\n[turn left]")
+    == "3: [turn left] needs a distance such as [km 12] in its paragraph"
 }

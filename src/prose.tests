@@ -43,3 +43,9 @@ test "a journey has exactly two ends" {
   expect mistake_in(each("[from Osh]", "[from to Osh]", "[from a to]", "[from a to b to c]"))
     == "1: write [from PLACE to PLACE], with just one \"to\""
 }
+
+test "half a turn isn't a mark" {
+  label =
+    each("", "turn", "turn left onto", "onto M41", "left onto M41", "turn left at", "start on")
+  expect mistake_in("[{label}]") == "1: [{label}] isn't a mark. For plain brackets, write [[ and ]]"
+}

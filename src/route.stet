@@ -1,16 +1,21 @@
 // A route, and what it is to ride it the other way.
-import ./marks { Km, Phrase }
+import ./marks { Km, Phrase, Road, Turn }
 
 // Free text, such as a paragraph with no distance in it.
 pub type Remark = List<Phrase>
 
 // What a place's paragraph holds, in the order that it was written.
-pub type Item = phrase(Phrase) | distance
+pub type Item =
+  | phrase(Phrase)
+  | distance
+  | terminus  // the start or the finish
+  | junction(Turn)
 
 pub data Place { km: Km, items: List<Item> }
 
-// The ground between one place and the next.
-pub data Leg { remarks: List<Remark> }
+// The ground between one place and the next. A road's name is kept here and not at a junction,
+// since which junction enters it depends on the direction.
+pub data Leg { road: Road, remarks: List<Remark> }
 
 // Leg i leads from place i to place i + 1.
 pub data Route {
@@ -42,10 +47,19 @@ fn reversed_phrase(phrase: Phrase) -> Phrase {
 
 fn reversed_remark(remark: Remark) -> Remark { remark.map(reversed_phrase) }
 
+fn reversed_turn(turn: Turn) -> Turn {
+  match turn {
+    :straight => :straight
+    :bend(bend, side) => :bend(bend, side.opposite)
+  }
+}
+
 fn Item.reversed(self) -> Item {
   match self {
     :phrase(phrase) => :phrase(reversed_phrase(phrase))
     :distance => :distance
+    :terminus => :terminus
+    :junction(turn) => :junction(reversed_turn(turn))
   }
 }
 
@@ -55,7 +69,7 @@ fn Place.reversed(self, length: Km) -> Place {
   Place { km: length - @km, items: @items.map(item => item.reversed()) }
 }
 
-fn Leg.reversed(self) -> Leg { Leg { remarks: @remarks.map(reversed_remark) } }
+fn Leg.reversed(self) -> Leg { Leg { road: @road, remarks: @remarks.map(reversed_remark) } }
 
 pub fn Route.reversed(self) -> Route {
   claim result.length() == @length()

@@ -1,5 +1,5 @@
 // Builds a route from paragraphs, and refuses marks that don't describe one.
-import ./marks { Km, Mistake, km_text }
+import ./marks { Km, Mistake, Part, Road, km_text }
 import ./prose { Paragraph }
 import ./route { Item, Leg, Place, Remark, Route }
 
@@ -11,6 +11,9 @@ type Survey {
   remarks: List<Remark> = [],  // those since the latest place
   origin: Km = 0,              // the first place's distance as it was written, which needn't be 0
   reached: Km = 0,             // the same for the latest place
+  latest_line: Int = 1,        // where that place's paragraph begins
+  road: Road = none,
+  is_finished: Bool = false,
 }
 
 // Returns the distance that a paragraph gives, or none if it's only a remark.
@@ -46,25 +49,64 @@ fn Survey.further(self, step: Km, line: Int) -> Km {
   @reached.checked_add(step) else fail Mistake { line, message: "the distance is too large" }
 }
 
+// The first place is the start and the last is the finish, and any other may be one junction. Two
+// in a paragraph would have to change order, and would leave their landmarks behind.
+fn Survey.check_junctions(self, paragraph: Paragraph) {
+  line = paragraph.line
+  if @is_finished {
+    fail Mistake { line, message: "this place comes after the [finish]" }
+  }
+
+  if paragraph.parts.any(part => part is :start(_)) != @places.is_empty() {
+    fail Mistake {
+      line,
+      message: "the first place, and no other, needs [start] or [start on ROAD]",
+    }
+  }
+
+  if paragraph.parts.count(part => part is :start(_) | :junction(_, _) | :finish) > 1 {
+    fail Mistake {
+      line,
+      message: "a paragraph has room for one start, turn or finish. Give each its own distance",
+    }
+  }
+}
+
+// Takes note of what a part says about the way ahead, and returns what stays at its place.
+fn Survey.follow(edit self, part: Part) -> Item {
+  match part {
+    :phrase(phrase) => :phrase(phrase)
+    :at(_) | :further(_) => :distance
+    :start(road) => {
+      @road = road
+      :terminus
+    }
+    :junction(turn, road) => {
+      @road = road
+      :junction(turn)
+    }
+    :finish => {
+      @is_finished = true
+      :terminus
+    }
+  }
+}
+
 fn Survey.add_place(edit self, paragraph: Paragraph, km: Km) {
+  @check_junctions(paragraph)
   remarks = replace(edit @remarks, [])
   if @places.is_empty() {
     @preface = remarks
     @origin = km
   } else {
-    @legs.push(Leg { remarks })
+    @legs.push(Leg { road: @road, remarks })
   }
 
   var items = List<Item>()
-  for part in paragraph.parts {
-    items.push(match part {
-      :phrase(phrase) => :phrase(phrase)
-      :at(_) | :further(_) => :distance
-    })
-  }
-
+  for part in paragraph.parts { items.push(@follow(part)) }
   @places.push(Place { km: km - @origin, items })
   @reached = km
+  @latest_line = paragraph.line
 }
 
 fn remark_in(paragraph: Paragraph) -> Remark {
@@ -93,9 +135,13 @@ pub fn route_in(paragraphs: [Paragraph]) -> Route {
 
   if survey.legs.is_empty() {
     fail Mistake {
-      line: paragraphs.last()?.line else 1,
+      line: survey.latest_line,
       message: "a route needs at least two places, each with a distance such as [km 0]",
     }
+  }
+
+  if not survey.is_finished {
+    fail Mistake { line: survey.latest_line, message: "the last place needs [finish]" }
   }
 
   Route {

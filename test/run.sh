@@ -2,9 +2,9 @@
 # Runs the built program, $PROGRAM, in an empty folder.
 set -eu
 
-printf '[km 0] Osh\n[km 5] Mady\n' > in
+printf '[km 0] [start] Osh\n[km 5] [finish] Mady\n' > in
 "$PROGRAM" in > out
-grep -qxF '[km 5] Osh' out
+grep -qxF '[km 5] [finish] Osh' out
 
 code=0
 "$PROGRAM" missing 2> err || code=$?

@@ -27,6 +27,12 @@ pub type Phrase =
   | side(Side)
   | journey(Text, Text)  // from one to the other
 
+// Free text: a paragraph with no distance in it, or what follows the colon in a mark.
+pub type Remark = List<Phrase>
+
+// What a stretch is. Any other kind, such as gravel or a tunnel, is the same in both directions.
+pub type Kind = climb | descent | other(Text)
+
 // A paragraph is a list of these.
 pub type Part =
   | phrase(Phrase)
@@ -35,6 +41,8 @@ pub type Part =
   | start(Road)
   | junction(Turn, Road)  // the road is the one being entered
   | finish
+  | begins(Kind, Remark)  // a stretch, with its warning
+  | ends(Kind)
 
 // Something that's wrong with the notes, and that only their owner can mend.
 pub data Mistake { line: Int, message: Text }
@@ -75,7 +83,15 @@ fn read_junction(words: [Str], keywords: [Text]) -> Part? {
   :junction(try read_turn(keywords[..onto]), words[onto + 1..].join(" "))
 }
 
-// Reads the text between a mark's brackets. Its keywords may be in either case.
+fn read_kind(word: Str) -> Kind {
+  match word {
+    "climb" => :climb
+    "descent" => :descent
+    else => :other(word)
+  }
+}
+
+// Reads the text of a mark, up to any colon. Its keywords may be in either case.
 pub fn read_mark(label: Str, line: Int) -> Part {
   words = unicode.words(label)
   keywords = words.map(word => word.lower_ascii())
@@ -87,11 +103,33 @@ pub fn read_mark(label: Str, line: Int) -> Part {
     ["start"] => :start(none)
     ["start", "on", _, ..] => :start(words[2..].join(" "))
     ["finish"] => :finish
+    [kind, "begins"] => :begins(read_kind(kind), [])
+    [kind, "ends"] => :ends(read_kind(kind))
     else => read_junction(words, keywords) else fail Mistake {
       line,
       message: "[{words.join(" ")}] isn't a mark. For plain brackets, write [[ and ]]",
     }
   }
+}
+
+// Returns the mark with a remark after its colon, or none if it can't have one.
+pub fn Part.with_remark(self, remark: Remark) -> Part? {
+  match self {
+    :begins(kind, _) => :begins(kind, remark)
+    else => none
+  }
+}
+
+pub fn Kind.written(self) -> Text {
+  match self {
+    :climb => "climb"
+    :descent => "descent"
+    :other(name) => name
+  }
+}
+
+fn after_colon(remark: Remark) -> Text {
+  if remark.is_empty() { "" } else { ":" + remark.map(phrase => phrase.written()).join("") }
 }
 
 fn Phrase.written(self) -> Text {
@@ -119,5 +157,7 @@ pub fn Part.written(self) -> Text {
     :junction(turn, none) => "[{turn.written()}]"
     :junction(turn, some(road)) => "[{turn.written()} onto {road}]"
     :finish => "[finish]"
+    :begins(kind, warning) => "[{kind.written()} begins{after_colon(warning)}]"
+    :ends(kind) => "[{kind.written()} ends]"
   }
 }

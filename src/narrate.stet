@@ -1,6 +1,6 @@
 // Tells a route as paragraphs of words and marks.
-import ./marks { Part }
-import ./route { Item, Remark, Route }
+import ./marks { Part, Remark }
+import ./route { Item, Route }
 
 // What an item at this place says to a rider of this route.
 fn part_for(route: Route, place: Size, item: Item) -> Part {
@@ -11,6 +11,14 @@ fn part_for(route: Route, place: Size, item: Item) -> Part {
     :distance => :at(route.places[place].km)
     :terminus => if place == 0 { :start(route.legs[0].road) } else { :finish }
     :junction(turn) => :junction(turn, route.legs[place].road)
+    :boundary(index) => {
+      stretch = route.stretches[index]
+      if place == stretch.first {
+        :begins(stretch.kind, stretch.warning)
+      } else {
+        :ends(stretch.kind)
+      }
+    }
   }
 }
 

@@ -83,3 +83,36 @@ test "a start, a turn or a finish that's out of place is refused" {
   expect mistake_in("[km 0] [start]\n\n[turn left]")
     == "3: [turn left] needs a distance such as [km 12] in its paragraph"
 }
+
+test "a stretch's warning comes at its new beginning, and climbs and descents swap" {
+  text = """
+    [km 0] [start] [climb begins: 800 m]
+    [km 2] At the bridge, [gravel begins: drop on the [left]].
+    [km 5] Pass. [climb ends] [descent begins]
+    [km 6] At the yurt, [gravel ends].
+    [km 6] [gravel begins: sand]
+    [km 9] [finish] [descent ends] [gravel ends]
+    """
+  expect told(text) == [
+    "[km 0] [start] [climb begins] [gravel begins: sand]",
+    "[km 3] [gravel ends]",
+    "[km 3] At the yurt, [gravel begins: drop on the [right]].",
+    "[km 4] Pass. [descent begins: 800 m] [climb ends]",
+    "[km 7] At the bridge, [gravel ends].",
+    "[km 9] [finish] [descent ends]",
+  ]
+}
+
+test "a stretch whose ends don't pair up is refused" {
+  start = "[km 0] [start] [gravel begins]"
+  twice = "two gravel marks in one paragraph. Give each its own distance"
+  expect mistake_in("{start}\n[km 1] [finish]") == "1: the gravel never ends"
+  expect mistake_in("{start}\n[km 1] [climb ends]")
+    == "2: [climb ends] has no [climb begins] before it"
+  expect mistake_in("{start}\n[km 1] [gravel ends]\n[km 2] [gravel ends]")
+    == "3: [gravel ends] has no [gravel begins] before it"
+  expect mistake_in("{start}\n[km 1] [gravel begins]")
+    == "2: the gravel that began on line 1 hasn't ended"
+  expect mistake_in("{start} [gravel ends]") == "1: {twice}"
+  expect mistake_in("{start}\n[km 1] [gravel ends] [gravel begins]") == "2: {twice}"
+}

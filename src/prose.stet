@@ -1,11 +1,12 @@
 // Splits notes into paragraphs, and each paragraph into its words and its marks.
 import scan
 import unicode
-import ./marks { Mistake, Part }
+import ./marks { Mistake, Part, Remark }
 
 pub data Paragraph { line: Int, parts: List<Part> }
 
 const brackets = ascii_set("[]")
+const label_ends = ascii_set("[]:")
 
 // A run of lines with no blank one among them.
 data Block { line: Int, text: Text }
@@ -49,12 +50,38 @@ fn Reader.read_words(edit self) -> Text {
   }
 }
 
+fn Reader.close_mark(edit self, line: Int) {
+  if not @scanner.eat("]") { fail Mistake { line, message: "a [ has no ] after it" } }
+}
+
+// Reads what follows the colon in a mark that began on this line.
+fn Reader.read_remark(edit self, line: Int) -> Remark {
+  var remark: Remark = []
+  loop {
+    words = @read_until(brackets)
+    if not words.is_empty() { remark.push(:words(words)) }
+    if not @scanner.eat("[") { return remark }
+
+    label = @read_until(label_ends)
+    :phrase(phrase) = marks.read_mark(label, line)
+      else fail Mistake { line, message: "a [ has no ] before the next mark" }
+    @close_mark(line)
+    remark.push(phrase)
+  }
+}
+
 fn Reader.read_mark(edit self) -> Part {
   line = @line
   if not @scanner.eat("[") { fail Mistake { line, message: "a ] has no [ before it" } }
-  label = @read_until(brackets)
-  if not @scanner.eat("]") { fail Mistake { line, message: "a [ has no ] after it" } }
-  marks.read_mark(label, line)
+  label = @read_until(label_ends)
+  has_remark = @scanner.eat(":")
+  remark = if has_remark { @read_remark(line) } else { [] }
+  @close_mark(line)
+
+  mark = marks.read_mark(label, line)
+  if not has_remark { return mark }
+  mark.with_remark(remark)
+    else fail Mistake { line, message: "{mark.written()} can't have a remark after a colon" }
 }
 
 // A line that begins with a distance begins a paragraph, so a list of places needs no blank lines.

@@ -49,3 +49,15 @@ test "half a turn isn't a mark" {
     each("", "turn", "turn left onto", "onto M41", "left onto M41", "turn left at", "start on")
   expect mistake_in("[{label}]") == "1: [{label}] isn't a mark. For plain brackets, write [[ and ]]"
 }
+
+test "a warning is kept as it's written, and may hold a side" {
+  expect read("[Gravel begins: NB: a\n drop, [left]]")[0].parts
+    == [:begins(:other("gravel"), [:words(" NB: a\n drop, "), :side(:left)])]
+}
+
+test "a remark that would be lost, or that swallows a mark, is refused" {
+  expect mistake_in("[gravel ends: at last]")
+    == "1: [gravel ends] can't have a remark after a colon"
+  expect mistake_in("[gravel begins: deep\n[km 5]]") == "1: a [ has no ] before the next mark"
+  expect mistake_in("[gravel begins: [left: x]]") == "1: a [ has no ] after it"
+}

@@ -1,8 +1,5 @@
 // A route, and what it is to ride it the other way.
-import ./marks { Km, Phrase, Road, Turn }
-
-// Free text, such as a paragraph with no distance in it.
-pub type Remark = List<Phrase>
+import ./marks { Kind, Km, Phrase, Remark, Road, Turn }
 
 // What a place's paragraph holds, in the order that it was written.
 pub type Item =
@@ -10,6 +7,7 @@ pub type Item =
   | distance
   | terminus  // the start or the finish
   | junction(Turn)
+  | boundary(Size)  // either end of the stretch that has this index
 
 pub data Place { km: Km, items: List<Item> }
 
@@ -17,13 +15,21 @@ pub data Place { km: Km, items: List<Item> }
 // since which junction enters it depends on the direction.
 pub data Leg { road: Road, remarks: List<Remark> }
 
+// It runs between the places that have these indexes.
+pub data Stretch { kind: Kind, first: Size, last: Size, warning: Remark } where first < last
+
 // Leg i leads from place i to place i + 1.
 pub data Route {
   preface: List<Remark>,
   places: List<Place>,
   legs: List<Leg>,
+  stretches: List<Stretch>,
   postscript: List<Remark>,
-} where legs.size >= 1 and places.size == legs.size + 1 and is_in_order(places)
+}
+  where legs.size >= 1
+    and places.size == legs.size + 1
+    and is_in_order(places)
+    and stretches.all(stretch => stretch.last < places.size)
 
 fn is_in_order(places: [Place]) -> Bool {
   places.size > 0
@@ -60,6 +66,7 @@ fn Item.reversed(self) -> Item {
     :distance => :distance
     :terminus => :terminus
     :junction(turn) => :junction(reversed_turn(turn))
+    :boundary(stretch) => :boundary(stretch)
   }
 }
 
@@ -71,6 +78,25 @@ fn Place.reversed(self, length: Km) -> Place {
 
 fn Leg.reversed(self) -> Leg { Leg { road: @road, remarks: @remarks.map(reversed_remark) } }
 
+fn reversed_kind(kind: Kind) -> Kind {
+  match kind {
+    :climb => :descent
+    :descent => :climb
+    :other(name) => :other(name)
+  }
+}
+
+fn Stretch.reversed(self, finish: Size) -> Stretch {
+  require @last <= finish
+
+  Stretch {
+    kind: reversed_kind(@kind),
+    first: finish - @last,
+    last: finish - @first,
+    warning: reversed_remark(@warning),
+  }
+}
+
 pub fn Route.reversed(self) -> Route {
   claim result.length() == @length()
   claim result.places.size == @places.size
@@ -80,6 +106,7 @@ pub fn Route.reversed(self) -> Route {
     preface: @preface.map(reversed_remark),
     places: @places.reversed().map(place => place.reversed(@length())),
     legs: @legs.reversed().map(leg => leg.reversed()),
+    stretches: @stretches.map(stretch => stretch.reversed(@last())),
     postscript: @postscript.map(reversed_remark),
   }
 }

@@ -1,7 +1,10 @@
 // Builds a route from paragraphs, and refuses marks that don't describe one.
-import ./marks { Km, Mistake, Part, Road, km_text }
+import ./marks { Kind, Km, Mistake, Part, Remark, Road, km_text }
 import ./prose { Paragraph }
-import ./route { Item, Leg, Place, Remark, Route }
+import ./route { Item, Leg, Place, Route, Stretch }
+
+// A stretch whose beginning has been read.
+data Begun { kind: Kind, first: Size, last: Size?, warning: Remark, line: Int }
 
 // The route as far as it has been read.
 type Survey {
@@ -14,6 +17,8 @@ type Survey {
   latest_line: Int = 1,        // where that place's paragraph begins
   road: Road = none,
   is_finished: Bool = false,
+  stretches: List<Begun> = [],
+  latest_stretch: Map<Kind, Size> = Map(),  // an index into stretches
 }
 
 // Returns the distance that a paragraph gives, or none if it's only a remark.
@@ -72,8 +77,53 @@ fn Survey.check_junctions(self, paragraph: Paragraph) {
   }
 }
 
+// Returns the new stretch's index. If one could begin in the paragraph where its like ends, the
+// reversed paragraph would say that it begins and then that it ends.
+fn Survey.begin_stretch(edit self, kind: Kind, warning: Remark, line: Int) -> Size {
+  if @latest_stretch.get(kind) is some(index) {
+    earlier = @stretches[index]
+    last = earlier.last else fail Mistake {
+      line,
+      message: "the {kind.written()} that began on line {earlier.line} hasn't ended",
+    }
+
+    if last == @places.size { fail marked_twice(kind, line) }
+  }
+
+  index = @stretches.size
+  @latest_stretch[kind] = index
+  @stretches.push(Begun { kind, first: @places.size, last: none, warning, line })
+  index
+}
+
+// Returns the index of the stretch that ends.
+fn Survey.end_stretch(edit self, kind: Kind, line: Int) -> Size {
+  if @latest_stretch.get(kind) is some(index) and @stretches[index].last is none {
+    if @stretches[index].first == @places.size { fail marked_twice(kind, line) }
+    @stretches[index].last = @places.size
+    return index
+  }
+
+  fail Mistake {
+    line,
+    message: "[{kind.written()} ends] has no [{kind.written()} begins] before it",
+  }
+}
+
+fn marked_twice(kind: Kind, line: Int) -> Mistake {
+  Mistake {
+    line,
+    message: "two {kind.written()} marks in one paragraph. Give each its own distance",
+  }
+}
+
+fn Begun.ended(self) -> Stretch {
+  last = @last else fail Mistake { line: @line, message: "the {@kind.written()} never ends" }
+  Stretch { kind: @kind, first: @first, last, warning: @warning }
+}
+
 // Takes note of what a part says about the way ahead, and returns what stays at its place.
-fn Survey.follow(edit self, part: Part) -> Item {
+fn Survey.follow(edit self, part: Part, line: Int) -> Item {
   match part {
     :phrase(phrase) => :phrase(phrase)
     :at(_) | :further(_) => :distance
@@ -89,6 +139,8 @@ fn Survey.follow(edit self, part: Part) -> Item {
       @is_finished = true
       :terminus
     }
+    :begins(kind, warning) => :boundary(@begin_stretch(kind, warning, line))
+    :ends(kind) => :boundary(@end_stretch(kind, line))
   }
 }
 
@@ -103,7 +155,7 @@ fn Survey.add_place(edit self, paragraph: Paragraph, km: Km) {
   }
 
   var items = List<Item>()
-  for part in paragraph.parts { items.push(@follow(part)) }
+  for part in paragraph.parts { items.push(@follow(part, paragraph.line)) }
   @places.push(Place { km: km - @origin, items })
   @reached = km
   @latest_line = paragraph.line
@@ -148,6 +200,7 @@ pub fn route_in(paragraphs: [Paragraph]) -> Route {
     preface: survey.preface,
     places: survey.places,
     legs: survey.legs,
+    stretches: survey.stretches.map(begun => begun.ended()),
     postscript: survey.remarks,
   }
 }

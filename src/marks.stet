@@ -43,6 +43,7 @@ pub type Part =
   | finish
   | begins(Kind, Remark)  // a stretch, with its warning
   | ends(Kind)
+  | water(Side?, Remark)
 
 // Something that's wrong with the notes, and that only their owner can mend.
 pub data Mistake { line: Int, message: Text }
@@ -103,6 +104,8 @@ pub fn read_mark(label: Str, line: Int) -> Part {
     ["start"] => :start(none)
     ["start", "on", _, ..] => :start(words[2..].join(" "))
     ["finish"] => :finish
+    ["water"] => :water(none, [])
+    ["water", "on", "the", word] if Side.from_name(word) is some(side) => :water(side, [])
     [kind, "begins"] => :begins(read_kind(kind), [])
     [kind, "ends"] => :ends(read_kind(kind))
     else => read_junction(words, keywords) else fail Mistake {
@@ -116,6 +119,7 @@ pub fn read_mark(label: Str, line: Int) -> Part {
 pub fn Part.with_remark(self, remark: Remark) -> Part? {
   match self {
     :begins(kind, _) => :begins(kind, remark)
+    :water(side, _) => :water(side, remark)
     else => none
   }
 }
@@ -159,5 +163,7 @@ pub fn Part.written(self) -> Text {
     :finish => "[finish]"
     :begins(kind, warning) => "[{kind.written()} begins{after_colon(warning)}]"
     :ends(kind) => "[{kind.written()} ends]"
+    :water(none, remark) => "[water{after_colon(remark)}]"
+    :water(some(side), remark) => "[water on the {side.name}{after_colon(remark)}]"
   }
 }

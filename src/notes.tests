@@ -116,3 +116,19 @@ test "a stretch whose ends don't pair up is refused" {
   expect mistake_in("{start} [gravel ends]") == "1: {twice}"
   expect mistake_in("{start}\n[km 1] [gravel ends] [gravel begins]") == "2: {twice}"
 }
+
+test "water stays at its place, on the other side of the road" {
+  expect told(
+    "[km 0] [start] [water]\n[km 1] [water on the left: a tap] [water: a well]\n[km 5] [finish]"
+  )
+    == [
+      "[km 0] [start]",
+      "[km 4] [water on the right: a tap] [water: a well]",
+      "[km 5] [finish] [water]",
+    ]
+}
+
+test "water with no distance is refused" {
+  expect mistake_in("[km 0] [start]\n\nA spring [water]\n[km 5] [finish]")
+    == "3: [water] needs a distance such as [km 12] in its paragraph"
+}

@@ -1,5 +1,5 @@
 // A route, and what it is to ride it the other way.
-import ./marks { Kind, Km, Phrase, Remark, Road, Turn }
+import ./marks { Kind, Km, Phrase, Remark, Road, Side, Turn }
 
 // What a place's paragraph holds, in the order that it was written.
 pub type Item =
@@ -8,6 +8,7 @@ pub type Item =
   | terminus  // the start or the finish
   | junction(Turn)
   | boundary(Size)  // either end of the stretch that has this index
+  | water(Side?, Remark)
 
 pub data Place { km: Km, items: List<Item> }
 
@@ -67,6 +68,7 @@ fn Item.reversed(self) -> Item {
     :terminus => :terminus
     :junction(turn) => :junction(reversed_turn(turn))
     :boundary(stretch) => :boundary(stretch)
+    :water(side, remark) => :water(side?.opposite, reversed_remark(remark))
   }
 }
 

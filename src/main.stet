@@ -3,9 +3,12 @@ import io
 import system
 import ./notes
 
+type GapCount = Size where it >= 1, "has to be at least 1"
+
 // Rewrites a cyclist's marked route notes for someone who is riding the other way.
 data Options {
   file: cli.FileOrDash?,  // the notes, which come from standard input if this is left out
+  gaps: GapCount = 3,     // list the N longest gaps between water stops
 }
 
 Options is cli.Cli { file as "FILE" }
@@ -20,7 +23,7 @@ fn main() -> u8 {
   options = cli.read<Options>("reverse-route") catch e { return cli.report(e) }
   input = read_input(options.file) catch e { return report(2, "{e}") }
   text = input.utf8() else return report(2, "the notes aren't UTF-8 text")
-  output = notes.reversed(text) catch mistake {
+  output = notes.reversed(text, options.gaps) catch mistake {
     return report(1, "line {mistake.line}: {mistake.message}")
   }
 

@@ -2,7 +2,16 @@
 import server/scenarios { CommandResult, run_command, start_command, write_file }
 
 const there = "[km 0] [start] Osh\n[km 5] [finish] Mady\n"
-const back = "[km 0] [start] Mady\n\n[km 5] [finish] Osh\n"
+const back = """
+  [km 0] [start] Mady
+
+  [km 5] [finish] Osh
+
+  %% Reversed route: 5 km, 0 water stops.
+  %% Longest gaps without water:
+  %%   5 km, from the start at km 0 to the finish at km 5
+
+  """
 
 fn with_tool(scene: fn()) {
   scenarios.run(main, autostart: false, files: [("in", there)], scene)
@@ -14,6 +23,15 @@ test "the notes come from a file or from standard input" with scenarios {
     expect run_command("", input: there) == CommandResult { stdout: back }
     expect run_command("-", input: there) == CommandResult { stdout: back }
     expect run_command("--help").stdout.contains("usage")
+  })
+}
+
+test "three gaps are listed, unless --gaps gives another number" with scenarios {
+  input = "[km 0] [start]\n" + "[+1 km] [water]\n".repeat(5) + "[+1 km] [finish]"
+  with_tool(() => {
+    expect run_command("", input: input).stdout.count("1 km, from") == 3
+    expect run_command("--gaps 5", input: input).stdout.count("1 km, from") == 5
+    expect run_command("--gaps 0 in").exit_code == 2
   })
 }
 

@@ -1,10 +1,16 @@
-// The reversed notes, a paragraph at a time.
+// The reversed notes, a paragraph at a time, without the summary.
 fn told(text: Str) -> List<Text> {
-  reversed(text).trim_end().split_text("\n\n").map(s => Text(s))
+  paragraphs = reversed(text, 3).split_text("\n\n").map(paragraph => Text(paragraph))
+  copy paragraphs[..paragraphs.size - 1]
+}
+
+fn summary_of(text: Str, gap_count: Size) -> List<Text> {
+  output = reversed(text, gap_count)
+  (output.cut_last_text("\n\n").1 else panic("there's no summary")).lines().map(line => Text(line))
 }
 
 fn mistake_in(text: Str) -> Text {
-  _ = reversed(text) catch mistake { return "{mistake.line}: {mistake.message}" }
+  _ = reversed(text, 3) catch mistake { return "{mistake.line}: {mistake.message}" }
   "none"
 }
 
@@ -131,4 +137,39 @@ test "water stays at its place, on the other side of the road" {
 test "water with no distance is refused" {
   expect mistake_in("[km 0] [start]\n\nA spring [water]\n[km 5] [finish]")
     == "3: [water] needs a distance such as [km 12] in its paragraph"
+}
+
+test "the longest gaps are listed, with ties in riding order and none of no length" {
+  text = """
+    [km 0] [start]
+    [km 30] [water]
+    [km 30] [water]
+    [km 35] Dry.
+    [km 40] [water] [water]
+    [km 50] [water]
+    [km 50.5] [finish] [water]
+    """
+  expected: List<Text> = [
+    "%% Reversed route: 50.5 km, 5 water stops.",
+    "%% Longest gaps without water:",
+    "%%   30 km, from water at km 20.5 to the finish at km 50.5",
+    "%%   10 km, from water at km 0.5 to water at km 10.5",
+    "%%   10 km, from water at km 10.5 to water at km 20.5",
+    "%%   0.5 km, from water at km 0 to water at km 0.5",
+  ]
+  count = each(1..=5)
+  expect summary_of(text, count) == expected.first_items(2 + count)
+}
+
+test "a route with no water is one gap" {
+  expect summary_of("[km 0] [start]\n[km 90] [finish]", 3) == [
+    "%% Reversed route: 90 km, 0 water stops.",
+    "%% Longest gaps without water:",
+    "%%   90 km, from the start at km 0 to the finish at km 90",
+  ]
+}
+
+test "an earlier summary is dropped, and what was written below it is kept" {
+  expect told("[km 0] [start]\n[km 1] [finish]\n\n%% Reversed route: 1 km\nP.S.")
+    == ["[km 0] [start]", "[km 1] [finish]", "P.S."]
 }

@@ -8,13 +8,19 @@ pub data Paragraph { line: Int, parts: List<Part> }
 const brackets = ascii_set("[]")
 const label_ends = ascii_set("[]:")
 
+// This begins each line that the program adds. Such a line is only true of one direction, so it's
+// read as a blank one.
+const added_prefix = "%%"
+
+pub fn added_line(text: Str) -> Text { "{added_prefix} {text}" }
+
 // A run of lines with no blank one among them.
 data Block { line: Int, text: Text }
 
 fn blocks(text: Str) -> List<Block> {
   var found = List<Block>(), is_open = false
   for index, line in text.lines() {
-    if unicode.trim(line).is_empty() {
+    if unicode.trim(line).is_empty() or line.starts_with(added_prefix) {
       is_open = false
     } else if is_open {
       found[found.size - 1].text.add("\n{line.trim_end()}")

@@ -12,6 +12,8 @@ pub type Item =
 
 pub data Place { km: Km, items: List<Item> }
 
+pub fn Place.has_water(self) -> Bool { @items.any(item => item is :water(_, _)) }
+
 // The ground between one place and the next. A road's name is kept here and not at a junction,
 // since which junction enters it depends on the direction.
 pub data Leg { road: Road, remarks: List<Remark> }

@@ -1,5 +1,6 @@
 // The marks that notes can hold, and how each one is spelled between its brackets.
 import unicode
+import ./directions
 
 // Distances are exact to the metre, so that reversing them never rounds.
 pub type Distance = Decimal(3)
@@ -84,11 +85,15 @@ fn read_junction(words: [Str], keywords: [Text]) -> Part? {
   :junction(try read_turn(keywords[..onto]), words[onto + 1..].join(" "))
 }
 
-fn read_kind(word: Str) -> Kind {
+fn read_kind(word: Str, line: Int) -> Kind {
   match word {
     "climb" => :climb
     "descent" => :descent
-    else => :other(word)
+    _ if directions.words_in(word).is_empty() => :other(word)
+    else => fail Mistake {
+      line,
+      message: "a stretch called \"{word}\" can't be reversed. Use climb, descent or warning",
+    }
   }
 }
 
@@ -106,8 +111,8 @@ pub fn read_mark(label: Str, line: Int) -> Part {
     ["finish"] => :finish
     ["water"] => :water(none, [])
     ["water", "on", "the", word] if Side.from_name(word) is some(side) => :water(side, [])
-    [kind, "begins"] => :begins(read_kind(kind), [])
-    [kind, "ends"] => :ends(read_kind(kind))
+    [kind, "begins"] => :begins(read_kind(kind, line), [])
+    [kind, "ends"] => :ends(read_kind(kind, line))
     else => read_junction(words, keywords) else fail Mistake {
       line,
       message: "[{words.join(" ")}] isn't a mark. For plain brackets, write [[ and ]]",
@@ -165,5 +170,22 @@ pub fn Part.written(self) -> Text {
     :ends(kind) => "[{kind.written()} ends]"
     :water(none, remark) => "[water{after_colon(remark)}]"
     :water(some(side), remark) => "[water on the {side.name}{after_colon(remark)}]"
+  }
+}
+
+// The writer's own words in a part, which are never rewritten.
+pub fn Part.free_text(self) -> Text {
+  match self {
+    :phrase(phrase) => phrase.free_text()
+    :start(road) | :junction(_, road) => road else ""
+    :begins(_, remark) | :water(_, remark) => remark.map(phrase => phrase.free_text()).join(" ")
+    :at(_) | :further(_) | :finish | :ends(_) => ""
+  }
+}
+
+fn Phrase.free_text(self) -> Text {
+  match self {
+    :words(text) => text
+    :side(_) | :journey(_, _) => ""
   }
 }

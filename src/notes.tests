@@ -173,3 +173,27 @@ test "an earlier summary is dropped, and what was written below it is kept" {
   expect told("[km 0] [start]\n[km 1] [finish]\n\n%% Reversed route: 1 km\nP.S.")
     == ["[km 0] [start]", "[km 1] [finish]", "P.S."]
 }
+
+test "unmarked direction words are left as written, and flagged below their paragraph" {
+  text = """
+    Heading south.
+    [km 0] [start on M41 north] Left, then left, then left. [gravel begins: worst after the ford]
+
+    Shop at km 3, on the [left].
+    [km 5] [finish] [gravel ends] [water: uphill of the road]
+    """
+  expect told(text) == [
+    "Heading south.\n%% Check, not reversed: \"south\"",
+    "[km 0] [start on M41 north] [gravel begins: worst after the ford] [water: uphill of the road]\n"
+      + "%% Check, not reversed: \"north\", \"after\", \"uphill\"",
+    "Shop at km 3, on the [right].\n%% Check, not reversed: \"km\"",
+    "[km 5] [finish] Left, then left, then left. [gravel ends]\n"
+      + "%% Check, not reversed: \"Left\", \"left\"",
+  ]
+}
+
+test "a stretch whose name would be wrong in the other direction is refused" {
+  name = each("uphill", "ascent", "headwind", "steep-climb")
+  expect mistake_in("[{name} begins]")
+    == "1: a stretch called \"{name}\" can't be reversed. Use climb, descent or warning"
+}

@@ -1,0 +1,47 @@
+// Finds the words in free text that may only be true in one direction. It goes by the word alone,
+// since a needless flag on "all right" costs less than a missing one on "keep right".
+import unicode
+
+const sides =
+  "left right lefthand righthand leftmost rightmost clockwise anticlockwise counterclockwise"
+
+const slopes = """
+  up down uphill downhill upstream downstream upriver downriver climb climbs climbed climbing
+  ascent ascents ascend ascends ascended ascending descent descents descend descends descended
+  descending rise rises rising drops dropping
+  """
+const order = """
+  before after ahead behind beyond past next previous last first later earlier until till toward
+  forward onward backward headwind headwinds tailwind tailwinds
+  """
+const compass = "north south east west northeast northwest southeast southwest"
+
+// A distance that isn't marked hasn't been recalculated.
+const units = "km kms kilometre kilometres kilometer kilometers mile miles"
+
+fn listed_words() -> Set<Text> {
+  var words = Set<Text>()
+  for word in "{sides} {slopes} {order} {compass} {units}".words() {
+    words.add(word)
+    if word.ends_with("ward") { words.add("{word}s") }
+  }
+
+  for stem in "left right up down {compass}".words() {
+    for ending in "ward wards bound erly".words() { words.add("{stem}{ending}") }
+  }
+
+  words
+}
+
+const direction_words: Set<Text> = listed_words()
+
+fn is_direction_word(word: Str) -> Bool { direction_words.has(word.lower_ascii()) }
+
+// Returns them as they were written. Anything but a letter ends a word, as in "left-hand" or
+// "40km".
+pub fn words_in(text: Str) -> List<Str> {
+  unicode.split_where(text, c => not unicode.is_letter(c)).filter(word => is_direction_word(word))
+}
+
+expect words_in("Left-hand bend, then 40km NORTHWARDS") == ["Left", "km", "NORTHWARDS"]
+expect words_in("Bright, upright, cleft, leftovers, éleft").is_empty()

@@ -197,3 +197,46 @@ test "a stretch whose name would be wrong in the other direction is refused" {
   expect mistake_in("[{name} begins]")
     == "1: a stretch called \"{name}\" can't be reversed. Use climb, descent or warning"
 }
+
+const every_mark = """
+  [from A to B] [[é]]
+  [km 2] [start on a] [climb begins: steep [left]]
+
+  Lake [right], north.
+  [+1.5 km] [bear left onto b] [gravel begins] [water on the left: tap]
+  [km 4] [go straight] [climb ends]
+  %% Added
+  [km 9] [finish] [gravel ends] [water]
+  """
+
+table Scrap | text: Str {
+  nothing   | ""
+  opening   | "["
+  closing   | "]"
+  colon     | ":"
+  space     | " "
+  wide      | "\u{a0}"
+  newline   | "\n"
+  carriage  | "\r"
+  added     | "%%"
+  digit     | "9"
+  bom       | "\u{feff}"
+  place     | "\n[+1 km]"
+  water     | "[water]"
+}
+
+test "damaged notes are refused, or give notes that reverse back and forth unchanged" (
+  edits: List<(u16, Scrap, Bool)>,
+) {
+  var chars = every_mark.char_list()
+  for (position, scrap, is_replacing) in edits.first_items(4) {
+    at = Int(position) % chars.size
+    if is_replacing { _ = chars.remove(at) }
+    for char in scrap.text.char_list().reversed() { chars.insert(at, char) }
+  }
+
+  once = reversed(chars.map(char => "{char}").join(""), 3) catch _ { return }
+  expect reversed(reversed(once, 3), 3) == once
+}
+
+test "the undamaged notes are accepted" { expect mistake_in(every_mark) == "none" }

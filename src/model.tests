@@ -1,0 +1,134 @@
+// Makes up a landscape, and has two riders describe it, one from each end. Each rider's notes must
+// reverse into the other's. The riders share no code with the program.
+import ./notes
+
+type Step = Int where 0 <= it <= 4
+type Surface = same | tarmac | gravel
+type Slope = same | flat | rising | falling  // as it's ridden eastward
+type Verge = northern | southern
+
+// A place, and the ground to the east of it.
+data Spot {
+  half_kms: Step,
+  bends_to: Verge?,  // the side that an eastbound rider turns to
+  is_road_named: Bool,
+  water: Verge?,
+  surface: Surface,
+  slope: Slope,
+  has_remark: Bool,
+}
+
+// A piece of road between two spots. A stretch is known by the spot at its western end.
+data Ground { road: Text?, gravel: Int?, hill: (Int, Slope)? }
+
+fn grounds(spots: [Spot]) -> List<Ground> {
+  var all = List<Ground>(), ground = Ground { road: none, gravel: none, hill: none }
+  for i, spot in spots[..spots.size - 1] {
+    if i == 0 or spot.bends_to is not none {
+      ground.road = if spot.is_road_named { "road {i}" } else { none }
+    }
+
+    if spot.surface is :tarmac { ground.gravel = none }
+    if spot.surface is :gravel and ground.gravel is none { ground.gravel = i }
+    if spot.slope is :flat { ground.hill = none }
+    if spot.slope is :rising | :falling and ground.hill?.1 != spot.slope {
+      ground.hill = (i, spot.slope)
+    }
+
+    all.push(ground)
+  }
+
+  all
+}
+
+fn hand(verge: Verge, is_eastbound: Bool) -> Str {
+  if (verge is :northern) == is_eastbound { "left" } else { "right" }
+}
+
+fn km(half_kms: Int) -> Text {
+  "{half_kms / 2}" + if half_kms % 2 == 1 { ".5" } else { "" }
+}
+
+// The marks for the stretches that cover `here` and not `there`.
+fn stretch_marks(here: Ground?, there: Ground?, is_entered: Bool, is_eastbound: Bool) -> Text {
+  ground = here else return ""
+  var said = ""
+  if ground.gravel is some(id) and there?.gravel != id {
+    said.add(if is_entered { " [gravel begins: ruts {id}]" } else { " [gravel ends]" })
+  }
+
+  if ground.hill is some((id, slope)) and there?.hill != ground.hill {
+    kind = if (slope is :rising) == is_eastbound { "climb" } else { "descent" }
+    said.add(if is_entered { " [{kind} begins: hill {id}]" } else { " [{kind} ends]" })
+  }
+
+  said
+}
+
+// Each stop is its distance and what's there.
+fn summary(stops: [(Int, Str)]) -> Text {
+  length = stops[stops.size - 1].0
+  waters = stops.count(stop => stop.1 == "water")
+  var said =
+    "%% Reversed route: {km(length)} km, {waters} water stop{if waters == 1 { "" } else { "s" }}.\n"
+  var listed = 0
+  if length > 0 { said.add("%% Longest gaps without water:\n") }
+  for size in reverse 1..=length {
+    for i in 1..stops.size {
+      (from, to) = (stops[i - 1], stops[i])
+      if to.0 - from.0 != size or listed == 3 { continue }
+      said.add("%%   {km(size)} km, from {from.1} at km {km(from.0)} to {to.1} at km {km(to.0)}\n")
+      listed += 1
+    }
+  }
+
+  said
+}
+
+fn ridden(spots: [Spot], is_eastbound: Bool) -> Text {
+  all = grounds(spots)
+  var said = "", covered = 0, stops = List<(Int, Str)>()
+  for step in 0..spots.size {
+    i = if is_eastbound { step } else { spots.size - 1 - step }
+    spot = spots[i]
+    (west, east) = (all.get(i - 1), all.get(i))
+    ahead = if is_eastbound { east } else { west }
+    said.add("[km {km(covered)}] Spot {i}.")
+    if ahead is none {
+      said.add(" [finish]")
+    } else if step == 0 {
+      said.add(if ahead?.road is some(road) { " [start on {road}]" } else { " [start]" })
+    } else if spot.bends_to is some(verge) {
+      onto = if ahead?.road is some(road) { " onto {road}" } else { "" }
+      said.add(" [turn {hand(verge, is_eastbound)}{onto}]")
+    }
+
+    if spot.water is some(verge) {
+      said.add(" [water on the {hand(verge, is_eastbound)}: well {i}]")
+      stops.push((covered, "water"))
+    } else if step == 0 or ahead is none {
+      stops.push((covered, if step == 0 { "the start" } else { "the finish" }))
+    }
+
+    said.add(stretch_marks(west, east, not is_eastbound, is_eastbound))
+    said.add(stretch_marks(east, west, is_eastbound, is_eastbound))
+    said.add("\n\n")
+    if ahead is none { break }
+
+    leg = if is_eastbound { i } else { i - 1 }
+    if spots[leg].has_remark {
+      said.add("Lake {leg}, [{hand(:northern, is_eastbound)}].\n\n")
+    }
+
+    covered += spots[leg].half_kms
+  }
+
+  said + summary(stops)
+}
+
+test "each rider's notes reverse into the other's" (west: Spot, between: List<Spot>, east: Spot) {
+  spots = [west] + between + [east]
+  (eastbound, westbound) = (ridden(spots, true), ridden(spots, false))
+  expect notes.reversed(eastbound, 3) == westbound
+  expect notes.reversed(westbound, 3) == eastbound
+}

@@ -3,7 +3,7 @@ import ./marks { Part, Remark }
 import ./route { Item, Route }
 
 // What an item at this place says to a rider of this route.
-fn part_for(route: Route, place: Size, item: Item) -> Part {
+pub fn part_for(route: Route, place: Size, item: Item) -> Part {
   require place < route.places.size
 
   match item {

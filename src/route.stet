@@ -33,12 +33,26 @@ pub data Route {
     and places.size == legs.size + 1
     and is_in_order(places)
     and stretches.all(stretch => stretch.last < places.size)
+    and every i in 0..places.size {
+      places[i].items.all(item => item.fits(i, legs.size, stretches))
+    }
 
 fn is_in_order(places: [Place]) -> Bool {
   places.size > 0
     and places[0].km == 0
     and (every i in 1..places.size { places[i - 1].km <= places[i].km })
-    and (places.all(place => place.km <= places[places.size - 1].km))
+    and places.all(place => place.km <= places[places.size - 1].km)
+}
+
+// Whether this item makes sense at the place that has this index.
+fn Item.fits(self, place: Int, finish: Int, stretches: [Stretch]) -> Bool {
+  match self {
+    :terminus => place == 0 or place == finish
+    :junction(_) => 0 < place < finish
+    :boundary(index) =>
+      index < stretches.size and (place == stretches[index].first or place == stretches[index].last)
+    :phrase(_) | :distance | :water(_, _) => true
+  }
 }
 
 // The index of the finish among the places.
@@ -102,6 +116,7 @@ fn Stretch.reversed(self, finish: Size) -> Stretch {
 }
 
 pub fn Route.reversed(self) -> Route {
+  claim never panics
   claim result.length() == @length()
   claim result.places.size == @places.size
   claim every i, place in @places { result.places[@last() - i].km == @length() - place.km }

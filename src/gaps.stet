@@ -30,6 +30,8 @@ fn all_gaps(route: Route) -> List<Gap> {
     invariant first == 0 or first == route.last() or route.places[first].has_water()
     invariant if last == route.places.size { first == route.last() }
     invariant every i in first + 1..last { not route.places[i].has_water() }
+
+    // The gaps so far are real ones, and they cover every leg up to the latest stop.
     invariant every gap in found { is_gap_of(route, gap) }
     invariant every leg in 0..first {
       any gap in found { gap.first <= leg < gap.last }

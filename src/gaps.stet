@@ -2,6 +2,8 @@
 import ./marks { Km }
 import ./route { Route }
 
+pub type GapCount = Int where it >= 1
+
 // It runs between the places that have these indexes.
 pub data Gap { first: Size, last: Size, length: Km }
 
@@ -47,7 +49,7 @@ fn all_gaps(route: Route) -> List<Gap> {
 }
 
 // The longest comes first, and equal ones are in the order that they're ridden.
-pub fn longest(route: Route, count: Size) -> List<Gap> {
+pub fn longest(route: Route, count: GapCount) -> List<Gap> {
   claim result.size <= count
   claim every gap in result { is_gap_of(route, gap) and gap.length > 0 }
   claim every i in 1..result.size { result[i - 1].length >= result[i].length }

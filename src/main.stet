@@ -1,9 +1,8 @@
 import cli
 import io
 import system
+import ./gaps { GapCount }
 import ./notes
-
-type GapCount = Size where it >= 1, "has to be at least 1"
 
 // Rewrites a cyclist's marked route notes for someone who is riding the other way.
 data Options {

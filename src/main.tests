@@ -32,6 +32,7 @@ test "three gaps are listed, unless --gaps gives another number" with scenarios 
     expect run_command("", input: input).stdout.count("1 km, from") == 3
     expect run_command("--gaps 5", input: input).stdout.count("1 km, from") == 5
     expect run_command("--gaps 0 in").exit_code == 2
+    expect run_command("--help").stdout.contains("(at least 1)")
   })
 }
 

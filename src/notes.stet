@@ -1,5 +1,6 @@
 // The whole job, from one rider's notes to the other's.
 import ./directions
+import ./gaps { GapCount }
 import ./marks { Part }
 import ./narrate
 import ./prose
@@ -19,7 +20,7 @@ fn flagged(parts: [Part]) -> Text {
   "{paragraph}\n{flag}"
 }
 
-pub fn reversed(text: Str, gap_count: Size) -> Text {
+pub fn reversed(text: Str, gap_count: GapCount) -> Text {
   route = survey.route_in(prose.read(text)).reversed()
   var paragraphs = narrate.paragraphs(route).map(parts => flagged(parts))
   paragraphs.push(summary.lines(route, gap_count).map(line => prose.added_line(line)).join("\n"))

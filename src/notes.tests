@@ -4,7 +4,7 @@ fn told(text: Str) -> List<Text> {
   copy paragraphs[..paragraphs.size - 1]
 }
 
-fn summary_of(text: Str, gap_count: Size) -> List<Text> {
+fn summary_of(text: Str, gap_count: GapCount) -> List<Text> {
   output = reversed(text, gap_count)
   (output.cut_last_text("\n\n").1 else panic("there's no summary")).lines().map(line => Text(line))
 }

@@ -1,5 +1,5 @@
 // What the program adds below the notes: the route's length and its longest gaps without water.
-import ./gaps
+import ./gaps { GapCount }
 import ./marks { km_text }
 import ./route { Route }
 
@@ -9,7 +9,7 @@ fn gap_end(route: Route, index: Size) -> Text {
   "{what} at km {km_text(place.km)}"
 }
 
-pub fn lines(route: Route, gap_count: Size) -> List<Text> {
+pub fn lines(route: Route, gap_count: GapCount) -> List<Text> {
   stops = route.places.count(place => place.has_water()).with_noun("water stop", "water stops")
   var said: List<Text> = ["Reversed route: {km_text(route.length())} km, {stops}."]
   longest = gaps.longest(route, gap_count)

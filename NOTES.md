@@ -21,3 +21,24 @@ SPEC.md is a brief, so these were decided here.
 6. The writer's own words are never lost or changed, they stay with their place or stretch, and the
    direction words among them are flagged.
 7. If a mark can't be understood, I'm told where, and I get no notes rather than wrong ones.
+
+## Other rules that a user would notice
+- A distance has at most three decimals, and is never rounded. A comma in one is refused.
+- Distances can't go down, but two places can share one. The reversed notes always begin at km 0,
+  even if the original didn't, and give every distance as `[km N]`.
+- A paragraph has at most one start, turn or finish, and one mark for each kind of stretch. For
+  more, write another paragraph at the same distance.
+- A turn with no `onto` enters a road with no name, so the turn that enters it from the other end
+  names none either.
+- A stretch can't be named by a direction word, such as `uphill`, apart from `climb` and `descent`.
+- `[water begins]` is an ordinary stretch, and isn't a water stop.
+- Several water marks at one place count as one stop.
+- Three gaps are listed by default. Equal ones are in riding order, and one of 0 km is left out.
+- Several remarks between the same two places keep their order.
+- A unit such as "km" outside a mark is flagged, since its number wasn't recalculated.
+- Marks are read in either case, and their keywords are written in lower case. Paragraphs are
+  separated by one blank line, lines end in LF and lose trailing spaces, and doubled brackets stay
+  doubled.
+- A `%%` line ends a paragraph, as a blank one does.
+- Only the first mistake is reported. One that concerns the route, and not a mark's spelling, gives
+  the line where its paragraph begins.

@@ -12,7 +12,7 @@ awk 'BEGIN {
 }' > there
 
 "$PROGRAM" there > back
-grep -qxF '%% Reversed route: 150010 km, 50000 water stops.' back
+grep -qxF '%% Reversed route: 150010 km, 50,000 water stops.' back
 grep -qxF '%%   10 km, from the start at km 0 to water at km 10' back
 [ "$(grep -cxF '%% Check, not reversed: "north"' back)" = 50000 ]
 

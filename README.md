@@ -2,7 +2,7 @@
 
 Someone who rode the other way gave you their route notes. This command rewrites them for your
 direction: distances count from your start, left and right swap, each turn names the road that you
-enter, climbs become descents, and a stretch's warning comes before the stretch. It also lists the
+enter, climbs become descents, and a stretch's warning comes where you meet it. It also lists the
 longest gaps between water stops.
 
     stet build

@@ -60,7 +60,8 @@ pub proof fn distances_add_up_to_the_whole(route: Route, place: Size, position: 
   require has_item(route, place, position)
 
   claim if said(route, place, position) is :at(km) {
-    said_in_reverse(route, place, position) is :at(remaining) and km + remaining == route.length()
+    said_in_reverse(route, place, position) is :at(remaining)
+      and (km - route.start_km()) + remaining == route.length()
   }
 }
 

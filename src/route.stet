@@ -21,7 +21,8 @@ pub data Leg { road: Road, remarks: List<Remark> }
 // It runs between the places that have these indexes.
 pub data Stretch { kind: Kind, first: Size, last: Size, warning: Remark } where first < last
 
-// Leg i leads from place i to place i + 1.
+// Leg i leads from place i to place i + 1. Distances are as the rider counts them, so the start
+// needn't be at km 0.
 pub data Route {
   preface: List<Remark>,
   places: List<Place>,
@@ -39,9 +40,8 @@ pub data Route {
 
 fn is_in_order(places: [Place]) -> Bool {
   places.size > 0
-    and places[0].km == 0
     and (every i in 1..places.size { places[i - 1].km <= places[i].km })
-    and places.all(place => place.km <= places[places.size - 1].km)
+    and places.all(place => places[0].km <= place.km <= places[places.size - 1].km)
 }
 
 // Whether this item makes sense at the place that has this index.
@@ -58,7 +58,11 @@ fn Item.fits(self, place: Int, finish: Int, stretches: [Stretch]) -> Bool {
 // The index of the finish among the places.
 pub fn Route.last(self) -> Size { @legs.size }
 
-pub fn Route.length(self) -> Km { @places[@last()].km }
+pub fn Route.start_km(self) -> Km { @places[0].km }
+
+pub fn Route.finish_km(self) -> Km { @places[@last()].km }
+
+pub fn Route.length(self) -> Km { @finish_km() - @start_km() }
 
 fn reversed_phrase(phrase: Phrase) -> Phrase {
   match phrase {
@@ -88,10 +92,10 @@ fn Item.reversed(self) -> Item {
   }
 }
 
-fn Place.reversed(self, length: Km) -> Place {
-  require @km <= length
+fn Place.reversed(self, finish_km: Km) -> Place {
+  require @km <= finish_km
 
-  Place { km: length - @km, items: @items.map(item => item.reversed()) }
+  Place { km: finish_km - @km, items: @items.map(item => item.reversed()) }
 }
 
 fn Leg.reversed(self) -> Leg { Leg { road: @road, remarks: @remarks.map(reversed_remark) } }
@@ -117,13 +121,13 @@ fn Stretch.reversed(self, finish: Size) -> Stretch {
 
 pub fn Route.reversed(self) -> Route {
   claim never panics
-  claim result.length() == @length()
+  claim result.start_km() == 0 and result.length() == @length()
   claim result.places.size == @places.size
-  claim every i, place in @places { result.places[@last() - i].km == @length() - place.km }
+  claim every i, place in @places { result.places[@last() - i].km == @finish_km() - place.km }
 
   Route {
     preface: @preface.map(reversed_remark),
-    places: @places.reversed().map(place => place.reversed(@length())),
+    places: @places.reversed().map(place => place.reversed(@finish_km())),
     legs: @legs.reversed().map(leg => leg.reversed()),
     stretches: @stretches.map(stretch => stretch.reversed(@last())),
     postscript: @postscript.map(reversed_remark),

@@ -12,8 +12,7 @@ type Survey {
   places: List<Place> = [],
   legs: List<Leg> = [],
   remarks: List<Remark> = [],  // those since the latest place
-  origin: Km = 0,              // the first place's distance as it was written, which needn't be 0
-  reached: Km = 0,             // the same for the latest place
+  reached: Km = 0,             // the latest place's distance
   latest_line: Int = 1,        // where that place's paragraph begins
   road: Road = none,
   is_finished: Bool = false,
@@ -148,16 +147,11 @@ fn Survey.follow(edit self, part: Part, line: Int) -> Item {
 fn Survey.add_place(edit self, paragraph: Paragraph, km: Km) {
   @check_junctions(paragraph)
   remarks = replace(edit @remarks, [])
-  if @places.is_empty() {
-    @preface = remarks
-    @origin = km
-  } else {
-    @legs.push(Leg { road: @road, remarks })
-  }
+  if @places.is_empty() { @preface = remarks } else { @legs.push(Leg { road: @road, remarks }) }
 
   var items = List<Item>()
   for part in paragraph.parts { items.push(@follow(part, paragraph.line)) }
-  @places.push(Place { km: km - @origin, items })
+  @places.push(Place { km, items })
   @reached = km
   @latest_line = paragraph.line
 }

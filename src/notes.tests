@@ -54,6 +54,55 @@ test "a marked side swaps wherever it stands, and so do the ends of a journey" {
     == ["[from B to A]", "[km 0] [start]", "Lake [left]", "[km 1] [finish] [right]", "[right]"]
 }
 
+test "a journey's distances are counted from the other end" {
+  expect told(
+    "[km 0] [start] Osh\n\nRoadworks [from km 30 to km 42].\n\n[km 100] [finish] Gulcha\n"
+  ) == ["[km 0] [start] Gulcha", "Roadworks [from km 58 to km 70].", "[km 100] [finish] Osh"]
+}
+
+test "a journey's distances are counted as the places are, and one end may be a name" {
+  text = """
+    [km 200] [start] Osh
+    [km 210] [gravel begins: sand [From KM 212.50 to km 215]]
+    [km 220] [gravel ends] Dogs [from the ford to km 230.125].
+    [km 250] [finish] Mady
+    """
+  expect told(text) == [
+    "[km 0] [start] Mady",
+    "[km 30] [gravel begins: sand [from km 35 to km 37.5]] Dogs [from km 19.875 to the ford].",
+    "[km 40] [gravel ends]",
+    "[km 50] [finish] Osh",
+  ]
+}
+
+test "a journey may reach the start and the finish" {
+  text = """
+    Notes [from km 0 to km 60].
+
+    [km 0] [start]
+    [km 20] [water: carry enough [from km 20 to km 60]]
+    [km 60] [finish]
+    """
+  expect told(text) == [
+    "Notes [from km 0 to km 60].",
+    "[km 0] [start]",
+    "[km 40] [water: carry enough [from km 0 to km 40]]",
+    "[km 60] [finish]",
+  ]
+}
+
+test "a journey's distance that's off the route, or isn't a number, is refused" {
+  expect mistake_in(
+    "[km 0] [start]\n[km 5] Shop.\n\nRoadworks [from km 30 to km 42].\n\n[km 40] [finish]\n"
+  ) == "4: km 42 isn't on the route, which runs from km 0 to km 40"
+  expect mistake_in(
+    "[km 100] [start]\n[km 105] Sand [from km 99.999 to km 110].\n[km 140] [finish]\n"
+  ) == "2: km 99.999 isn't on the route, which runs from km 100 to km 140"
+  expect mistake_in(
+    "[km 0] [start]\n[km 5] Shop.\n[km 900] Sand [from km 900 to km 1,200].\n[km 1300] [finish]\n"
+  ) == "3: \"1,200\" isn't a distance such as 12 or 12.345"
+}
+
 test "each turn swaps sides, and names the road that's now being entered" {
   text = """
     [km 0] [start on Lenin Street]

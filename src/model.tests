@@ -7,6 +7,12 @@ type Surface = same | tarmac | gravel
 type Slope = same | flat | rising | falling  // as it's ridden eastward
 type Verge = northern | southern
 
+// A named village, or a point anywhere on the road, which needn't be near a spot.
+type Landmark = village(u8) | point(u8) | western_end | eastern_end
+
+// An eastbound rider names the first landmark first, though it may lie to the east of the second.
+type Span = (Landmark, Landmark)?
+
 // A place, and the ground to the east of it.
 data Spot {
   half_kms: Step,
@@ -16,6 +22,7 @@ data Spot {
   surface: Surface,
   slope: Slope,
   has_remark: Bool,
+  span: Span,  // mentioned in all the free text that belongs to this spot
 }
 
 // A piece of road between two spots. A stretch is known by the spot at its western end.
@@ -49,17 +56,45 @@ fn km(half_kms: Int) -> Text {
   "{half_kms / 2}" + if half_kms % 2 == 1 { ".5" } else { "" }
 }
 
+// The odometer is what it shows at the rider's start. It and the length are in half kilometres.
+data Rider { is_eastbound: Bool, odometer: Int, length: Int }
+
+fn Rider.name_for(self, landmark: Landmark) -> Text {
+  from_west = match landmark {
+    :village(id) => return "village {id}"
+    :point(n) => Int(n) % (@length + 1)
+    :western_end => 0
+    :eastern_end => @length
+  }
+
+  "km {km(@odometer + if @is_eastbound { from_west } else { @length - from_west })}"
+}
+
+fn Rider.mention(self, span: Span) -> Text {
+  (one, other) = span else return ""
+  (from, to) = if @is_eastbound { (one, other) } else { (other, one) }
+  " [from {@name_for(from)} to {@name_for(to)}]"
+}
+
 // The marks for the stretches that cover `here` and not `there`.
-fn stretch_marks(here: Ground?, there: Ground?, is_entered: Bool, is_eastbound: Bool) -> Text {
+fn stretch_marks(
+  spots: [Spot],
+  here: Ground?,
+  there: Ground?,
+  is_entered: Bool,
+  rider: Rider,
+) -> Text {
   ground = here else return ""
   var said = ""
   if ground.gravel is some(id) and there?.gravel != id {
-    said.add(if is_entered { " [gravel begins: ruts {id}]" } else { " [gravel ends]" })
+    warning = "ruts {id}{rider.mention(spots[id].span)}"
+    said.add(if is_entered { " [gravel begins: {warning}]" } else { " [gravel ends]" })
   }
 
   if ground.hill is some((id, slope)) and there?.hill != ground.hill {
-    kind = if (slope is :rising) == is_eastbound { "climb" } else { "descent" }
-    said.add(if is_entered { " [{kind} begins: hill {id}]" } else { " [{kind} ends]" })
+    kind = if (slope is :rising) == rider.is_eastbound { "climb" } else { "descent" }
+    warning = "hill {id}{rider.mention(spots[id].span)}"
+    said.add(if is_entered { " [{kind} begins: {warning}]" } else { " [{kind} ends]" })
   }
 
   said
@@ -85,15 +120,18 @@ fn summary(stops: [(Int, Str)]) -> Text {
   said
 }
 
-fn ridden(spots: [Spot], is_eastbound: Bool) -> Text {
+fn ridden(spots: [Spot], is_eastbound: Bool, odometer: Int) -> Text {
   all = grounds(spots)
-  var said = "", covered = 0, stops = List<(Int, Str)>()
+  length = spots[..spots.size - 1].sum(spot => Int(spot.half_kms))
+  rider = Rider { is_eastbound, odometer, length }
+  var said = "Title{rider.mention(spots[0].span)}\n\n", covered = 0, stops = List<(Int, Str)>()
   for step in 0..spots.size {
     i = if is_eastbound { step } else { spots.size - 1 - step }
     spot = spots[i]
     (west, east) = (all.get(i - 1), all.get(i))
     ahead = if is_eastbound { east } else { west }
-    said.add("[km {km(covered)}] Spot {i}.")
+    span = rider.mention(spot.span)
+    said.add("[km {km(odometer + covered)}] Spot {i}{span}.")
     if ahead is none {
       said.add(" [finish]")
     } else if step == 0 {
@@ -104,31 +142,36 @@ fn ridden(spots: [Spot], is_eastbound: Bool) -> Text {
     }
 
     if spot.water is some(verge) {
-      said.add(" [water on the {hand(verge, is_eastbound)}: well {i}]")
+      said.add(" [water on the {hand(verge, is_eastbound)}: well {i}{span}]")
       stops.push((covered, "water"))
     } else if step == 0 or ahead is none {
       stops.push((covered, if step == 0 { "the start" } else { "the finish" }))
     }
 
-    said.add(stretch_marks(west, east, not is_eastbound, is_eastbound))
-    said.add(stretch_marks(east, west, is_eastbound, is_eastbound))
+    said.add(stretch_marks(spots, west, east, not is_eastbound, rider))
+    said.add(stretch_marks(spots, east, west, is_eastbound, rider))
     said.add("\n\n")
     if ahead is none { break }
 
     leg = if is_eastbound { i } else { i - 1 }
     if spots[leg].has_remark {
-      said.add("Lake {leg}, [{hand(:northern, is_eastbound)}].\n\n")
+      said.add("Lake {leg}, [{hand(:northern, is_eastbound)}]{rider.mention(spots[leg].span)}.\n\n")
     }
 
     covered += spots[leg].half_kms
   }
 
-  said + summary(stops)
+  said + "Good luck{rider.mention(spots[spots.size - 1].span)}\n\n" + summary(stops)
 }
 
-test "each rider's notes reverse into the other's" (west: Spot, between: List<Spot>, east: Spot) {
+test "each rider's notes reverse into the other's" (
+  west: Spot,
+  between: List<Spot>,
+  east: Spot,
+  odometer: u8,
+) {
   spots = [west] + between + [east]
-  (eastbound, westbound) = (ridden(spots, true), ridden(spots, false))
-  expect notes.reversed(eastbound, 3) == westbound
-  expect notes.reversed(westbound, 3) == eastbound
+  start = each(0, Int(odometer))
+  expect notes.reversed(ridden(spots, true, start), 3) == ridden(spots, false, 0)
+  expect notes.reversed(ridden(spots, false, start), 3) == ridden(spots, true, 0)
 }

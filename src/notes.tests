@@ -103,6 +103,35 @@ test "a journey's distance that's off the route, or isn't a number, is refused" 
   ) == "3: \"1,200\" isn't a distance such as 12 or 12.345"
 }
 
+test "wherever a journey stands, only distances from the start to the finish are accepted" {
+  // Each * is somewhere for a journey, and each paragraph has two lines.
+  slots = """
+    Title
+    *
+    [km 10] [start]
+    * [water: *]
+
+    Lake
+    *
+    [km 12]
+    * [gravel begins: *]
+    [+8 km] [finish]
+    * [gravel ends] [water on the left: *]
+
+    Good luck
+    *
+    """.split_text("*")
+    .list()
+  slot = each(0..slots.size - 1)
+  line = [1, 3, 3, 6, 8, 8, 10, 10, 13][slot]
+  (km, is_on_route) =
+    each(("0", false), ("9.999", false), ("10", true), ("20", true), ("20.001", false))
+  journey = each("[from km {km} to Osh]", "[from km 15 to km {km}]")
+  text = slots[..slot + 1].join("*") + journey + slots[slot + 1..].join("*")
+  refusal = "{line}: km {km} isn't on the route, which runs from km 10 to km 20"
+  expect mistake_in(text) == if is_on_route { "none" } else { refusal }
+}
+
 test "each turn swaps sides, and names the road that's now being entered" {
   text = """
     [km 0] [start on Lenin Street]

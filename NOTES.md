@@ -12,7 +12,8 @@ SPEC.md is a brief, so these were decided here.
 
 ## Rules that must always hold
 1. The route is just as long in both directions, and every place is as far from my start as it was
-   from the writer's finish.
+   from the writer's finish. Every marked distance, including one in a from-to mark, names the same
+   spot on the road as it did.
 2. Every marked water stop is still there, at the same spot.
 3. Left and right swap, and each turn names the road that I'm about to enter.
 4. A stretch covers the same ground, its warning comes where I enter it, and a climb becomes a
@@ -41,4 +42,5 @@ SPEC.md is a brief, so these were decided here.
   doubled.
 - A `%%` line ends a paragraph, as a blank one does.
 - Only the first mistake is reported. One that concerns the route, and not a mark's spelling, gives
-  the line where its paragraph begins.
+  the line where its paragraph begins. A from-to distance is held against the start and the finish
+  last, once the rest of the route is sound.

@@ -46,7 +46,12 @@ places, or at the top or the bottom.
 | `[water]`, `[water on the left]`, `[water: REMARK]` | A water stop. It can have both a side and a remark |
 | `[climb begins]`, `[climb begins: WARNING]`, `[climb ends]` | A stretch. The same goes for `descent`, `gravel` or another single word, such as `tunnel`. Different kinds can overlap |
 | `[left]`, `[right]`, `[from A to B]` | These swap wherever they stand, even inside a warning |
+| `[from km 30 to km 42]`, `[from the ford to km 42]` | An end that's just `km` and one more word is a distance, and is recalculated |
 | `[[`, `]]` | Plain brackets, outside a mark |
+
+A distance in a from-to mark is counted as the places are, and has to lie on the route, which
+includes the start and the finish. It doesn't make its paragraph a place, and needn't be near it or
+in order.
 
 Lines that begin with `%%` are the command's own, and are dropped when it reads them. So its output
 can be reversed again for the next rider.
@@ -59,22 +64,23 @@ option or unreadable input, and 3 if the output couldn't be written.
 **Proved,** for every route once it has been read (src/route.stet, src/promises.stet and
 src/gaps.stet):
 - The length is the same in both directions, and a place's two distances add up to it.
-- In a place's paragraph, every water stop remains, the writer's words are unchanged, and marked
-  sides swap.
+- Every water stop remains.
+- In every paragraph, warning and water remark, the writer's words are unchanged, and marked sides
+  swap. So do the ends of a from-to mark, and a distance there names the same spot as it did.
 - Each turn changes side, and names the road by which the writer arrived.
 - A stretch begins, with its warning, where it used to end, and ends where it used to begin. Climbs
   and descents swap.
 - Each gap in the list is a real one, the longest comes first, and none that's left out is longer
   than one that's in it.
 
-**Checked on every run:** the places are in order, no junction is at an end of the route, and each
-stretch's marks are at its ends.
+**Checked on every run:** the places are in order, every distance lies on the route, no junction is
+at an end of it, and each stretch's marks are at its ends.
 
-**Only tested:** reading the text into a route, which includes finding each road and pairing a
-stretch's marks; putting the paragraphs and the summary into text; the start and finish marks;
-remarks outside a place's paragraph; and flagging direction words. The main test has two simulated
-riders describe a random landscape from opposite ends, and each one's notes must reverse into the
-other's.
+**Only tested:** reading the text into a route, which includes finding each road, pairing a
+stretch's marks and telling a distance from a name in a from-to mark; putting the paragraphs in
+order, and them and the summary into text; the start and finish marks; and flagging direction words.
+The main test has two simulated riders describe a random landscape from opposite ends, and each
+one's notes must reverse into the other's.
 
 Flags come from a list of English words (src/directions.stet), so they can't catch everything that
 depends on the direction, such as "the road to Osh".

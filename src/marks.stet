@@ -22,11 +22,14 @@ pub type Turn = straight | bend(Bend, Side)
 // A road's name, or none if the notes don't give it.
 pub type Road = Text?
 
+// One end of a journey. A distance here is counted as a place's is, but doesn't make a place.
+pub type End = named(Text) | at(Km)
+
 // Words, or a mark that needs no place on the route and so can stand anywhere.
 pub type Phrase =
   | words(Text)
   | side(Side)
-  | journey(Text, Text)  // from one to the other
+  | journey(End, End)  // from one to the other
 
 // Free text: a paragraph with no distance in it, or what follows the colon in a mark.
 pub type Remark = List<Phrase>
@@ -61,11 +64,19 @@ fn read_km(number: Str, line: Int) -> Km {
   fail Mistake { line, message: "\"{number}\" isn't a distance such as 12 or 12.345" }
 }
 
+fn read_end(words: [Str], line: Int) -> End {
+  if words is [unit, number] and unit.equals_no_case_ascii("km") {
+    return :at(read_km(number, line))
+  }
+
+  :named(words.join(" "))
+}
+
 // Reads the words after "from". With a second "to", there'd be no telling where a name ends.
 fn read_journey(words: [Str], line: Int) -> Phrase {
   ends = words.split_where(word => word.equals_no_case_ascii("to"))
   if ends is [origin, goal] and not origin.is_empty() and not goal.is_empty() {
-    return :journey(origin.join(" "), goal.join(" "))
+    return :journey(read_end(origin, line), read_end(goal, line))
   }
 
   fail Mistake { line, message: "write [from PLACE to PLACE], with just one \"to\"" }
@@ -141,11 +152,18 @@ fn after_colon(remark: Remark) -> Text {
   if remark.is_empty() { "" } else { ":" + remark.map(phrase => phrase.written()).join("") }
 }
 
+fn End.written(self) -> Text {
+  match self {
+    :named(name) => name
+    :at(km) => "km {km_text(km)}"
+  }
+}
+
 fn Phrase.written(self) -> Text {
   match self {
     :words(text) => text
     :side(side) => "[{side.name}]"
-    :journey(origin, goal) => "[from {origin} to {goal}]"
+    :journey(origin, goal) => "[from {origin.written()} to {goal.written()}]"
   }
 }
 
@@ -171,6 +189,19 @@ pub fn Part.written(self) -> Text {
     :water(none, remark) => "[water{after_colon(remark)}]"
     :water(some(side), remark) => "[water on the {side.name}{after_colon(remark)}]"
   }
+}
+
+// The ends of every journey in a part, in the order that they're written.
+pub fn Part.journey_ends(self) -> List<End> {
+  match self {
+    :phrase(phrase) => phrase.journey_ends()
+    :begins(_, remark) | :water(_, remark) => remark.flat_map(phrase => phrase.journey_ends())
+    :at(_) | :further(_) | :start(_) | :junction(_, _) | :finish | :ends(_) => []
+  }
+}
+
+fn Phrase.journey_ends(self) -> List<End> {
+  if self is :journey(origin, goal) { [origin, goal] } else { [] }
 }
 
 // The writer's own words in a part, which are never rewritten.

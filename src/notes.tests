@@ -280,7 +280,7 @@ const every_mark = """
   [from A to B] [[é]]
   [km 2] [start on a] [climb begins: steep [left]]
 
-  Lake [right], north.
+  Lake [right], north, [from km 2.5 to the ford].
   [+1.5 km] [bear left onto b] [gravel begins] [water on the left: tap]
   [km 4] [go straight] [climb ends]
   %% Added

@@ -34,7 +34,8 @@ test "a broken mark is refused, with its line" {
 
 test "a distance is never rounded or guessed at" {
   number = each("-1", "+1", "1,200", "1.2345", "ten", "9223372036854776")
-  expect mistake_in("[km {number}]") == "1: \"{number}\" isn't a distance such as 12 or 12.345"
+  mark = each("[km {number}]", "[from km {number} to a]", "[water: [from a to km {number}]]")
+  expect mistake_in(mark) == "1: \"{number}\" isn't a distance such as 12 or 12.345"
   expect mistake_in("[+ km]") == "1: \"\" isn't a distance such as 12 or 12.345"
 }
 
@@ -42,6 +43,13 @@ test "a journey has exactly two ends" {
   expect rewritten("[From Sary  Tash TO Osh]") == ["[from Sary Tash to Osh]"]
   expect mistake_in(each("[from Osh]", "[from to Osh]", "[from a to]", "[from a to b to c]"))
     == "1: write [from PLACE to PLACE], with just one \"to\""
+}
+
+test "an end is a distance only if it's km and one more word" {
+  expect read("[from kM\n012.50 to km 3 post]")[0].parts
+    == [:phrase(:journey(:at(12.5), :named("km 3 post")))]
+  name = each("km", "30", "30 km", "+3 km", "km30", "mile 3")
+  expect read("[from {name} to km 0]")[0].parts == [:phrase(:journey(:named(name), :at(0)))]
 }
 
 test "half a turn isn't a mark" {

@@ -1,5 +1,5 @@
 // A route, and what it is to ride it the other way.
-import ./marks { Kind, Km, Phrase, Remark, Road, Side, Turn }
+import ./marks { End, Kind, Km, Phrase, Remark, Road, Side, Turn }
 
 // What a place's paragraph holds, in the order that it was written.
 pub type Item =
@@ -37,11 +37,16 @@ pub data Route {
     and every i in 0..places.size {
       places[i].items.all(item => item.fits(i, legs.size, stretches))
     }
+    and preface.all(remark => extent_of(places).has_remark(remark))
+    and places.all(place => extent_of(places).has_place(place))
+    and legs.all(leg => leg.remarks.all(remark => extent_of(places).has_remark(remark)))
+    and stretches.all(stretch => extent_of(places).has_remark(stretch.warning))
+    and postscript.all(remark => extent_of(places).has_remark(remark))
 
 fn is_in_order(places: [Place]) -> Bool {
   places.size > 0
     and (every i in 1..places.size { places[i - 1].km <= places[i].km })
-    and places.all(place => places[0].km <= place.km <= places[places.size - 1].km)
+    and places[0].km <= places[places.size - 1].km
 }
 
 // Whether this item makes sense at the place that has this index.
@@ -55,6 +60,47 @@ fn Item.fits(self, place: Int, finish: Int, stretches: [Stretch]) -> Bool {
   }
 }
 
+// The distances at a route's two ends. Every distance that it mentions lies between them.
+data Extent { start: Km, finish: Km } where start <= finish
+
+fn extent_of(places: [Place]) -> Extent {
+  require places.size > 0 and places[0].km <= places[places.size - 1].km
+
+  Extent { start: places[0].km, finish: places[places.size - 1].km }
+}
+
+spec fn Extent.reversed(self) -> Extent { Extent { start: 0, finish: @finish - @start } }
+
+fn Extent.has(self, km: Km) -> Bool { @start <= km <= @finish }
+
+fn Extent.has_end(self, end: End) -> Bool {
+  match end {
+    :named(_) => true
+    :at(km) => @has(km)
+  }
+}
+
+fn Extent.has_phrase(self, phrase: Phrase) -> Bool {
+  match phrase {
+    :words(_) | :side(_) => true
+    :journey(origin, goal) => @has_end(origin) and @has_end(goal)
+  }
+}
+
+fn Extent.has_remark(self, remark: Remark) -> Bool { remark.all(phrase => @has_phrase(phrase)) }
+
+fn Extent.has_item(self, item: Item) -> Bool {
+  match item {
+    :phrase(phrase) => @has_phrase(phrase)
+    :water(_, remark) => @has_remark(remark)
+    :distance | :terminus | :junction(_) | :boundary(_) => true
+  }
+}
+
+fn Extent.has_place(self, place: Place) -> Bool {
+  @has(place.km) and place.items.all(item => @has_item(item))
+}
+
 // The index of the finish among the places.
 pub fn Route.last(self) -> Size { @legs.size }
 
@@ -64,15 +110,33 @@ pub fn Route.finish_km(self) -> Km { @places[@last()].km }
 
 pub fn Route.length(self) -> Km { @finish_km() - @start_km() }
 
-fn reversed_phrase(phrase: Phrase) -> Phrase {
-  match phrase {
-    :words(text) => :words(text)
-    :side(side) => :side(side.opposite)
-    :journey(origin, goal) => :journey(goal, origin)
+fn reversed_km(km: Km, extent: Extent) -> Km {
+  require extent.has(km)
+
+  extent.finish - km
+}
+
+fn reversed_end(end: End, extent: Extent) -> End {
+  match end {
+    :named(name) => :named(name)
+    :at(km) => :at(reversed_km(km, extent))
   }
 }
 
-fn reversed_remark(remark: Remark) -> Remark { remark.map(reversed_phrase) }
+fn reversed_phrase(phrase: Phrase, extent: Extent) -> Phrase {
+  match phrase {
+    :words(text) => :words(text)
+    :side(side) => :side(side.opposite)
+    :journey(origin, goal) => :journey(reversed_end(goal, extent), reversed_end(origin, extent))
+  }
+}
+
+fn reversed_remark(remark: Remark, extent: Extent) -> Remark {
+  require extent.has_remark(remark)
+  claim extent.reversed().has_remark(result)
+
+  remark.map(phrase => reversed_phrase(phrase, extent))
+}
 
 fn reversed_turn(turn: Turn) -> Turn {
   match turn {
@@ -81,24 +145,33 @@ fn reversed_turn(turn: Turn) -> Turn {
   }
 }
 
-fn Item.reversed(self) -> Item {
+fn Item.reversed(self, extent: Extent) -> Item {
+  require extent.has_item(self)
+  claim extent.reversed().has_item(result)
+
   match self {
-    :phrase(phrase) => :phrase(reversed_phrase(phrase))
+    :phrase(phrase) => :phrase(reversed_phrase(phrase, extent))
     :distance => :distance
     :terminus => :terminus
     :junction(turn) => :junction(reversed_turn(turn))
     :boundary(stretch) => :boundary(stretch)
-    :water(side, remark) => :water(side?.opposite, reversed_remark(remark))
+    :water(side, remark) => :water(side?.opposite, reversed_remark(remark, extent))
   }
 }
 
-fn Place.reversed(self, finish_km: Km) -> Place {
-  require @km <= finish_km
+fn Place.reversed(self, extent: Extent) -> Place {
+  require extent.has_place(self)
+  claim extent.reversed().has_place(result)
 
-  Place { km: finish_km - @km, items: @items.map(item => item.reversed()) }
+  Place { km: reversed_km(@km, extent), items: @items.map(item => item.reversed(extent)) }
 }
 
-fn Leg.reversed(self) -> Leg { Leg { road: @road, remarks: @remarks.map(reversed_remark) } }
+fn Leg.reversed(self, extent: Extent) -> Leg {
+  require @remarks.all(remark => extent.has_remark(remark))
+  claim result.remarks.all(remark => extent.reversed().has_remark(remark))
+
+  Leg { road: @road, remarks: @remarks.map(remark => reversed_remark(remark, extent)) }
+}
 
 fn reversed_kind(kind: Kind) -> Kind {
   match kind {
@@ -108,14 +181,15 @@ fn reversed_kind(kind: Kind) -> Kind {
   }
 }
 
-fn Stretch.reversed(self, finish: Size) -> Stretch {
+fn Stretch.reversed(self, finish: Size, extent: Extent) -> Stretch {
   require @last <= finish
+  require extent.has_remark(@warning)
 
   Stretch {
     kind: reversed_kind(@kind),
     first: finish - @last,
     last: finish - @first,
-    warning: reversed_remark(@warning),
+    warning: reversed_remark(@warning, extent),
   }
 }
 
@@ -125,11 +199,12 @@ pub fn Route.reversed(self) -> Route {
   claim result.places.size == @places.size
   claim every i, place in @places { result.places[@last() - i].km == @finish_km() - place.km }
 
+  extent = extent_of(@places)
   Route {
-    preface: @preface.map(reversed_remark),
-    places: @places.reversed().map(place => place.reversed(@finish_km())),
-    legs: @legs.reversed().map(leg => leg.reversed()),
-    stretches: @stretches.map(stretch => stretch.reversed(@last())),
-    postscript: @postscript.map(reversed_remark),
+    preface: @preface.map(remark => reversed_remark(remark, extent)),
+    places: @places.reversed().map(place => place.reversed(extent)),
+    legs: @legs.reversed().map(leg => leg.reversed(extent)),
+    stretches: @stretches.map(stretch => stretch.reversed(@last(), extent)),
+    postscript: @postscript.map(remark => reversed_remark(remark, extent)),
   }
 }

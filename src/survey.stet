@@ -170,6 +170,21 @@ fn remark_in(paragraph: Paragraph) -> Remark {
   remark
 }
 
+// A journey may name any part of the route, so this has to wait until the finish is known.
+fn check_journeys(paragraph: Paragraph, start_km: Km, finish_km: Km) {
+  for part in paragraph.parts {
+    for end in part.journey_ends() {
+      if end is :at(km) and not (start_km <= km <= finish_km) {
+        extent = "from km {km_text(start_km)} to km {km_text(finish_km)}"
+        fail Mistake {
+          line: paragraph.line,
+          message: "km {km_text(km)} isn't on the route, which runs {extent}",
+        }
+      }
+    }
+  }
+}
+
 pub fn route_in(paragraphs: [Paragraph]) -> Route {
   var survey = Survey {}
   for paragraph in paragraphs {
@@ -191,11 +206,16 @@ pub fn route_in(paragraphs: [Paragraph]) -> Route {
     fail Mistake { line: survey.latest_line, message: "the last place needs [finish]" }
   }
 
+  stretches = survey.stretches.map(begun => begun.ended())
+  for paragraph in paragraphs {
+    check_journeys(paragraph, survey.places[0].km, survey.reached)
+  }
+
   Route {
     preface: survey.preface,
     places: survey.places,
     legs: survey.legs,
-    stretches: survey.stretches.map(begun => begun.ended()),
+    stretches,
     postscript: survey.remarks,
   }
 }

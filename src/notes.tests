@@ -318,3 +318,12 @@ test "damaged notes are refused, or give notes that reverse back and forth uncha
 }
 
 test "the undamaged notes are accepted" { expect mistake_in(every_mark) == "none" }
+
+test "a byte order mark among the writer's words isn't lost by coming first in the output" {
+  text = each(
+    "\n\u{feff}Title\n[km 0] [start]\n[km 1] [finish]",
+    "[km 0] [start]\n\n\u{feff}[km 1] [finish]",
+  )
+  once = reversed(text, 3)
+  expect reversed(reversed(once, 3), 3) == once
+}

@@ -24,5 +24,5 @@ pub fn reversed(text: Str, gap_count: GapCount) -> Text {
   route = survey.route_in(prose.read(text)).reversed()
   var paragraphs = narrate.paragraphs(route).map(parts => flagged(parts))
   paragraphs.push(summary.lines(route, gap_count).map(line => prose.added_line(line)).join("\n"))
-  paragraphs.join("\n\n") + "\n"
+  prose.file_text(paragraphs)
 }

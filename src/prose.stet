@@ -7,6 +7,7 @@ pub data Paragraph { line: Int, parts: List<Part> }
 
 const brackets = ascii_set("[]")
 const label_ends = ascii_set("[]:")
+const byte_order_mark = "\u{feff}"
 
 // This begins each line that the program adds. Such a line is only true of one direction, so it's
 // read as a blank one.
@@ -129,3 +130,9 @@ pub fn read(text: Str) -> List<Paragraph> {
 }
 
 pub fn written(parts: [Part]) -> Text { parts.map(part => part.written()).join("") }
+
+// Reading drops a byte order mark from the very start, so one that's among the words needs another.
+pub fn file_text(paragraphs: [Text]) -> Text {
+  text = paragraphs.join("\n\n") + "\n"
+  if text.starts_with(byte_order_mark) { byte_order_mark + text } else { text }
+}

@@ -270,6 +270,20 @@ test "unmarked direction words are left as written, and flagged below their para
   ]
 }
 
+test "the writer's own words in a journey are kept, and flagged in the order that they're printed" {
+  text = """
+    [km 0] [start]
+    [km 5] Mud [from the shop on the left to the 30 km post].
+    [km 40] [finish] Notes [from Osh to Mady].
+    """
+  expect told(text) == [
+    "[km 0] [start] Notes [from Mady to Osh].",
+    "[km 35] Mud [from the 30 km post to the shop on the left].\n"
+      + "%% Check, not reversed: \"km\", \"left\"",
+    "[km 40] [finish]",
+  ]
+}
+
 test "a stretch whose name would be wrong in the other direction is refused" {
   name = each("uphill", "ascent", "headwind", "steep-climb")
   expect mistake_in("[{name} begins]")

@@ -295,7 +295,7 @@ const every_mark = """
   [km 2] [start on a] [climb begins: steep [left]]
 
   Lake [right], north, [from km 2.5 to the ford].
-  [+1.5 km] [bear left onto b] [gravel begins] [water on the left: tap]
+  [+1.5 km] [bear left onto b] [gravel begins: [from c to d]] [water on the left: tap [from e to km 9]]
   [km 4] [go straight] [climb ends]
   %% Added
   [km 9] [finish] [gravel ends] [water]
@@ -340,4 +340,31 @@ test "a byte order mark among the writer's words isn't lost by coming first in t
   )
   once = reversed(text, 3)
   expect reversed(reversed(once, 3), 3) == once
+}
+
+// The sample has none of these, and no mark uses them.
+const planted: List<Text> = ["Uphill", "miles"]
+
+// In the order that they first appear.
+fn planted_in(text: Str) -> List<Text> {
+  planted.filter(word => text.contains(word)).sorted_by(word => text.find_bytes(word) else 0)
+}
+
+// This knows nothing of where free text can stand, so it covers any mark that's in the sample.
+test "direction words planted anywhere are refused, or flagged in the order that they're printed" {
+  joint = each(" ", "-")
+  second = each(planted[0], planted[1])
+  word_ends =
+    List.filled_by(every_mark.size, at => at).filter(at => every_mark[at] is ' ' | ']' | ':' | '\n')
+  for index, one in word_ends {
+    for other in word_ends[index..] {
+      text = "{every_mark[..one]}{joint}{planted[0]}{every_mark[one..other]}"
+        + "{joint}{second}{every_mark[other..]}"
+      paragraphs = told(text) catch _ { continue }
+      for paragraph in paragraphs {
+        (printed, flag) = paragraph.cut_text("\n%% Check, not reversed: ")
+        expect planted_in(flag else "") == planted_in(printed)
+      }
+    }
+  }
 }

@@ -20,7 +20,7 @@ SPEC.md is a brief, so these were decided here.
    descent.
 5. No gap between water stops is longer than the list says.
 6. The writer's own words are never lost or changed, they stay with their place or stretch, and the
-   direction words among them are flagged.
+   direction words and units among them are flagged, wherever they stand.
 7. If a mark can't be understood, I'm told where, and I get no notes rather than wrong ones.
 
 ## Other rules that a user would notice
@@ -36,7 +36,9 @@ SPEC.md is a brief, so these were decided here.
 - Several water marks at one place count as one stop.
 - Three gaps are listed by default. Equal ones are in riding order, and one of 0 km is left out.
 - Several remarks between the same two places keep their order.
-- A unit such as "km" outside a mark is flagged, since its number wasn't recalculated.
+- A unit such as "km" is flagged unless it's part of a marked distance, since its number wasn't
+  recalculated. A bare number isn't, so the 42 in `[from km 30 to 42]` is kept with no flag.
+- A paragraph's flag lists each spelling of a word once, in the order that they're printed.
 - Marks are read in either case, and their keywords are written in lower case. Paragraphs are
   separated by one blank line, lines end in LF and lose trailing spaces, and doubled brackets stay
   doubled.

@@ -217,6 +217,14 @@ pub fn Part.free_text(self) -> Text {
 fn Phrase.free_text(self) -> Text {
   match self {
     :words(text) => text
-    :side(_) | :journey(_, _) => ""
+    :side(_) => ""
+    :journey(origin, goal) => "{origin.free_text()} {goal.free_text()}"
+  }
+}
+
+fn End.free_text(self) -> Text {
+  match self {
+    :named(name) => name
+    :at(_) => ""
   }
 }

@@ -6,7 +6,7 @@ awk 'BEGIN {
   print "[km 0] [start on road 0]\n"
   for (i = 1; i <= 50000; i++) {
     printf "[km %d] Go north. [turn left onto road %d] [water: a well] [gravel begins: ruts]\n\n", 3 * i, i
-    printf "[km %d.5] [gravel ends]\n\n", 3 * i
+    printf "[km %d.5] [gravel ends] Dogs [from the ford to km %d].\n\n", 3 * i, i
   }
   print "[km 150010] [finish]\n"
 }' > there
@@ -14,6 +14,7 @@ awk 'BEGIN {
 "$PROGRAM" there > back
 grep -qxF '%% Reversed route: 150010 km, 50,000 water stops.' back
 grep -qxF '%%   10 km, from the start at km 0 to water at km 10' back
+grep -qxF '[km 150006.5] [gravel begins: ruts] Dogs [from km 150009 to the ford].' back
 [ "$(grep -cxF '%% Check, not reversed: "north"' back)" = 50000 ]
 
 "$PROGRAM" < back | grep -v '^%%' | cmp - there

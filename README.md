@@ -64,7 +64,7 @@ option or unreadable input, and 3 if the output couldn't be written.
 
 **Proved,** for every route once it has been read (src/route.stet, src/promises.stet and
 src/gaps.stet):
-- The length is the same in both directions, and a place's two distances add up to it.
+- The length is the same in both directions, and a place's distances from the two starts add up to it.
 - Every water stop remains.
 - In every paragraph, warning and water remark, the writer's words are unchanged, and marked sides
   swap. So do the ends of a from-to mark, and a distance there names the same spot as it did.

@@ -2,10 +2,19 @@
 // reverse into the other's. The riders share no code with the program.
 import ./notes
 
+// Distances are counted in posts, so that gaps often tie and still need all three decimals.
+const metres_per_post = 625
+
 type Step = Int where 0 <= it <= 4
+type RemarkCount = Int where 0 <= it <= 3
+type ListedGaps = Int where 1 <= it <= 12
 type Surface = same | tarmac | gravel
 type Slope = same | flat | rising | falling  // as it's ridden eastward
 type Verge = northern | southern
+type Angle = gentle | square | hairpin
+type Fork = crossing | corner(Angle, Verge)  // the verge that an eastbound rider turns to
+
+data Well { verge: Verge?, is_described: Bool }
 
 // A named village, or a point anywhere on the road, which needn't be near a spot.
 type Landmark = village(u8) | point(u8) | western_end | eastern_end
@@ -15,13 +24,16 @@ type Span = (Landmark, Landmark)?
 
 // A place, and the ground to the east of it.
 data Spot {
-  half_kms: Step,
-  bends_to: Verge?,  // the side that an eastbound rider turns to
+  posts: Step,
+  is_counted_on: Bool,  // a writer gives its distance from the spot before
+  fork: Fork?,
   is_road_named: Bool,
-  water: Verge?,
+  well: Well?,
+  second_well: Well?,
   surface: Surface,
   slope: Slope,
-  has_remark: Bool,
+  has_warnings: Bool,  // for the stretches that have their western end here
+  remarks: RemarkCount,
   span: Span,  // mentioned in all the free text that belongs to this spot
 }
 
@@ -31,7 +43,7 @@ data Ground { road: Text?, gravel: Int?, hill: (Int, Slope)? }
 fn grounds(spots: [Spot]) -> List<Ground> {
   var all = List<Ground>(), ground = Ground { road: none, gravel: none, hill: none }
   for i, spot in spots[..spots.size - 1] {
-    if i == 0 or spot.bends_to is not none {
+    if i == 0 or spot.fork is not none {
       ground.road = if spot.is_road_named { "road {i}" } else { none }
     }
 
@@ -52,11 +64,14 @@ fn hand(verge: Verge, is_eastbound: Bool) -> Str {
   if (verge is :northern) == is_eastbound { "left" } else { "right" }
 }
 
-fn km(half_kms: Int) -> Text {
-  "{half_kms / 2}" + if half_kms % 2 == 1 { ".5" } else { "" }
+fn km(posts: Int) -> Text {
+  metres = posts * metres_per_post
+  var said = "{metres / 1000}.{(metres % 1000).zero_pad(3)}"
+  while said.ends_with("0") { _ = said.pop() }
+  said.trim_suffix(".")
 }
 
-// The odometer is what it shows at the rider's start. It and the length are in half kilometres.
+// The odometer is what it shows at the rider's start. It and the length are in posts.
 data Rider { is_eastbound: Bool, odometer: Int, length: Int }
 
 fn Rider.name_for(self, landmark: Landmark) -> Text {
@@ -76,6 +91,30 @@ fn Rider.mention(self, span: Span) -> Text {
   " [from {@name_for(from)} to {@name_for(to)}]"
 }
 
+fn Rider.turn_at(self, fork: Fork) -> Text {
+  match fork {
+    :crossing => "go straight"
+    :corner(:gentle, verge) => "bear {hand(verge, @is_eastbound)}"
+    :corner(:square, verge) => "turn {hand(verge, @is_eastbound)}"
+    :corner(:hairpin, verge) => "turn sharp {hand(verge, @is_eastbound)}"
+  }
+}
+
+fn Rider.water_mark(self, well: Well, description: Str) -> Text {
+  side = if well.verge is some(verge) { " on the {hand(verge, @is_eastbound)}" } else { "" }
+  " [water{side}{if well.is_described { ": {description}" } else { "" }}]"
+}
+
+// Both riders give a spot's remarks in the same order.
+fn Rider.remarks(self, spot: Spot, subject: Str) -> Text {
+  side = hand(:northern, @is_eastbound)
+  List.filled_by(spot.remarks, n => "{subject}.{n}, [{side}]{@mention(spot.span)}.\n\n").join("")
+}
+
+fn Rider.warning(self, spot: Spot, danger: Str) -> Text {
+  if spot.has_warnings { ": {danger}{@mention(spot.span)}" } else { "" }
+}
+
 // The marks for the stretches that cover `here` and not `there`.
 fn stretch_marks(
   spots: [Spot],
@@ -87,21 +126,21 @@ fn stretch_marks(
   ground = here else return ""
   var said = ""
   if ground.gravel is some(id) and there?.gravel != id {
-    warning = "ruts {id}{rider.mention(spots[id].span)}"
-    said.add(if is_entered { " [gravel begins: {warning}]" } else { " [gravel ends]" })
+    warning = rider.warning(spots[id], "ruts {id}")
+    said.add(if is_entered { " [gravel begins{warning}]" } else { " [gravel ends]" })
   }
 
   if ground.hill is some((id, slope)) and there?.hill != ground.hill {
     kind = if (slope is :rising) == rider.is_eastbound { "climb" } else { "descent" }
-    warning = "hill {id}{rider.mention(spots[id].span)}"
-    said.add(if is_entered { " [{kind} begins: {warning}]" } else { " [{kind} ends]" })
+    warning = rider.warning(spots[id], "hill {id}")
+    said.add(if is_entered { " [{kind} begins{warning}]" } else { " [{kind} ends]" })
   }
 
   said
 }
 
 // Each stop is its distance and what's there.
-fn summary(stops: [(Int, Str)]) -> Text {
+fn summary(stops: [(Int, Str)], gap_count: Int) -> Text {
   length = stops[stops.size - 1].0
   waters = stops.count(stop => stop.1 == "water")
   var said =
@@ -111,7 +150,7 @@ fn summary(stops: [(Int, Str)]) -> Text {
   for size in reverse 1..=length {
     for i in 1..stops.size {
       (from, to) = (stops[i - 1], stops[i])
-      if to.0 - from.0 != size or listed == 3 { continue }
+      if to.0 - from.0 != size or listed == gap_count { continue }
       said.add("%%   {km(size)} km, from {from.1} at km {km(from.0)} to {to.1} at km {km(to.0)}\n")
       listed += 1
     }
@@ -120,29 +159,37 @@ fn summary(stops: [(Int, Str)]) -> Text {
   said
 }
 
-fn ridden(spots: [Spot], is_eastbound: Bool, odometer: Int) -> Text {
+// A writer has habits that the program doesn't copy: any odometer, and distances such as [+3 km].
+type Style = written(odometer: Int) | printed
+
+fn ridden(spots: [Spot], is_eastbound: Bool, style: Style, gap_count: Int) -> Text {
+  odometer = if style is :written(reading) { reading } else { 0 }
   all = grounds(spots)
-  length = spots[..spots.size - 1].sum(spot => Int(spot.half_kms))
+  length = spots[..spots.size - 1].sum(spot => Int(spot.posts))
   rider = Rider { is_eastbound, odometer, length }
-  var said = "Title{rider.mention(spots[0].span)}\n\n", covered = 0, stops = List<(Int, Str)>()
+  var said = rider.remarks(spots[0], "Title"), stops = List<(Int, Str)>()
+  var covered = 0, latest_leg = 0
   for step in 0..spots.size {
     i = if is_eastbound { step } else { spots.size - 1 - step }
     spot = spots[i]
     (west, east) = (all.get(i - 1), all.get(i))
     ahead = if is_eastbound { east } else { west }
     span = rider.mention(spot.span)
-    said.add("[km {km(odometer + covered)}] Spot {i}{span}.")
+    is_counted_on = style is :written(_) and spot.is_counted_on and step > 0
+    distance = if is_counted_on { "+{km(latest_leg)} km" } else { "km {km(odometer + covered)}" }
+    said.add("[{distance}] Spot {i}{span}.")
     if ahead is none {
       said.add(" [finish]")
     } else if step == 0 {
       said.add(if ahead?.road is some(road) { " [start on {road}]" } else { " [start]" })
-    } else if spot.bends_to is some(verge) {
+    } else if spot.fork is some(fork) {
       onto = if ahead?.road is some(road) { " onto {road}" } else { "" }
-      said.add(" [turn {hand(verge, is_eastbound)}{onto}]")
+      said.add(" [{rider.turn_at(fork)}{onto}]")
     }
 
-    if spot.water is some(verge) {
-      said.add(" [water on the {hand(verge, is_eastbound)}: well {i}{span}]")
+    if spot.well is some(well) {
+      said.add(rider.water_mark(well, "well {i}{span}"))
+      if spot.second_well is some(tap) { said.add(rider.water_mark(tap, "tap {i}")) }
       stops.push((covered, "water"))
     } else if step == 0 or ahead is none {
       stops.push((covered, if step == 0 { "the start" } else { "the finish" }))
@@ -154,14 +201,12 @@ fn ridden(spots: [Spot], is_eastbound: Bool, odometer: Int) -> Text {
     if ahead is none { break }
 
     leg = if is_eastbound { i } else { i - 1 }
-    if spots[leg].has_remark {
-      said.add("Lake {leg}, [{hand(:northern, is_eastbound)}]{rider.mention(spots[leg].span)}.\n\n")
-    }
-
-    covered += spots[leg].half_kms
+    said.add(rider.remarks(spots[leg], "Lake {leg}"))
+    latest_leg = spots[leg].posts
+    covered += latest_leg
   }
 
-  said + "Good luck{rider.mention(spots[spots.size - 1].span)}\n\n" + summary(stops)
+  said + rider.remarks(spots[spots.size - 1], "Good luck") + summary(stops, gap_count)
 }
 
 test "each rider's notes reverse into the other's" (
@@ -169,9 +214,12 @@ test "each rider's notes reverse into the other's" (
   between: List<Spot>,
   east: Spot,
   odometer: u8,
+  gap_count: ListedGaps,
 ) {
   spots = [west] + between + [east]
-  start = each(0, Int(odometer))
-  expect notes.reversed(ridden(spots, true, start), 3) == ridden(spots, false, 0)
-  expect notes.reversed(ridden(spots, false, start), 3) == ridden(spots, true, 0)
+  style: Style = each(:printed, :written(0), :written(odometer))
+  for is_eastbound in [true, false] {
+    expect notes.reversed(ridden(spots, is_eastbound, style, 3), gap_count)
+      == ridden(spots, not is_eastbound, :printed, gap_count)
+  }
 }

@@ -1,0 +1,196 @@
+// Rule 6, on arbitrary prose: the writer's words are kept with their place, and the direction words
+// among them are flagged. Nothing here is taken from the program, not even its list of words.
+import unicode
+import ./notes
+
+const misleading_text = """
+  left right lefthand righthand leftmost rightmost clockwise anticlockwise counterclockwise
+  up down uphill downhill upstream downstream upriver downriver rise rises rising drops dropping
+  climb climbs climbed climbing ascent ascents ascend ascends ascended ascending
+  descent descents descend descends descended descending
+  before after ahead behind beyond past next previous last first later earlier until till
+  toward towards forward forwards onward onwards backward backwards
+  headwind headwinds tailwind tailwinds
+  leftward leftwards leftbound rightward rightwards rightbound
+  upward upwards upbound downward downwards downbound
+  north northward northwards northbound northerly
+  south southward southwards southbound southerly
+  east eastward eastwards eastbound easterly
+  west westward westwards westbound westerly
+  northeast northeastward northeastwards northeastbound northeasterly
+  northwest northwestward northwestwards northwestbound northwesterly
+  southeast southeastward southeastwards southeastbound southeasterly
+  southwest southwestward southwestwards southwestbound southwesterly
+  km kms kilometre kilometres kilometer kilometers mile miles
+  """
+const misleading: List<Text> = misleading_text.words().map(word => Text(word))
+
+type Case = lower | capitalized | upper
+
+fn Case.spelling(self, word: Str) -> Text {
+  match self {
+    :lower => word
+    :capitalized => word[..1].upper_ascii() + word[1..]
+    :upper => word.upper_ascii()
+  }
+}
+
+// What follows a piece of prose. Many of these mean something to the program in other positions.
+table Joint | text: Str {
+  space     | " "
+  nothing   | ""
+  hyphen    | "-"
+  digit     | "7"
+  accent    | "é"
+  colon     | ": "
+  wide      | "\u{a0}"
+  bom       | "\u{feff}"
+  newline   | "\n"
+  indent    | " \r\n\t"
+  blank     | "\n\n"
+  percents  | "%%"
+  opening   | "["
+  closing   | "]"
+  mark      | "[km 1]"
+}
+
+type Piece = anything(Text) | character(Char) | misleading(u8, Case)
+type Prose = List<(Piece, Joint)>
+
+fn text_of(prose: Prose) -> Text {
+  var said = ""
+  for (piece, joint) in prose {
+    match piece {
+      :anything(text) => said.add(text)
+      :character(char) => said.push_char(char)
+      :misleading(n, case) => said.add(case.spelling(misleading[Int(n) % misleading.size]))
+    }
+
+    said.add(joint.text)
+  }
+
+  said
+}
+
+// A paragraph as it should be printed, given all of the writer's words that are in it.
+fn flagged(paragraph: Str, own_words: Str) -> Text {
+  var quoted = List<Text>(), word = ""
+  for char in "{own_words} ".chars {
+    if unicode.is_letter(char) {
+      word.push_char(char)
+      continue
+    }
+
+    if misleading.has(word.lower_ascii()) { quoted.push_unique("\"{word}\"") }
+    word.clear()
+  }
+
+  if quoted.is_empty() { return paragraph }
+  "{paragraph}\n%% Check, not reversed: {quoted.join(", ")}"
+}
+
+fn expect_told(text: Str, paragraphs: [Text]) {
+  (printed, _) = notes.reversed(text, 1).cut_last_text("\n\n%% Reversed route")
+  expect printed == paragraphs.join("\n\n")
+}
+
+fn is_break(line: Str) -> Bool {
+  line.char_list().all(c => c.is_space()) or line.starts_with("%%")
+}
+
+fn paragraphs_of(text: Str) -> List<Text> {
+  runs = text.split('\n').list().split_where(line => is_break(line))
+  runs.filter(run => not run.is_empty()).map(run => run.map(line => line.trim_end()).join("\n"))
+}
+
+// The prose goes on from a mark, and any further paragraphs in it are remarks.
+fn told_after(marks: Str, prose: Str) -> List<Text> {
+  var told = List<Text>()
+  for i, paragraph in paragraphs_of("*{prose}") {
+    told.push(flagged(if i == 0 { marks + paragraph[1..] } else { paragraph }, paragraph))
+  }
+
+  told
+}
+
+fn outside_marks(prose: Prose) -> Text {
+  " " + text_of(prose).replace("[", "[[").replace("]", "]]")
+}
+
+test "any prose stays with its place, or between its places, and is flagged" (
+  top: Prose,
+  start: Prose,
+  middle: Prose,
+  finish: Prose,
+) {
+  (t, a, b, c) =
+    (outside_marks(top), outside_marks(start), outside_marks(middle), outside_marks(finish))
+  at_start = told_after("[km 9] [finish]", a)
+  at_middle = told_after("[km 7]", b)
+  at_finish = told_after("[km 0] [start]", c)
+  expect_told(
+    "Title{t}\n[km 0] [start]{a}\n[km 2]{b}\n[km 9] [finish]{c}",
+    told_after("Title", t)
+      + at_finish[..1]
+      + at_middle[1..]
+      + at_middle[..1]
+      + at_start[1..]
+      + at_start[..1]
+      + at_finish[1..],
+  )
+}
+
+// A mark can't hold plain brackets or the end of a paragraph.
+fn after_colon(prose: Prose) -> Text {
+  paragraphs_of("*{text_of(prose).replace("[", "(").replace("]", ")")}*").join("\n") + "."
+}
+
+test "any warning moves with its stretch, and any water remark stays, and both are flagged" (
+  climb: Prose,
+  gravel: Prose,
+  water: Prose,
+) {
+  (steep, rough, wet) = (after_colon(climb), after_colon(gravel), after_colon(water))
+  text = "[km 0] [start] [climb begins:{steep}]\n[km 2] [gravel begins:{rough}]\n"
+    + "[km 5] [water:{wet}] [climb ends]\n[km 9] [gravel ends] [finish]"
+  expect_told(text, [
+    flagged("[km 0] [gravel begins:{rough}] [start]", rough),
+    flagged("[km 4] [water:{wet}] [descent begins:{steep}]", "{wet} {steep}"),
+    "[km 7] [gravel ends]",
+    "[km 9] [finish] [descent ends]",
+  ])
+}
+
+// A name is words with single spaces between them. It has no bracket, no colon and no "to".
+fn name_from(prose: Prose) -> Text {
+  text = text_of(prose).replace("[", "(").replace("]", ")").replace(":", ";")
+  unicode.words("the {text} one").filter(word => word.lower_ascii() != "to").join(" ")
+}
+
+test "any name of a road or a place is kept, and flagged where it's printed" (
+  first_road: Prose,
+  second_road: Prose,
+  origin: Prose,
+  goal: Prose,
+) {
+  (one, two) = (name_from(first_road), name_from(second_road))
+  (from, to) = (name_from(origin), name_from(goal))
+  text = "[km 0] [start on {one}]\n[km 2] [turn left onto {two}]\n"
+    + "[km 9] [finish] [from {from} to {to}]"
+  expect_told(text, [
+    flagged("[km 0] [start on {two}] [from {to} to {from}]", "{two} {to} {from}"),
+    flagged("[km 7] [turn right onto {one}]", one),
+    "[km 9] [finish]",
+  ])
+}
+
+test "each direction word and unit is flagged, however it's capitalized" {
+  case = each(Case.all)
+  for listed in misleading {
+    word = case.spelling(listed)
+    expect_told("[km 0] [start] ({word})\n[km 1] [finish] a{word} {word}a", [
+      "[km 0] [start] a{word} {word}a",
+      "[km 1] [finish] ({word})\n%% Check, not reversed: \"{word}\"",
+    ])
+  }
+}

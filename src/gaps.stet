@@ -7,20 +7,34 @@ pub type GapCount = Int where it >= 1
 // It runs between the places that have these indexes.
 pub data Gap { first: Size, last: Size, length: Km }
 
+// This is worded apart from `Place.has_water`, so that a slip there can't hide a gap.
+spec fn is_stop(route: Route, place: Int) -> Bool {
+  0 <= place < route.places.size and any item in route.places[place].items { item is :water(_, _) }
+}
+
 spec fn is_dry_between(route: Route, first: Int, last: Int) -> Bool {
-  0 <= first < last <= route.last()
-    and every i in first + 1..last { not route.places[i].has_water() }
+  0 <= first < last <= route.last() and every i in first + 1..last { not is_stop(route, i) }
 }
 
 spec fn is_gap_of(route: Route, gap: Gap) -> Bool {
   is_dry_between(route, gap.first, gap.last)
     and gap.length == route.places[gap.last].km - route.places[gap.first].km
-    and (gap.first == 0 or route.places[gap.first].has_water())
-    and (gap.last == route.last() or route.places[gap.last].has_water())
+    and (gap.first == 0 or is_stop(route, gap.first))
+    and (gap.last == route.last() or is_stop(route, gap.last))
 }
 
-// In the order that they're ridden.
+spec fn is_listed_before(gap: Gap, other: Gap) -> Bool {
+  gap.length > other.length or (gap.length == other.length and gap.last <= other.first)
+}
+
+spec fn are_in_riding_order(gaps: [Gap]) -> Bool {
+  every j in 0..gaps.size {
+    every i in 0..j { gaps[i].last <= gaps[j].first }
+  }
+}
+
 fn all_gaps(route: Route) -> List<Gap> {
+  claim are_in_riding_order(result)
   claim every gap in result { is_gap_of(route, gap) }
   claim every leg in 0..route.last() {
     any gap in result { gap.first <= leg < gap.last }
@@ -29,12 +43,13 @@ fn all_gaps(route: Route) -> List<Gap> {
   var found = List<Gap>(), first = 0
   for last in 1..route.places.size {
     invariant 0 <= first < last
-    invariant first == 0 or first == route.last() or route.places[first].has_water()
+    invariant first == 0 or first == route.last() or is_stop(route, first)
     invariant if last == route.places.size { first == route.last() }
-    invariant every i in first + 1..last { not route.places[i].has_water() }
+    invariant every i in first + 1..last { not is_stop(route, i) }
 
     // The gaps so far are real ones, and they cover every leg up to the latest stop.
     invariant every gap in found { is_gap_of(route, gap) }
+    invariant are_in_riding_order(found) and every gap in found { gap.last <= first }
     invariant every leg in 0..first {
       any gap in found { gap.first <= leg < gap.last }
     }
@@ -52,16 +67,14 @@ fn all_gaps(route: Route) -> List<Gap> {
 pub fn longest(route: Route, count: GapCount) -> List<Gap> {
   claim result.size <= count
   claim every gap in result { is_gap_of(route, gap) and gap.length > 0 }
-  claim every i in 1..result.size { result[i - 1].length >= result[i].length }
+  claim every j in 0..result.size {
+    every i in 0..j { is_listed_before(result[i], result[j]) }
+  }
 
-  // A leg is left out only if the list is full, and none in it is shorter than that leg's gap.
-  claim every leg in 0..route.last() {
-    any gap in all_gaps(route) {
-      is_gap_of(route, gap)
-        and gap.first <= leg < gap.last
-        and (gap.length == 0
-          or result.has(gap)
-          or (result.size == count and every listed in result { listed.length >= gap.length }))
+  // A gap is left out only if the list is full, and it would come after all that are in it.
+  claim every gap: Gap {
+    if is_gap_of(route, gap) and gap.length > 0 and not result.has(gap) {
+      result.size == count and every listed in result { is_listed_before(listed, gap) }
     }
   }
 
@@ -69,4 +82,12 @@ pub fn longest(route: Route, count: GapCount) -> List<Gap> {
   gaps.sort_by(gap => -gap.length.units)
   gaps.truncate(count)
   gaps
+}
+
+// A rider who carries enough for the first gap in the list never runs dry, wherever they set out.
+pub proof fn no_dry_run_is_longer(route: Route, count: GapCount, first: Size, last: Size) {
+  require is_dry_between(route, first, last)
+
+  claim route.places[last].km - route.places[first].km
+    <= (longest(route, count).first()?.length else 0)
 }

@@ -1,5 +1,6 @@
 // A route, and what it is to ride it the other way.
 import ./marks { End, Kind, Km, Phrase, Remark, Road, Side, Turn }
+import ./mirror
 
 // What a place's paragraph holds, in the order that it was written.
 pub type Item =
@@ -134,6 +135,7 @@ fn reversed_phrase(phrase: Phrase, extent: Extent) -> Phrase {
 fn reversed_remark(remark: Remark, extent: Extent) -> Remark {
   require extent.has_remark(remark)
   claim extent.reversed().has_remark(result)
+  claim mirror.is_mirrored(extent.finish.units, remark, result)
 
   remark.map(phrase => reversed_phrase(phrase, extent))
 }
@@ -148,6 +150,7 @@ fn reversed_turn(turn: Turn) -> Turn {
 fn Item.reversed(self, extent: Extent) -> Item {
   require extent.has_item(self)
   claim extent.reversed().has_item(result)
+  claim mirror.is_mirrored_item(extent.finish.units, self, result)
 
   match self {
     :phrase(phrase) => :phrase(reversed_phrase(phrase, extent))
@@ -162,6 +165,7 @@ fn Item.reversed(self, extent: Extent) -> Item {
 fn Place.reversed(self, extent: Extent) -> Place {
   require extent.has_place(self)
   claim extent.reversed().has_place(result)
+  claim mirror.is_mirrored_place(extent.finish.units, self, result)
 
   Place { km: reversed_km(@km, extent), items: @items.map(item => item.reversed(extent)) }
 }
@@ -198,6 +202,7 @@ pub fn Route.reversed(self) -> Route {
   claim result.start_km() == 0 and result.length() == @length()
   claim result.places.size == @places.size
   claim every i, place in @places { result.places[@last() - i].km == @finish_km() - place.km }
+  claim mirror.is_mirrored_route(self, result)
 
   extent = extent_of(@places)
   Route {

@@ -1,5 +1,6 @@
 // Tells a route as paragraphs of words and marks.
 import ./marks { Part, Remark }
+import ./outline { all_spell, is_place, places_in, remarks_in }
 import ./route { Item, Route }
 
 // What an item at this place says to a rider of this route.
@@ -25,12 +26,49 @@ pub fn part_for(route: Route, place: Size, item: Item) -> Part {
 
 fn remark_parts(remark: Remark) -> List<Part> { remark.map(phrase => Part.phrase(phrase)) }
 
+spec fn tells_place(parts: [Part], route: Route, place: Int) -> Bool {
+  0 <= place < route.places.size
+    and parts.size == route.places[place].items.size
+    and every i, item in route.places[place].items { parts[i] == part_for(route, place, item) }
+}
+
+// Every place and remark is told once, and in order.
 pub fn paragraphs(route: Route) -> List<List<Part>> {
-  var told = route.preface.map(remark_parts)
+  claim places_in(result).size == route.places.size
+  claim every i, parts in places_in(result) { tells_place(parts, route, i) }
+  claim all_spell(remarks_in(result, 0), route.preface)
+  claim every i, leg in route.legs { all_spell(remarks_in(result, i + 1), leg.remarks) }
+  claim all_spell(remarks_in(result, route.places.size), route.postscript)
+
+  var told = List<List<Part>>()
+  add_remarks(edit told, route.preface)
   for index, place in route.places {
-    told.push(place.items.map(item => part_for(route, index, item)))
-    if route.legs.get(index) is some(leg) { told.append(leg.remarks.map(remark_parts)) }
+    invariant places_in(told).size == index
+    invariant every i, parts in places_in(told) { tells_place(parts, route, i) }
+    invariant all_spell(remarks_in(told, 0), route.preface)
+    invariant every i in 0..min(index, route.legs.size) {
+      all_spell(remarks_in(told, i + 1), route.legs[i].remarks)
+    }
+
+    invariant remarks_in(told, route.places.size).size == 0
+
+    parts = place.items.map(item => part_for(route, index, item))
+    proof outline.adding_a_place(told, parts)
+    told.push(parts)
+    if route.legs.get(index) is some(leg) { add_remarks(edit told, leg.remarks) }
   }
 
-  told + route.postscript.map(remark_parts)
+  add_remarks(edit told, route.postscript)
+  told
+}
+
+fn add_remarks(edit told: List<List<Part>>, remarks: [Remark]) {
+  spec above = places_in(old told).size
+  claim places_in(told) == places_in(old told)
+  claim if remarks_in(old told, above).size == 0 { all_spell(remarks_in(told, above), remarks) }
+  claim every n: Int { n == above or remarks_in(told, n) == remarks_in(old told, n) }
+
+  more = remarks.map(remark_parts)
+  proof outline.adding_remarks(told, more)
+  told.append(more)
 }

@@ -11,7 +11,7 @@ pub type Item =
   | boundary(Size)  // either end of the stretch that has this index
   | water(Side?, Remark)
 
-pub data Place { km: Km, items: List<Item> }
+pub data Place { km: Km, items: List<Item> } where items.any(item => item is :distance)
 
 pub fn Place.has_water(self) -> Bool { @items.any(item => item is :water(_, _)) }
 

@@ -1,0 +1,48 @@
+// How a reader finds the way around notes, whether a rider wrote them or the program did. Claims
+// use these terms and the code doesn't, so that one slip can't change both.
+import ./marks { Part, Remark }
+
+pub spec fn is_place(parts: [Part]) -> Bool {
+  any part in parts { part is :at(_) | :further(_) }
+}
+
+pub spec fn places_in(notes: [List<Part>]) -> List<List<Part>> {
+  notes.filter(parts => is_place(parts))
+}
+
+// The other paragraphs that have just this many places above them, in order.
+pub spec fn remarks_in(notes: [List<Part>], places_above: Int) -> List<List<Part>> {
+  claim if places_above > places_in(notes).size { result.size == 0 }
+
+  last = notes.last() else return []
+  above = notes[..notes.size - 1]
+  is_among_them = not is_place(last) and places_in(above).size == places_above
+  remarks_in(above, places_above) + if is_among_them { [last] } else { [] }
+}
+
+pub spec fn spells(parts: [Part], remark: Remark) -> Bool {
+  parts.size == remark.size and every i in 0..parts.size { parts[i] == :phrase(remark[i]) }
+}
+
+pub spec fn all_spell(notes: [List<Part>], remarks: [Remark]) -> Bool {
+  notes.size == remarks.size and every i in 0..notes.size { spells(notes[i], remarks[i]) }
+}
+
+pub proof fn adding_a_place(notes: [List<Part>], place: List<Part>) {
+  require is_place(place)
+
+  claim places_in(notes + [place]) == places_in(notes) + [place]
+  claim every n: Int { remarks_in(notes + [place], n) == remarks_in(notes, n) }
+}
+
+pub proof fn adding_remarks(notes: [List<Part>], more: [List<Part>]) {
+  require every parts in more { not is_place(parts) }
+
+  claim places_in(notes + more) == places_in(notes)
+  claim every n: Int {
+    remarks_in(notes + more, n)
+      == remarks_in(notes, n) + if n == places_in(notes).size { more } else { [] }
+  }
+
+  if more.size > 0 { adding_remarks(notes, more[..more.size - 1]) }
+}

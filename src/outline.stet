@@ -2,8 +2,10 @@
 // use these terms and the code doesn't, so that one slip can't change both.
 import ./marks { Part, Remark }
 
+pub spec fn is_distance(part: Part) -> Bool { part is :at(_) | :further(_) }
+
 pub spec fn is_place(parts: [Part]) -> Bool {
-  any part in parts { part is :at(_) | :further(_) }
+  any part in parts { is_distance(part) }
 }
 
 pub spec fn places_in(notes: [List<Part>]) -> List<List<Part>> {
@@ -20,6 +22,19 @@ pub spec fn remarks_in(notes: [List<Part>], places_above: Int) -> List<List<Part
   remarks_in(above, places_above) + if is_among_them { [last] } else { [] }
 }
 
+// How far along the place with this index is, as the notes count it.
+pub spec fn metres_at(places: [List<Part>], place: Int) -> Int {
+  decreases place + 1
+
+  if not (0 <= place < places.size) { return 0 }
+  position = places[place].find_where(part => is_distance(part)) else return 0
+  match places[place][position] {
+    :at(km) => km.units
+    :further(step) => metres_at(places, place - 1) + step.units
+    else => 0
+  }
+}
+
 pub spec fn spells(parts: [Part], remark: Remark) -> Bool {
   parts.size == remark.size and every i in 0..parts.size { parts[i] == :phrase(remark[i]) }
 }
@@ -33,6 +48,25 @@ pub proof fn adding_a_place(notes: [List<Part>], place: List<Part>) {
 
   claim places_in(notes + [place]) == places_in(notes) + [place]
   claim every n: Int { remarks_in(notes + [place], n) == remarks_in(notes, n) }
+}
+
+pub proof fn next_paragraph(notes: [List<Part>], at: Int) {
+  require 0 <= at < notes.size
+
+  spec above = places_in(notes[..at]).size
+  claim places_in(notes[..at + 1]).size == above + if is_place(notes[at]) { 1 } else { 0 }
+  claim if is_place(notes[at]) {
+    above < places_in(notes).size and places_in(notes)[above] == notes[at]
+  }
+
+  claim every n: Int {
+    remarks_in(notes[..at + 1], n)
+      == remarks_in(notes[..at], n)
+        + if n == above and not is_place(notes[at]) { [notes[at]] } else { [] }
+  }
+
+  filter_join(notes[..at + 1], notes[at + 1..], parts => is_place(parts))
+  prove notes[..at + 1] == notes[..at] + [notes[at]]
 }
 
 pub proof fn adding_remarks(notes: [List<Part>], more: [List<Part>]) {

@@ -1,6 +1,10 @@
 // Builds a route from paragraphs, and refuses marks that don't describe one.
+part proofs/survey
+
 import ./marks { Kind, Km, Mistake, Part, Remark, Road, km_text }
+import ./outline
 import ./prose { Paragraph }
+import ./reading
 import ./route { Item, Leg, Place, Route, Stretch }
 
 // A stretch whose beginning has been read.
@@ -8,6 +12,7 @@ data Begun { kind: Kind, first: Size, last: Size?, warning: Remark, line: Int }
 
 // The route as far as it has been read.
 type Survey {
+  written: ProofOnly<List<List<Part>>>,  // every place's paragraph, including those still to come
   preface: List<Remark> = [],
   places: List<Place> = [],
   legs: List<Leg> = [],
@@ -22,9 +27,25 @@ type Survey {
 
 // Returns the distance that a paragraph gives, or none if it's only a remark.
 fn Survey.distance_of(self, paragraph: Paragraph) -> Km? {
+  claim if succeeds { (result is not none) == outline.is_place(paragraph.parts) }
+  claim if succeeds and result is some(km) and @has_places() and @comes_to(paragraph.parts) {
+    reading.has_one_distance(paragraph.parts)
+      and km.units == outline.metres_at(@written, @places.size)
+  }
+
   line = paragraph.line
   var found: Km? = none
-  for part in paragraph.parts {
+  for at, part in paragraph.parts {
+    invariant paragraph.parts[..at].count(p => outline.is_distance(p))
+      == if found is none { 0 } else { 1 }
+    invariant every p in paragraph.parts[..at] {
+      match p {
+        :at(km) => found == km
+        :further(step) => found is some(km) and km == @reached + step
+        else => true
+      }
+    }
+
     km = match part {
       :at(written) => written
       :further(step) => @further(step, line)
@@ -123,6 +144,8 @@ fn Begun.ended(self) -> Stretch {
 
 // Takes note of what a part says about the way ahead, and returns what stays at its place.
 fn Survey.follow(edit self, part: Part, line: Int) -> Item {
+  claim if succeeds { reading.is_read_as(part, result) }
+
   match part {
     :phrase(phrase) => :phrase(phrase)
     :at(_) | :further(_) => :distance
@@ -145,18 +168,40 @@ fn Survey.follow(edit self, part: Part, line: Int) -> Item {
 }
 
 fn Survey.add_place(edit self, paragraph: Paragraph, km: Km) {
+  proved require @has_places() and @comes_to(paragraph.parts)
+  proved require reading.has_one_distance(paragraph.parts)
+    and km.units == outline.metres_at(@written, @places.size)
+  claim if succeeds { @has_places() and @places.size == (old @places).size + 1 }
+  claim if succeeds {
+    @remarks.is_empty()
+      and if (old @places).is_empty() {
+        @preface == old @remarks
+      } else {
+        @preface == old @preface
+          and @legs == old @legs + [Leg { road: old @road, remarks: old @remarks }]
+      }
+  }
+
   @check_junctions(paragraph)
   remarks = replace(edit @remarks, [])
   if @places.is_empty() { @preface = remarks } else { @legs.push(Leg { road: @road, remarks }) }
 
   var items = List<Item>()
-  for part in paragraph.parts { items.push(@follow(part, paragraph.line)) }
+  for at, part in paragraph.parts {
+    invariant items.size == at
+      and every i in 0..at { reading.is_read_as(paragraph.parts[i], items[i]) }
+
+    items.push(@follow(part, paragraph.line))
+  }
+
   @places.push(Place { km, items })
   @reached = km
   @latest_line = paragraph.line
 }
 
 fn remark_in(paragraph: Paragraph) -> Remark {
+  claim if succeeds { outline.spells(paragraph.parts, result) }
+
   var remark: Remark = []
   for part in paragraph.parts {
     :phrase(phrase) = part else fail Mistake {
@@ -186,8 +231,17 @@ fn check_journeys(paragraph: Paragraph, start_km: Km, finish_km: Km) {
 }
 
 pub fn route_in(paragraphs: [Paragraph]) -> Route {
-  var survey = Survey {}
-  for paragraph in paragraphs {
+  spec notes = reading.notes_in(paragraphs)
+  claim if succeeds { reading.describes(notes, result) }
+
+  var survey = Survey { written: proof_only(outline.places_in(notes)) }
+  for at, paragraph in paragraphs {
+    invariant survey.written == outline.places_in(notes)
+    invariant survey.places.size == outline.places_in(notes[..at]).size
+    invariant survey.has_places()
+    invariant survey.has_remarks(notes[..at])
+
+    proof outline.next_paragraph(notes, at)
     if survey.distance_of(paragraph) is some(km) {
       survey.add_place(paragraph, km)
     } else {

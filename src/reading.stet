@@ -1,0 +1,46 @@
+// What it is for a route to be the one that some notes describe. `written` is always the notes'
+// places, without their remarks.
+import ./marks { Part }
+import ./outline { all_spell, is_distance, metres_at, places_in, remarks_in }
+import ./prose { Paragraph }
+import ./route { Item, Place, Route }
+
+pub spec fn notes_in(paragraphs: [Paragraph]) -> List<List<Part>> {
+  paragraphs.map(paragraph => paragraph.parts)
+}
+
+pub spec fn is_read_as(part: Part, item: Item) -> Bool {
+  match part {
+    :phrase(phrase) => item == :phrase(phrase)
+    :at(_) | :further(_) => item is :distance
+    :start(_) | :finish => item is :terminus
+    :junction(turn, _) => item == :junction(turn)
+    :begins(_, _) | :ends(_) => item is :boundary(_)
+    :water(side, remark) => item == :water(side, remark)
+  }
+}
+
+pub spec fn has_one_distance(parts: [Part]) -> Bool { parts.count(part => is_distance(part)) == 1 }
+
+pub spec fn is_place_read(written: [List<Part>], index: Int, place: Place) -> Bool {
+  0 <= index < written.size
+    and has_one_distance(written[index])
+    and place.km.units == metres_at(written, index)
+    and place.items.size == written[index].size
+    and every i, part in written[index] { is_read_as(part, place.items[i]) }
+}
+
+pub spec fn has_places(route: Route, written: [List<Part>]) -> Bool {
+  route.places.size == written.size
+    and every i, place in route.places { is_place_read(written, i, place) }
+}
+
+pub spec fn has_remarks(route: Route, notes: [List<Part>]) -> Bool {
+  all_spell(remarks_in(notes, 0), route.preface)
+    and (every i, leg in route.legs { all_spell(remarks_in(notes, i + 1), leg.remarks) })
+    and all_spell(remarks_in(notes, route.places.size), route.postscript)
+}
+
+pub spec fn describes(notes: [List<Part>], route: Route) -> Bool {
+  has_places(route, places_in(notes)) and has_remarks(route, notes)
+}

@@ -1,6 +1,6 @@
 // How a reader finds the way around notes, whether a rider wrote them or the program did. Claims
 // use these terms and the code doesn't, so that one slip can't change both.
-import ./marks { Part, Remark }
+import ./marks { Part, Remark, Road }
 
 pub spec fn is_distance(part: Part) -> Bool { part is :at(_) | :further(_) }
 
@@ -32,6 +32,18 @@ pub spec fn metres_at(places: [List<Part>], place: Int) -> Int {
     :at(km) => km.units
     :further(step) => metres_at(places, place - 1) + step.units
     else => 0
+  }
+}
+
+// The road by which the rider leaves this place, which is the latest that a start or a turn
+// entered.
+pub spec fn road_from(places: [List<Part>], place: Int) -> Road {
+  decreases place + 1
+
+  if not (0 <= place < places.size) { return none }
+  match places[place].first_where(part => part is :start(_) | :junction(_, _)) {
+    some(:start(road)) | some(:junction(_, road)) => road
+    else => road_from(places, place - 1)
   }
 }
 

@@ -1,7 +1,7 @@
 // What it is for a route to be the one that some notes describe. `written` is always the notes'
 // places, without their remarks.
 import ./marks { Part }
-import ./outline { all_spell, is_distance, metres_at, places_in, remarks_in }
+import ./outline { all_spell, is_distance, metres_at, places_in, remarks_in, road_from }
 import ./prose { Paragraph }
 import ./route { Item, Place, Route }
 
@@ -41,6 +41,24 @@ pub spec fn has_remarks(route: Route, notes: [List<Part>]) -> Bool {
     and all_spell(remarks_in(notes, route.places.size), route.postscript)
 }
 
+pub spec fn is_waypoint(part: Part) -> Bool { part is :start(_) | :junction(_, _) | :finish }
+
+// Only the first place has a start, and only the last a finish, and a turn can't share with either.
+pub spec fn has_sound_waypoints(parts: [Part], is_first: Bool, is_last: Bool) -> Bool {
+  (any part in parts { part is :start(_) }) == is_first
+    and (any part in parts { part is :finish }) == is_last
+    and every j in 0..parts.size {
+      every i in 0..j { not (is_waypoint(parts[i]) and is_waypoint(parts[j])) }
+    }
+}
+
+pub spec fn has_roads(route: Route, written: [List<Part>]) -> Bool {
+  (every i, leg in route.legs { leg.road == road_from(written, i) })
+    and every i, parts in written { has_sound_waypoints(parts, i == 0, i == written.size - 1) }
+}
+
 pub spec fn describes(notes: [List<Part>], route: Route) -> Bool {
-  has_places(route, places_in(notes)) and has_remarks(route, notes)
+  has_places(route, places_in(notes))
+    and has_remarks(route, notes)
+    and has_roads(route, places_in(notes))
 }

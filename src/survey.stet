@@ -77,6 +77,15 @@ fn Survey.further(self, step: Km, line: Int) -> Km {
 // The first place is the start and the last is the finish, and any other may be one junction. Two
 // in a paragraph would have to change order, and would leave their landmarks behind.
 fn Survey.check_junctions(self, paragraph: Paragraph) {
+  claim if succeeds {
+    not @is_finished
+      and reading.has_sound_waypoints(
+        paragraph.parts,
+        @places.is_empty(),
+        paragraph.parts.has(:finish),
+      )
+  }
+
   line = paragraph.line
   if @is_finished {
     fail Mistake { line, message: "this place comes after the [finish]" }
@@ -145,6 +154,8 @@ fn Begun.ended(self) -> Stretch {
 // Takes note of what a part says about the way ahead, and returns what stays at its place.
 fn Survey.follow(edit self, part: Part, line: Int) -> Item {
   claim if succeeds { reading.is_read_as(part, result) }
+  claim @road == if part is :start(road) | :junction(_, road) { road } else { old @road }
+  claim @is_finished == (old @is_finished or part is :finish)
 
   match part {
     :phrase(phrase) => :phrase(phrase)
@@ -168,10 +179,13 @@ fn Survey.follow(edit self, part: Part, line: Int) -> Item {
 }
 
 fn Survey.add_place(edit self, paragraph: Paragraph, km: Km) {
-  proved require @has_places() and @comes_to(paragraph.parts)
+  proved require @has_places() and @has_roads() and @comes_to(paragraph.parts)
   proved require reading.has_one_distance(paragraph.parts)
     and km.units == outline.metres_at(@written, @places.size)
-  claim if succeeds { @has_places() and @places.size == (old @places).size + 1 }
+  claim if succeeds {
+    @has_places() and @has_roads() and @places.size == (old @places).size + 1
+  }
+
   claim if succeeds {
     @remarks.is_empty()
       and if (old @places).is_empty() {
@@ -190,6 +204,7 @@ fn Survey.add_place(edit self, paragraph: Paragraph, km: Km) {
   for at, part in paragraph.parts {
     invariant items.size == at
       and every i in 0..at { reading.is_read_as(paragraph.parts[i], items[i]) }
+    invariant @has_followed_waypoints(paragraph.parts[..at], old @road)
 
     items.push(@follow(part, paragraph.line))
   }
@@ -238,7 +253,7 @@ pub fn route_in(paragraphs: [Paragraph]) -> Route {
   for at, paragraph in paragraphs {
     invariant survey.written == outline.places_in(notes)
     invariant survey.places.size == outline.places_in(notes[..at]).size
-    invariant survey.has_places()
+    invariant survey.has_places() and survey.has_roads()
     invariant survey.has_remarks(notes[..at])
 
     proof outline.next_paragraph(notes, at)

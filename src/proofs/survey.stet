@@ -19,3 +19,21 @@ spec fn Survey.has_remarks(self, notes: [List<Part>]) -> Bool {
     })
     and outline.all_spell(outline.remarks_in(notes, @places.size), @remarks)
 }
+
+spec fn Survey.has_roads(self) -> Bool {
+  @places.size <= @written.size
+    and @road == outline.road_from(@written, @places.size - 1)
+    and (every i, leg in @legs { leg.road == outline.road_from(@written, i) })
+    and every i in 0..@places.size {
+      reading.has_sound_waypoints(@written[i], i == 0, @is_finished and i == @places.size - 1)
+    }
+}
+
+// What these parts, of which at most one is a start, a turn or a finish, have done to the survey.
+spec fn Survey.has_followed_waypoints(self, parts: [Part], road_before: Road) -> Bool {
+  @is_finished == (any part in parts { part is :finish })
+    and (every part in parts {
+      if part is :start(road) | :junction(_, road) { @road == road }
+    })
+    and (@road == road_before or any part in parts { part is :start(_) | :junction(_, _) })
+}

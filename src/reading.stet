@@ -3,7 +3,7 @@
 import ./marks { Part }
 import ./outline { all_spell, is_distance, metres_at, places_in, remarks_in, road_from }
 import ./prose { Paragraph }
-import ./route { Item, Place, Route }
+import ./route { Item, Place, Route, Stretch }
 
 pub spec fn notes_in(paragraphs: [Paragraph]) -> List<List<Part>> {
   paragraphs.map(paragraph => paragraph.parts)
@@ -57,8 +57,35 @@ pub spec fn has_roads(route: Route, written: [List<Part>]) -> Bool {
     and every i, parts in written { has_sound_waypoints(parts, i == 0, i == written.size - 1) }
 }
 
+// Whether this part, at the place that has this index, is one of the stretch's two marks.
+spec fn is_mark_of(stretch: Stretch, place: Int, part: Part) -> Bool {
+  (place == stretch.first and part == :begins(stretch.kind, stretch.warning))
+    or (place == stretch.last and part == :ends(stretch.kind))
+}
+
+// Each stretch has both of its marks, each mark belongs to its stretch, and those of one kind
+// follow each other. That leaves only one way to pair the marks.
+pub spec fn has_stretches(route: Route, written: [List<Part>]) -> Bool {
+  has_places(route, written)
+    and (every stretch in route.stretches {
+      written[stretch.first].has(:begins(stretch.kind, stretch.warning))
+        and written[stretch.last].has(:ends(stretch.kind))
+    })
+    and (every i, place in route.places {
+      every j, item in place.items {
+        if item is :boundary(index) { is_mark_of(route.stretches[index], i, written[i][j]) }
+      }
+    })
+    and every j, later in route.stretches {
+      every i in 0..j {
+        route.stretches[i].kind != later.kind or route.stretches[i].last < later.first
+      }
+    }
+}
+
 pub spec fn describes(notes: [List<Part>], route: Route) -> Bool {
   has_places(route, places_in(notes))
     and has_remarks(route, notes)
     and has_roads(route, places_in(notes))
+    and has_stretches(route, places_in(notes))
 }

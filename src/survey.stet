@@ -109,6 +109,13 @@ fn Survey.check_junctions(self, paragraph: Paragraph) {
 // Returns the new stretch's index. If one could begin in the paragraph where its like ends, the
 // reversed paragraph would say that it begins and then that it ends.
 fn Survey.begin_stretch(edit self, kind: Kind, warning: Remark, line: Int) -> Size {
+  proved require @has_stretches() and @comes_upon(:begins(kind, warning))
+  claim if succeeds {
+    @has_stretches()
+      and are_kept(old @stretches, @stretches)
+      and is_paired(@stretches, @places.size, :begins(kind, warning), :boundary(result))
+  }
+
   if @latest_stretch.get(kind) is some(index) {
     earlier = @stretches[index]
     last = earlier.last else fail Mistake {
@@ -127,6 +134,13 @@ fn Survey.begin_stretch(edit self, kind: Kind, warning: Remark, line: Int) -> Si
 
 // Returns the index of the stretch that ends.
 fn Survey.end_stretch(edit self, kind: Kind, line: Int) -> Size {
+  proved require @has_stretches() and @comes_upon(:ends(kind))
+  claim if succeeds {
+    @has_stretches()
+      and are_kept(old @stretches, @stretches)
+      and is_paired(@stretches, @places.size, :ends(kind), :boundary(result))
+  }
+
   if @latest_stretch.get(kind) is some(index) and @stretches[index].last is none {
     if @stretches[index].first == @places.size { fail marked_twice(kind, line) }
     @stretches[index].last = @places.size
@@ -147,13 +161,22 @@ fn marked_twice(kind: Kind, line: Int) -> Mistake {
 }
 
 fn Begun.ended(self) -> Stretch {
+  claim if succeeds { @is_ended_as(result) }
+
   last = @last else fail Mistake { line: @line, message: "the {@kind.written()} never ends" }
   Stretch { kind: @kind, first: @first, last, warning: @warning }
 }
 
 // Takes note of what a part says about the way ahead, and returns what stays at its place.
 fn Survey.follow(edit self, part: Part, line: Int) -> Item {
+  proved require @has_stretches() and @comes_upon(part)
   claim if succeeds { reading.is_read_as(part, result) }
+  claim if succeeds {
+    @has_stretches()
+      and are_kept(old @stretches, @stretches)
+      and is_paired(@stretches, @places.size, part, result)
+  }
+
   claim @road == if part is :start(road) | :junction(_, road) { road } else { old @road }
   claim @is_finished == (old @is_finished or part is :finish)
 
@@ -179,12 +202,10 @@ fn Survey.follow(edit self, part: Part, line: Int) -> Item {
 }
 
 fn Survey.add_place(edit self, paragraph: Paragraph, km: Km) {
-  proved require @has_places() and @has_roads() and @comes_to(paragraph.parts)
+  proved require @is_sound() and @comes_to(paragraph.parts)
   proved require reading.has_one_distance(paragraph.parts)
     and km.units == outline.metres_at(@written, @places.size)
-  claim if succeeds {
-    @has_places() and @has_roads() and @places.size == (old @places).size + 1
-  }
+  claim if succeeds { @is_sound() and @places.size == (old @places).size + 1 }
 
   claim if succeeds {
     @remarks.is_empty()
@@ -205,6 +226,8 @@ fn Survey.add_place(edit self, paragraph: Paragraph, km: Km) {
     invariant items.size == at
       and every i in 0..at { reading.is_read_as(paragraph.parts[i], items[i]) }
     invariant @has_followed_waypoints(paragraph.parts[..at], old @road)
+    invariant @has_stretches() and are_kept(old @stretches, @stretches)
+    invariant are_paired(@stretches, @places.size, paragraph.parts, items)
 
     items.push(@follow(part, paragraph.line))
   }
@@ -253,7 +276,7 @@ pub fn route_in(paragraphs: [Paragraph]) -> Route {
   for at, paragraph in paragraphs {
     invariant survey.written == outline.places_in(notes)
     invariant survey.places.size == outline.places_in(notes[..at]).size
-    invariant survey.has_places() and survey.has_roads()
+    invariant survey.is_sound()
     invariant survey.has_remarks(notes[..at])
 
     proof outline.next_paragraph(notes, at)
@@ -276,6 +299,7 @@ pub fn route_in(paragraphs: [Paragraph]) -> Route {
   }
 
   stretches = survey.stretches.map(begun => begun.ended())
+  prove every i, stretch in stretches { survey.stretches[i].is_ended_as(stretch) }
   for paragraph in paragraphs {
     check_journeys(paragraph, survey.places[0].km, survey.reached)
   }

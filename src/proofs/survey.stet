@@ -37,3 +37,67 @@ spec fn Survey.has_followed_waypoints(self, parts: [Part], road_before: Road) ->
     })
     and (@road == road_before or any part in parts { part is :start(_) | :junction(_, _) })
 }
+
+spec fn Begun.is_marked_in(self, written: [List<Part>]) -> Bool {
+  @first < written.size
+    and written[@first].has(:begins(@kind, @warning))
+    and if @last is some(last) { last < written.size and written[last].has(:ends(@kind)) }
+}
+
+// Stretches of one kind follow each other, and `latest_stretch` finds the last of them.
+spec fn Survey.has_stretches(self) -> Bool {
+  (every begun in @stretches {
+    begun.is_marked_in(@written) and begun.first <= (begun.last else begun.first) <= @places.size
+  })
+    and (every i, begun in @stretches {
+      @latest_stretch.get(begun.kind) is some(latest) and i <= latest
+    })
+    and (every kind, i in @latest_stretch { i < @stretches.size and @stretches[i].kind == kind })
+    and every j, later in @stretches {
+      every i in 0..j {
+        @stretches[i].kind != later.kind
+          or (@stretches[i].last is some(last) and last < later.first)
+      }
+    }
+}
+
+// A stretch that has begun can only change by ending.
+spec fn are_kept(before: [Begun], after: [Begun]) -> Bool {
+  before.size <= after.size and every i, begun in before {
+    after[i] == begun or (begun.last is none and after[i] == Begun { ..begun, last: after[i].last })
+  }
+}
+
+// If the item is a boundary, it's of the stretch that this part, at this place, begins or ends.
+spec fn is_paired(stretches: [Begun], place: Int, part: Part, item: Item) -> Bool {
+  :boundary(index) = item else return true
+  begun = stretches.get(index) else return false
+  (begun.first == place and part == :begins(begun.kind, begun.warning))
+    or (begun.last is some(last) and last == place and part == :ends(begun.kind))
+}
+
+spec fn are_paired(stretches: [Begun], place: Int, parts: [Part], items: [Item]) -> Bool {
+  items.size <= parts.size
+    and every i, item in items { is_paired(stretches, place, parts[i], item) }
+}
+
+spec fn Survey.has_pairs(self) -> Bool {
+  @places.size <= @written.size
+    and every i, place in @places { are_paired(@stretches, i, @written[i], place.items) }
+}
+
+// This is one of the parts of the next place to be read.
+spec fn Survey.comes_upon(self, part: Part) -> Bool {
+  @places.size < @written.size and @written[@places.size].has(part)
+}
+
+spec fn Survey.is_sound(self) -> Bool {
+  @has_places() and @has_roads() and @has_stretches() and @has_pairs()
+}
+
+spec fn Begun.is_ended_as(self, stretch: Stretch) -> Bool {
+  @kind == stretch.kind
+    and @first == stretch.first
+    and @last == stretch.last
+    and @warning == stretch.warning
+}

@@ -1,6 +1,7 @@
 // Tells a route as paragraphs of words and marks.
 import ./marks { Part, Remark }
-import ./outline { all_spell, is_place, places_in, remarks_in }
+import ./outline { all_spell, places_in, remarks_in }
+import ./reading
 import ./route { Item, Route }
 
 // What an item at this place says to a rider of this route.
@@ -33,12 +34,14 @@ spec fn tells_place(parts: [Part], route: Route, place: Int) -> Bool {
 }
 
 // Every place and remark is told once, and in order.
+pub spec fn tells(told: [List<Part>], route: Route) -> Bool {
+  places_in(told).size == route.places.size
+    and (every i, parts in places_in(told) { tells_place(parts, route, i) })
+    and reading.has_remarks(route, told)
+}
+
 pub fn paragraphs(route: Route) -> List<List<Part>> {
-  claim places_in(result).size == route.places.size
-  claim every i, parts in places_in(result) { tells_place(parts, route, i) }
-  claim all_spell(remarks_in(result, 0), route.preface)
-  claim every i, leg in route.legs { all_spell(remarks_in(result, i + 1), leg.remarks) }
-  claim all_spell(remarks_in(result, route.places.size), route.postscript)
+  claim tells(result, route)
 
   var told = List<List<Part>>()
   add_remarks(edit told, route.preface)

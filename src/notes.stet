@@ -4,6 +4,9 @@ import ./gaps { GapCount }
 import ./marks { Part }
 import ./narrate
 import ./prose
+import ./reading
+import ./reversal
+import ./route { Route }
 import ./summary
 import ./survey
 
@@ -20,9 +23,24 @@ fn flagged(parts: [Part]) -> Text {
   "{paragraph}\n{flag}"
 }
 
+// Returns the route for the other direction, and the paragraphs that tell it.
+fn retold(text: Str) -> (Route, List<List<Part>>) {
+  claim if succeeds {
+    reversal.is_reversal(reading.notes_in(prose.read(text)), result.1)
+  }
+
+  // Only the proof names the earlier stages, so their memory is freed before the next is built.
+  back = survey.route_in(prose.read(text)).reversed()
+  told = narrate.paragraphs(back)
+  spec written = prose.read(text)
+  proof reversal.the_steps_add_up(reading.notes_in(written), survey.route_in(written), back, told)
+  (back, told)
+}
+
 pub fn reversed(text: Str, gap_count: GapCount) -> Text {
-  route = survey.route_in(prose.read(text)).reversed()
-  var paragraphs = narrate.paragraphs(route).map(parts => flagged(parts))
+  (route, told) = retold(text)
+  var paragraphs = List<Text>()
+  for parts in take told { paragraphs.push(flagged(parts)) }
   paragraphs.push(summary.lines(route, gap_count).map(line => prose.added_line(line)).join("\n"))
   prose.file_text(paragraphs)
 }

@@ -1,6 +1,6 @@
 // How a reader finds the way around notes, whether a rider wrote them or the program did. Claims
 // use these terms and the code doesn't, so that one slip can't change both.
-import ./marks { Part, Remark, Road }
+import ./marks { Kind, Part, Remark, Road }
 
 pub spec fn is_distance(part: Part) -> Bool { part is :at(_) | :further(_) }
 
@@ -45,6 +45,21 @@ pub spec fn road_from(places: [List<Part>], place: Int) -> Road {
     some(:start(road)) | some(:junction(_, road)) => road
     else => road_from(places, place - 1)
   }
+}
+
+pub spec fn is_beginning(part: Part, kind: Kind) -> Bool { part is :begins(its, _) and its == kind }
+
+// The warning for the stretch of this kind that the rider is on when leaving this place, which may
+// be empty. It's none if they aren't on one.
+pub spec fn warning_from(places: [List<Part>], place: Int, kind: Kind) -> Remark? {
+  decreases place + 1
+
+  if not (0 <= place < places.size) { return none }
+  if places[place].first_where(part => is_beginning(part, kind)) is some(:begins(_, warning)) {
+    return warning
+  }
+
+  if places[place].has(:ends(kind)) { none } else { warning_from(places, place - 1, kind) }
 }
 
 pub spec fn spells(parts: [Part], remark: Remark) -> Bool {

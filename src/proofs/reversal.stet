@@ -1,0 +1,59 @@
+// Why reading, reversing and telling add up to `is_reversal`.
+part of reversal
+
+// A reader who goes by the marks alone is on just the stretches that the route has.
+proof fn warnings_follow_stretches(written: [List<Part>], route: Route, place: Int, kind: Kind) {
+  require reading.has_stretches(route, written), place < written.size
+  decreases place + 1
+
+  claim every stretch in route.stretches {
+    if stretch.kind == kind and stretch.first <= place < stretch.last {
+      warning_from(written, place, kind) == stretch.warning
+    }
+  }
+
+  if place >= 0 { warnings_follow_stretches(written, route, place - 1, kind) }
+}
+
+proof fn part_is_retold(
+  written: [List<Part>],
+  route: Route,
+  back: Route,
+  place: Size,
+  position: Size,
+) {
+  require reading.has_roads(route, written), reading.has_stretches(route, written)
+  require mirror.is_mirrored_route(route, back)
+  require place < written.size, position < written[place].size
+
+  spec there = route.last() - place
+  claim is_retold(
+    written,
+    place,
+    written[place][position],
+    narrate.part_for(back, there, back.places[there].items[position]),
+  )
+
+  if written[place][position] is :ends(kind) {
+    warnings_follow_stretches(written, route, place - 1, kind)
+  }
+}
+
+pub proof fn the_steps_add_up(notes: [List<Part>], route: Route, back: Route, told: [List<Part>]) {
+  require reading.describes(notes, route),
+    mirror.is_mirrored_route(route, back),
+    narrate.tells(told, back)
+
+  claim is_reversal(notes, told)
+
+  spec written = places_in(notes)
+  prove every i in 0..written.size {
+    is_place_retold(written, i, places_in(told)[written.size - 1 - i])
+  } by {
+    prove every j in 0..written[i].size {
+      is_retold(written, i, written[i][j], places_in(told)[written.size - 1 - i][j])
+    } by {
+      part_is_retold(written, route, back, i, j)
+    }
+  }
+}

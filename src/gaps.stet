@@ -8,7 +8,7 @@ pub type GapCount = Int where it >= 1
 pub data Gap { first: Size, last: Size, length: Km }
 
 // This is worded apart from `Place.has_water`, so that a slip there can't hide a gap.
-spec fn is_stop(route: Route, place: Int) -> Bool {
+pub spec fn is_stop(route: Route, place: Int) -> Bool {
   0 <= place < route.places.size and any item in route.places[place].items { item is :water(_, _) }
 }
 

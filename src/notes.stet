@@ -7,6 +7,7 @@ import ./prose
 import ./reading
 import ./reversal
 import ./route { Route }
+import ./safety
 import ./summary
 import ./survey
 
@@ -29,11 +30,15 @@ fn retold(text: Str) -> (Route, List<List<Part>>) {
     reversal.is_reversal(reading.notes_in(prose.read(text)), result.1)
   }
 
+  claim if succeeds { safety.is_safe(reading.notes_in(prose.read(text)), result.1) }
+
   // Only the proof names the earlier stages, so their memory is freed before the next is built.
   back = survey.route_in(prose.read(text)).reversed()
   told = narrate.paragraphs(back)
-  spec written = prose.read(text)
-  proof reversal.the_steps_add_up(reading.notes_in(written), survey.route_in(written), back, told)
+  spec notes = reading.notes_in(prose.read(text))
+  spec route = survey.route_in(prose.read(text))
+  proof reversal.the_steps_add_up(notes, route, back, told)
+  proof safety.a_reversal_is_safe(notes, route, told)
   (back, told)
 }
 

@@ -41,7 +41,7 @@ spec fn is_place_retold(written: [List<Part>], place: Int, told: [Part]) -> Bool
     and every i, part in written[place] { is_retold(written, place, part, told[i]) }
 }
 
-spec fn are_places_retold(written: [List<Part>], printed: [List<Part>]) -> Bool {
+pub spec fn are_places_retold(written: [List<Part>], printed: [List<Part>]) -> Bool {
   printed.size == written.size
     and every i in 0..written.size { is_place_retold(written, i, printed[written.size - 1 - i]) }
 }

@@ -2,7 +2,12 @@
 part of reversal
 
 // A reader who goes by the marks alone is on just the stretches that the route has.
-proof fn warnings_follow_stretches(written: [List<Part>], route: Route, place: Int, kind: Kind) {
+pub proof fn warnings_follow_stretches(
+  written: [List<Part>],
+  route: Route,
+  place: Int,
+  kind: Kind,
+) {
   require reading.has_stretches(route, written), place < written.size
   decreases place + 1
 
@@ -10,6 +15,10 @@ proof fn warnings_follow_stretches(written: [List<Part>], route: Route, place: I
     if stretch.kind == kind and stretch.first <= place < stretch.last {
       warning_from(written, place, kind) == stretch.warning
     }
+  }
+
+  claim warning_from(written, place, kind) is none or any stretch in route.stretches {
+    stretch.kind == kind and stretch.first <= place < stretch.last
   }
 
   if place >= 0 { warnings_follow_stretches(written, route, place - 1, kind) }

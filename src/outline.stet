@@ -15,6 +15,7 @@ pub spec fn places_in(notes: [List<Part>]) -> List<List<Part>> {
 // The other paragraphs that have just this many places above them, in order.
 pub spec fn remarks_in(notes: [List<Part>], places_above: Int) -> List<List<Part>> {
   claim if places_above > places_in(notes).size { result.size == 0 }
+  claim every parts in result { notes.has(parts) }
 
   last = notes.last() else return []
   above = notes[..notes.size - 1]

@@ -1,6 +1,6 @@
 // What it is for a route to be the one that some notes describe. `written` is always the notes'
 // places, without their remarks.
-import ./marks { Part }
+import ./marks { End, Km, Part, Phrase, Remark }
 import ./outline { all_spell, is_distance, metres_at, places_in, remarks_in, road_from }
 import ./prose { Paragraph }
 import ./route { Item, Place, Route, Stretch }
@@ -81,6 +81,35 @@ pub spec fn has_stretches(route: Route, written: [List<Part>]) -> Bool {
         route.stretches[i].kind != later.kind or route.stretches[i].last < later.first
       }
     }
+}
+
+spec fn is_end_within(end: End, start: Km, finish: Km) -> Bool {
+  if end is :at(km) { start <= km <= finish }
+}
+
+pub spec fn is_phrase_within(phrase: Phrase, start: Km, finish: Km) -> Bool {
+  if phrase is :journey(origin, goal) {
+    is_end_within(origin, start, finish) and is_end_within(goal, start, finish)
+  }
+}
+
+pub spec fn is_remark_within(remark: Remark, start: Km, finish: Km) -> Bool {
+  every phrase in remark { is_phrase_within(phrase, start, finish) }
+}
+
+// Whether the distances in a part's from-to marks all lie between these two.
+pub spec fn is_within(part: Part, start: Km, finish: Km) -> Bool {
+  match part {
+    :phrase(phrase) => is_phrase_within(phrase, start, finish)
+    :begins(_, remark) | :water(_, remark) => is_remark_within(remark, start, finish)
+    :at(_) | :further(_) | :start(_) | :junction(_, _) | :finish | :ends(_) => true
+  }
+}
+
+pub spec fn are_within(notes: [List<Part>], start: Km, finish: Km) -> Bool {
+  every parts in notes {
+    every part in parts { is_within(part, start, finish) }
+  }
 }
 
 pub spec fn describes(notes: [List<Part>], route: Route) -> Bool {

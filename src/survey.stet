@@ -28,6 +28,7 @@ type Survey {
 // Returns the distance that a paragraph gives, or none if it's only a remark.
 fn Survey.distance_of(self, paragraph: Paragraph) -> Km? {
   claim if succeeds { (result is not none) == outline.is_place(paragraph.parts) }
+  claim if succeeds and result is some(km) { km >= @reached }
   claim if succeeds and result is some(km) and @has_places() and @comes_to(paragraph.parts) {
     reading.has_one_distance(paragraph.parts)
       and km.units == outline.metres_at(@written, @places.size)
@@ -38,6 +39,7 @@ fn Survey.distance_of(self, paragraph: Paragraph) -> Km? {
   for at, part in paragraph.parts {
     invariant paragraph.parts[..at].count(p => outline.is_distance(p))
       == if found is none { 0 } else { 1 }
+    invariant if found is some(km) { km >= @reached }
     invariant every p in paragraph.parts[..at] {
       match p {
         :at(km) => found == km
@@ -204,6 +206,7 @@ fn Survey.follow(edit self, part: Part, line: Int) -> Item {
 fn Survey.add_place(edit self, paragraph: Paragraph, km: Km) {
   proved require @is_sound() and @comes_to(paragraph.parts)
   proved require reading.has_one_distance(paragraph.parts)
+    and km >= @reached
     and km.units == outline.metres_at(@written, @places.size)
   claim if succeeds { @is_sound() and @places.size == (old @places).size + 1 }
 
@@ -255,7 +258,10 @@ fn remark_in(paragraph: Paragraph) -> Remark {
 
 // A journey may name any part of the route, so this has to wait until the finish is known.
 fn check_journeys(paragraph: Paragraph, start_km: Km, finish_km: Km) {
+  claim succeeds == every part in paragraph.parts { reading.is_within(part, start_km, finish_km) }
+
   for part in paragraph.parts {
+    proof journey_ends_are_all_found(part, start_km, finish_km)
     for end in part.journey_ends() {
       if end is :at(km) and not (start_km <= km <= finish_km) {
         extent = "from km {km_text(start_km)} to km {km_text(finish_km)}"
@@ -271,6 +277,7 @@ fn check_journeys(paragraph: Paragraph, start_km: Km, finish_km: Km) {
 pub fn route_in(paragraphs: [Paragraph]) -> Route {
   spec notes = reading.notes_in(paragraphs)
   claim if succeeds { reading.describes(notes, result) }
+  claim never panics
 
   var survey = Survey { written: proof_only(outline.places_in(notes)) }
   for at, paragraph in paragraphs {
@@ -304,6 +311,7 @@ pub fn route_in(paragraphs: [Paragraph]) -> Route {
     check_journeys(paragraph, survey.places[0].km, survey.reached)
   }
 
+  proof all_is_on_the_route(survey, notes, stretches)
   Route {
     preface: survey.preface,
     places: survey.places,

@@ -9,6 +9,9 @@ spec fn Survey.comes_to(self, parts: [Part]) -> Bool {
 spec fn Survey.has_places(self) -> Bool {
   @legs.size == max(@places.size - 1, 0)
     and @reached.units == outline.metres_at(@written, @places.size - 1)
+    and (every j, place in @places {
+      place.km <= @reached and every i in 0..j { @places[i].km <= place.km }
+    })
     and every i, place in @places { reading.is_place_read(@written, i, place) }
 }
 
@@ -41,7 +44,9 @@ spec fn Survey.has_followed_waypoints(self, parts: [Part], road_before: Road) ->
 spec fn Begun.is_marked_in(self, written: [List<Part>]) -> Bool {
   @first < written.size
     and written[@first].has(:begins(@kind, @warning))
-    and if @last is some(last) { last < written.size and written[last].has(:ends(@kind)) }
+    and if @last is some(last) {
+      @first < last < written.size and written[last].has(:ends(@kind))
+    }
 }
 
 // Stretches of one kind follow each other, and `latest_stretch` finds the last of them.
@@ -100,4 +105,58 @@ spec fn Begun.is_ended_as(self, stretch: Stretch) -> Bool {
     and @first == stretch.first
     and @last == stretch.last
     and @warning == stretch.warning
+}
+
+proof fn journey_ends_are_all_found(part: Part, start: Km, finish: Km) {
+  claim reading.is_within(part, start, finish) == every end in part.journey_ends() {
+    if end is :at(km) { start <= km <= finish }
+  }
+}
+
+proof fn remarks_are_within(notes: [List<Part>], n: Int, remarks: [Remark], start: Km, finish: Km) {
+  require reading.are_within(notes, start, finish),
+    outline.all_spell(outline.remarks_in(notes, n), remarks)
+
+  claim every remark in remarks { reading.is_remark_within(remark, start, finish) }
+}
+
+// These are the conditions that `Route` puts on its fields.
+proof fn all_is_on_the_route(survey: Survey, notes: [List<Part>], stretches: [Stretch]) {
+  require survey.is_sound(), survey.is_finished, survey.legs.size > 0, survey.has_remarks(notes)
+  require survey.written == outline.places_in(notes), survey.places.size == survey.written.size
+  require stretches.size == survey.stretches.size,
+    every i, stretch in stretches { survey.stretches[i].is_ended_as(stretch) }
+
+  spec start = survey.places[0].km
+  spec finish = survey.reached
+
+  require reading.are_within(notes, start, finish)
+
+  claim survey.places[survey.legs.size].km == finish
+  claim every remark in survey.preface { reading.is_remark_within(remark, start, finish) }
+  claim every remark in survey.remarks { reading.is_remark_within(remark, start, finish) }
+  claim every i, leg in survey.legs {
+    every remark in leg.remarks { reading.is_remark_within(remark, start, finish) }
+  } by {
+    remarks_are_within(notes, i + 1, leg.remarks, start, finish)
+  }
+
+  claim every stretch in stretches { reading.is_remark_within(stretch.warning, start, finish) }
+  claim every i, place in survey.places {
+    every j, item in place.items {
+      reading.is_within(survey.written[i][j], start, finish) and match item {
+        :phrase(phrase) => reading.is_phrase_within(phrase, start, finish)
+        :water(_, remark) => reading.is_remark_within(remark, start, finish)
+        :terminus => i == 0 or i == survey.legs.size
+        :junction(_) => 0 < i < survey.legs.size
+        :boundary(index) =>
+          index < stretches.size and (i == stretches[index].first or i == stretches[index].last)
+        :distance => true
+      }
+    }
+  }
+
+  prove reading.are_within(survey.written, start, finish)
+  remarks_are_within(notes, 0, survey.preface, start, finish)
+  remarks_are_within(notes, survey.places.size, survey.remarks, start, finish)
 }

@@ -54,10 +54,12 @@ pub data Mistake { line: Int, message: Text }
 
 pub fn km_text(km: Km) -> Text { km.text().without_trailing_zeros() }
 
+// `Distance.read` also takes a sign or an exponent, and would make km 20 of a mistyped "2e1".
 fn read_km(number: Str, line: Int) -> Km {
   if Distance.read(number) is some(distance)
       and Km.of(distance) is some(km)
-      and number[0].is_digit() {
+      and number[0].is_digit()
+      and number.bytes.all(byte => byte.is_digit() or byte == '.') {
     return km
   }
 
@@ -115,8 +117,8 @@ pub fn read_mark(label: Str, line: Int) -> Part {
   match keywords {
     [word] if Side.from_name(word) is some(side) => :phrase(:side(side))
     ["from", ..] => :phrase(read_journey(words[1..], line))
-    ["km", number] => :at(read_km(number, line))
-    [number, "km"] if number.starts_with("+") => :further(read_km(number[1..], line))
+    ["km", _] => :at(read_km(words[1], line))
+    [number, "km"] if number.starts_with("+") => :further(read_km(words[0][1..], line))
     ["start"] => :start(none)
     ["start", "on", _, ..] => :start(words[2..].join(" "))
     ["finish"] => :finish

@@ -33,10 +33,24 @@ test "a broken mark is refused, with its line" {
 }
 
 test "a distance is never rounded or guessed at" {
-  number = each("-1", "+1", "1,200", "1.2345", "ten", "9223372036854776")
+  number = each("-1", "+1", "1,200", "1.2345", "ten", "2e1", "1.5E-1", "9223372036854776")
   mark = each("[km {number}]", "[from km {number} to a]", "[water: [from a to km {number}]]")
   expect mistake_in(mark) == "1: \"{number}\" isn't a distance such as 12 or 12.345"
+  expect mistake_in("[+{number} km]") == mistake_in(mark)
   expect mistake_in("[+ km]") == "1: \"\" isn't a distance such as 12 or 12.345"
+}
+
+type Key = Int where 0 <= it < 10
+
+test "a distance that's accepted has only digits and a point, and is the number that they spell" (
+  keys: List<Key>,
+) {
+  number = keys.first_items(7).map(key => "0179..eE-+"[key..key + 1]).join("")
+  paragraphs = read("[km {number}]") catch _ { return }
+  (whole, rest) = number.cut('.')
+  fraction = (rest else "").pad_end(3, '0')
+  expect fraction[3..].bytes.all(byte => byte == '0')
+  expect paragraphs[0].parts is [:at(km)] and "{whole}{fraction[..3]}".parse_digits(10) == km.units
 }
 
 test "a journey has exactly two ends" {

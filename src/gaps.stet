@@ -90,4 +90,15 @@ pub proof fn no_dry_run_is_longer(route: Route, count: GapCount, first: Size, la
 
   claim route.places[last].km - route.places[first].km
     <= (longest(route, count).first()?.length else 0)
+
+  // The run lies within the gap that has its first leg.
+  if all_gaps(route).first_where(gap => gap.first <= first < gap.last) is some(gap) {
+    prove is_gap_of(route, gap) and last <= gap.last
+    prove every j in 0..route.places.size {
+      every i in 0..j { route.places[i].km <= route.places[j].km }
+    }
+
+    prove route.places[last].km - route.places[first].km <= gap.length
+    prove gap.length <= (longest(route, count).first()?.length else 0)
+  }
 }

@@ -4,7 +4,7 @@
 // `written` and `printed` are the writer's places and the rider's, without the remarks.
 part proofs/reversal
 
-import ./marks { Kind, Part }
+import ./marks { Kind, Part, Remark }
 import ./mirror
 import ./narrate
 import ./outline { metres_at, places_in, remarks_in, road_from, warning_from }

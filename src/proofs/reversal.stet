@@ -48,6 +48,20 @@ proof fn part_is_retold(
   }
 }
 
+proof fn remarks_are_retold(
+  finish: Int,
+  written: [List<Part>],
+  remarks: [Remark],
+  mirrored: [Remark],
+  told: [List<Part>],
+) {
+  require outline.all_spell(written, remarks),
+    mirror.are_mirrored(finish, remarks, mirrored),
+    outline.all_spell(told, mirrored)
+
+  claim are_remarks_retold(finish, written, told)
+}
+
 pub proof fn the_steps_add_up(notes: [List<Part>], route: Route, back: Route, told: [List<Part>]) {
   require reading.describes(notes, route),
     mirror.is_mirrored_route(route, back),
@@ -56,6 +70,32 @@ pub proof fn the_steps_add_up(notes: [List<Part>], route: Route, back: Route, to
   claim is_reversal(notes, told)
 
   spec written = places_in(notes)
+  spec count = written.size
+  spec finish = finish_of(written)
+
+  // The remarks at the top, at the bottom and on each leg.
+  prove finish == route.places[route.legs.size].km.units
+  remarks_are_retold(finish, remarks_in(notes, 0), route.preface, back.preface, remarks_in(told, 0))
+  remarks_are_retold(
+    finish,
+    remarks_in(notes, count),
+    route.postscript,
+    back.postscript,
+    remarks_in(told, count),
+  )
+  prove every n in 1..count {
+    are_remarks_retold(finish, remarks_in(notes, n), remarks_in(told, count - n))
+  } by {
+    remarks_are_retold(
+      finish,
+      remarks_in(notes, n),
+      route.legs[n - 1].remarks,
+      back.legs[count - 1 - n].remarks,
+      remarks_in(told, count - n),
+    )
+  }
+
+  // The places, a part at a time.
   prove every i in 0..written.size {
     is_place_retold(written, i, places_in(told)[written.size - 1 - i])
   } by {

@@ -47,6 +47,8 @@ pub fn paragraphs(route: Route) -> List<List<Part>> {
   add_remarks(edit told, route.preface)
   for index, place in route.places {
     invariant places_in(told).size == index
+
+    // The places so far have been told, and so have the remarks that follow each of them.
     invariant every i, parts in places_in(told) { tells_place(parts, route, i) }
     invariant all_spell(remarks_in(told, 0), route.preface)
     invariant every i in 0..min(index, route.legs.size) {

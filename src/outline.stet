@@ -92,9 +92,6 @@ pub proof fn next_paragraph(notes: [List<Part>], at: Int) {
       == remarks_in(notes[..at], n)
         + if n == above and not is_place(notes[at]) { [notes[at]] } else { [] }
   }
-
-  filter_join(notes[..at + 1], notes[at + 1..], parts => is_place(parts))
-  prove notes[..at + 1] == notes[..at] + [notes[at]]
 }
 
 pub proof fn adding_remarks(notes: [List<Part>], more: [List<Part>]) {

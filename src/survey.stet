@@ -39,14 +39,6 @@ fn Survey.distance_of(self, paragraph: Paragraph) -> Km? {
   for at, part in paragraph.parts {
     invariant paragraph.parts[..at].count(p => outline.is_distance(p))
       == if found is none { 0 } else { 1 }
-    invariant if found is some(km) { km >= @reached }
-    invariant every p in paragraph.parts[..at] {
-      match p {
-        :at(km) => found == km
-        :further(step) => found is some(km) and km == @reached + step
-        else => true
-      }
-    }
 
     km = match part {
       :at(written) => written

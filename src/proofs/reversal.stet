@@ -73,9 +73,12 @@ pub proof fn the_steps_add_up(notes: [List<Part>], route: Route, back: Route, to
   spec count = written.size
   spec finish = finish_of(written)
 
-  // The remarks at the top, at the bottom and on each leg.
   prove finish == route.places[route.legs.size].km.units
+
+  // The remarks at the top.
   remarks_are_retold(finish, remarks_in(notes, 0), route.preface, back.preface, remarks_in(told, 0))
+
+  // Those at the bottom.
   remarks_are_retold(
     finish,
     remarks_in(notes, count),
@@ -83,6 +86,8 @@ pub proof fn the_steps_add_up(notes: [List<Part>], route: Route, back: Route, to
     back.postscript,
     remarks_in(told, count),
   )
+
+  // Those on each leg.
   prove every n in 1..count {
     are_remarks_retold(finish, remarks_in(notes, n), remarks_in(told, count - n))
   } by {

@@ -2,16 +2,6 @@
 // finish.
 part of safety
 
-proof fn place_is_the_same(written: [List<Part>], printed: [List<Part>], route: Route, place: Int) {
-  require reading.has_places(route, written),
-    reversal.are_places_retold(written, printed),
-    0 <= place < written.size
-
-  spec last = written.size - 1
-  claim metres_at(printed, last - place) == metres_at(written, last) - metres_at(written, place)
-  claim has_water(printed[last - place]) == has_water(written[place])
-}
-
 proof fn road_is_the_same(written: [List<Part>], printed: [List<Part>], route: Route, leg: Int) {
   require reading.has_roads(route, written),
     reversal.are_places_retold(written, printed),
@@ -44,8 +34,6 @@ proof fn stretch_is_the_same(
       warning_from(written, leg, kind) is none
     }
 
-    prove printed[written.size - 2 - leg].any(part => is_beginning(part, opposite_of(kind)))
-      == written[leg + 1].has(:ends(kind))
     prove printed[written.size - 2 - leg].has(:ends(opposite_of(kind)))
       == written[leg + 1].any(part => is_beginning(part, kind))
   }
@@ -62,8 +50,6 @@ pub proof fn a_reversal_is_safe(notes: [List<Part>], route: Route, told: [List<P
   prove every i in 0..written.size {
     metres_at(printed, last - i) == metres_at(written, last) - metres_at(written, i)
       and has_water(printed[last - i]) == has_water(written[i])
-  } by {
-    place_is_the_same(written, printed, route, i)
   }
 
   prove every leg in 0..last {

@@ -157,6 +157,4 @@ proof fn all_is_on_the_route(survey: Survey, notes: [List<Part>], stretches: [St
   }
 
   prove reading.are_within(survey.written, start, finish)
-  remarks_are_within(notes, 0, survey.preface, start, finish)
-  remarks_are_within(notes, survey.places.size, survey.remarks, start, finish)
 }

@@ -103,7 +103,11 @@ fn Extent.has_place(self, place: Place) -> Bool {
 }
 
 // The index of the finish among the places.
-pub fn Route.last(self) -> Size { @legs.size }
+pub fn Route.last(self) -> Size {
+  claim result == @places.size - 1
+
+  @legs.size
+}
 
 pub fn Route.start_km(self) -> Km { @places[0].km }
 

@@ -62,26 +62,46 @@ option or unreadable input, and 3 if the output couldn't be written.
 
 ## What's proved, and what's tested
 
-**Proved,** for every route once it has been read (src/route.stet, src/promises.stet and
-src/gaps.stet):
-- The length is the same in both directions, and a place's distances from the two starts add up to it.
-- Every water stop remains.
+The proofs begin once the text has been split into paragraphs of words and marks, and end with the
+reversed paragraphs and the list of gaps, before those are spelled out as text.
+
+**Proved,** for all notes that are accepted:
+- Every place and every remark is told once, with each of its words and marks in the same position.
+  The places come in the opposite order. Remarks stay at the top, at the bottom or between the same
+  two places, and keep their order.
+- The length is the same in both directions, and each place is as far from your start as it was from
+  the writer's finish, whether they gave it as `[km N]` or as `[+N km]`.
+- Every water stop remains, at the same spot, and none is added.
 - In every paragraph, warning and water remark, the writer's words are unchanged, and marked sides
   swap. So do the ends of a from-to mark, and a distance there names the same spot as it did.
-- Each turn changes side, and names the road by which the writer arrived.
+- The start and the finish change places, and the start names the road on which the writer finished.
+  Each turn changes side, and names the road by which the writer arrived. So between any two places,
+  you're on the road that the writer was on.
 - A stretch begins, with its warning, where it used to end, and ends where it used to begin. Climbs
-  and descents swap.
-- Each gap in the list is a real one, the longest comes first, and none that's left out is longer
-  than one that's in it.
+  and descents swap. So between any two places, you're on just the stretches that the writer was on,
+  and have had their warnings.
+- Each gap in the list is a real one, and is there once. The longest comes first, and equal ones are
+  in riding order. Unless it's 0 km, a gap is left out only if the list is full and it would come
+  after them all. No run between the writer's water marks is longer than the first.
 
-**Checked on every run:** the places are in order, every distance lies on the route, no junction is
-at an end of it, and each stretch's marks are at its ends.
+It's also proved that building a route from the paragraphs, and reversing it, can't crash. Marks that
+don't make a route, such as distances that go down or a stretch that never ends, are refused.
 
-**Only tested:** reading the text into a route, which includes finding each road, pairing a
-stretch's marks and telling a distance from a name in a from-to mark; putting the paragraphs in
-order, and them and the summary into text; the start and finish marks; and flagging direction words.
-The main test has two simulated riders describe a random landscape from opposite ends, and each
-one's notes must reverse into the other's.
+These claims are on `retold` in src/notes.stet, `longest` in src/gaps.stet and `route_in` in
+src/survey.stet. What they mean is in src/reversal.stet, mark by mark, and in src/safety.stet, for
+the ground that's ridden. Both rest on src/outline.stet, which says how a reader follows notes.
+
+**Only tested:**
+- Splitting text into paragraphs, words and marks, which includes reading a number and telling a
+  distance from a name in a from-to mark, and spelling out the paragraphs and the summary, with its
+  count of water stops. Two simulated riders describe a random landscape from opposite ends, with
+  every kind of mark, and each one's notes must reverse into the other's (src/model.tests).
+- That the writer's words survive those two steps, and that direction words are flagged. Arbitrary
+  prose is put in paragraphs, warnings, water remarks and names, and each word on the list is tried
+  (src/own_words.tests).
+- That sound notes are accepted, and that a mistake is reported at the right line. Small
+  arrangements of marks are compared with a plain model of the rules (src/refusals.tests).
+- The options, the exit codes, and a route of 100,000 places (src/main.tests and test/).
 
 Flags come from a list of English words (src/directions.stet), so they can't catch everything that
 depends on the direction, such as "the road to Osh".

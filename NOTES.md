@@ -24,8 +24,8 @@ SPEC.md is a brief, so these were decided here.
 7. If a mark can't be understood, I'm told where, and I get no notes rather than wrong ones.
 
 ## Other rules that a user would notice
-- A distance has at most three decimals, and is never rounded. It's digits and a point, so a comma, a sign
-  or an exponent in one is refused.
+- A distance has at most three decimals, and is never rounded. It's digits and a point, so a comma, a
+  sign or an exponent in one is refused.
 - Distances can't go down, but two places can share one. The reversed notes always begin at km 0,
   even if the original didn't, and give every distance as `[km N]`.
 - A paragraph has at most one start, turn or finish, and one mark for each kind of stretch. For

@@ -84,8 +84,9 @@ reversed paragraphs and the list of gaps, before those are spelled out as text.
   in riding order. Unless it's 0 km, a gap is left out only if the list is full and it would come
   after them all. No run between the writer's water marks is longer than the first.
 
-It's also proved that building a route from the paragraphs, and reversing it, can't crash. Marks that
-don't make a route, such as distances that go down or a stretch that never ends, are refused.
+It's also proved that building a route from the paragraphs, and reversing it, can't crash, and that
+notes are refused if their distances go down, a from-to distance is off the route, a start, turn or
+finish is out of place, or a stretch's marks don't pair up.
 
 These claims are on `retold` in src/notes.stet, `longest` in src/gaps.stet and `route_in` in
 src/survey.stet. What they mean is in src/reversal.stet, mark by mark, and in src/safety.stet, for

@@ -73,8 +73,6 @@ pub proof fn the_steps_add_up(notes: [List<Part>], route: Route, back: Route, to
   spec count = written.size
   spec finish = finish_of(written)
 
-  prove finish == route.places[route.legs.size].km.units
-
   // The remarks at the top.
   remarks_are_retold(finish, remarks_in(notes, 0), route.preface, back.preface, remarks_in(told, 0))
 

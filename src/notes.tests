@@ -284,6 +284,11 @@ test "the writer's own words in a journey are kept, and flagged in the order tha
   ]
 }
 
+test "a number that's left as it was in a journey is flagged" {
+  expect told("[km 0] [start]\n[km 5] Roadworks [from km 30 to 42].\n[km 100] [finish]")[1]
+    == "[km 95] Roadworks [from 42 to km 70].\n%% Check, not reversed: \"42\""
+}
+
 test "a stretch whose name would be wrong in the other direction is refused" {
   name = each("uphill", "ascent", "headwind", "steep-climb")
   expect mistake_in("[{name} begins]")

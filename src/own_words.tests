@@ -194,3 +194,30 @@ test "each direction word and unit is flagged, however it's capitalized" {
     ])
   }
 }
+
+// Ways to give a distance that the program doesn't recalculate. The * is the number.
+const loose_distances: List<Text> = [
+  "*", "+*", "~*", "(*)", "c.*", "*ish", "about *", "* or so", "the * post", "*-99", "* km", "km*",
+  "km * or so", "mile *",
+]
+
+test "a distance that a from-to mark keeps as it was has its number or its unit flagged" (
+  whole: u16,
+  fraction: u8?,
+) {
+  number = if fraction is some(digits) { "{whole}{each(".", ",")}{digits}" } else { "{whole}" }
+  for spelling in loose_distances {
+    end = spelling.replace("*", number)
+    for slot in ["*", "[water: *]", "[gravel begins: *]\n[km 2] [gravel ends]"] {
+      for journey in ["[from km 1 to {end}]", "[from {end} to km 1]", "[from {end} to Osh]"] {
+        text = "[km 0] [start] {slot.replace("*", journey)}\n[km 9] [finish]"
+        (above, some(flag)) = notes.reversed(text, 1).cut_text("\n%% Check, not reversed: ")
+          else panic("nothing is flagged in {journey}")
+        expect above.lines().last()?.contains(end) == true
+        expect [number, "km", "mile"].any(
+          word => end.contains(word) and flag.lines()[0].contains(word)
+        )
+      }
+    }
+  }
+}

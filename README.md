@@ -52,7 +52,7 @@ places, or at the top or the bottom.
 A distance in a from-to mark is counted as the places are, and has to lie on the route, which
 includes the start and the finish. It doesn't make its paragraph a place, and needn't be near it or
 in order. Any other end, such as `the 30 km post`, is the writer's own words, and is kept and
-flagged like any others.
+flagged like any others. If it has a number and no unit, the number is flagged.
 
 Lines that begin with `%%` are the command's own, and are dropped when it reads them. So its output
 can be reversed again for the next rider.

@@ -39,9 +39,31 @@ fn is_direction_word(word: Str) -> Bool { direction_words.has(word.lower_ascii()
 
 // Returns them as they were written. Anything but a letter ends a word, as in "left-hand" or
 // "40km".
-pub fn words_in(text: Str) -> List<Str> {
-  unicode.split_where(text, c => not unicode.is_letter(c)).filter(word => is_direction_word(word))
+pub fn words_in(text: Str) -> List<Text> {
+  unicode
+    .split_where(text, c => not unicode.is_letter(c))
+    .filter(word => is_direction_word(word))
+    .map(word => Text(word))
+}
+
+fn is_unit(word: Str) -> Bool { units.words().has(word.lower_ascii()) }
+
+// Digits that are joined to a letter before them are part of a name, as in "M41".
+fn has_number(word: Str) -> Bool {
+  unicode
+    .split_where(word, c => not unicode.is_letter(c) and not c.is_digit())
+    .any(run => not run.is_empty() and run[0].is_digit())
+}
+
+// This is for a name that stands where a distance could, as the 42 does in [from km 30 to 42]. If
+// the name has a unit, that's flagged in place of its numbers.
+pub fn words_and_numbers_in(name: Str) -> List<Text> {
+  found = words_in(name)
+  if found.any(word => is_unit(word)) { return found }
+  unicode.words(name).flat_map(word => words_in(word) + if has_number(word) { [word] } else { [] })
 }
 
 expect words_in("Left-hand bend, then 40km NORTHWARDS") == ["Left", "km", "NORTHWARDS"]
 expect words_in("Bright, upright, cleft, leftovers, éleft").is_empty()
+expect words_and_numbers_in("about 42.5 up the M41") == ["42.5", "up"]
+expect words_and_numbers_in("the 30 km post") == ["km"]

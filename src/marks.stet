@@ -206,27 +206,27 @@ fn Phrase.journey_ends(self) -> List<End> {
   if self is :journey(origin, goal) { [origin, goal] } else { [] }
 }
 
-// The writer's own words in a part, which are never rewritten.
-pub fn Part.free_text(self) -> Text {
+// The writer's own words are never rewritten. These are the ones in a part that may now mislead.
+pub fn Part.words_to_check(self) -> List<Text> {
   match self {
-    :phrase(phrase) => phrase.free_text()
-    :start(road) | :junction(_, road) => road else ""
-    :begins(_, remark) | :water(_, remark) => remark.map(phrase => phrase.free_text()).join(" ")
-    :at(_) | :further(_) | :finish | :ends(_) => ""
+    :phrase(phrase) => phrase.words_to_check()
+    :start(road) | :junction(_, road) => directions.words_in(road else "")
+    :begins(_, remark) | :water(_, remark) => remark.flat_map(phrase => phrase.words_to_check())
+    :at(_) | :further(_) | :finish | :ends(_) => []
   }
 }
 
-fn Phrase.free_text(self) -> Text {
+fn Phrase.words_to_check(self) -> List<Text> {
   match self {
-    :words(text) => text
-    :side(_) => ""
-    :journey(origin, goal) => "{origin.free_text()} {goal.free_text()}"
+    :words(text) => directions.words_in(text)
+    :side(_) => []
+    :journey(origin, goal) => origin.words_to_check() + goal.words_to_check()
   }
 }
 
-fn End.free_text(self) -> Text {
+fn End.words_to_check(self) -> List<Text> {
   match self {
-    :named(name) => name
-    :at(_) => ""
+    :named(name) => directions.words_and_numbers_in(name)
+    :at(_) => []
   }
 }

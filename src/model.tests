@@ -76,7 +76,7 @@ data Rider { is_eastbound: Bool, odometer: Int, length: Int }
 
 fn Rider.name_for(self, landmark: Landmark) -> Text {
   from_west = match landmark {
-    :village(id) => return "village {id}"
+    :village(id) => return "village V{id}"
     :point(n) => Int(n) % (@length + 1)
     :western_end => 0
     :eastern_end => @length

@@ -1,5 +1,4 @@
 // The whole job, from one rider's notes to the other's.
-import ./directions
 import ./gaps { GapCount }
 import ./marks { Part }
 import ./narrate
@@ -15,7 +14,7 @@ import ./survey
 fn flagged(parts: [Part]) -> Text {
   var quoted = Set<Text>()
   for part in parts {
-    for word in directions.words_in(part.free_text()) { quoted.add("\"{word}\"") }
+    for word in part.words_to_check() { quoted.add("\"{word}\"") }
   }
 
   paragraph = prose.written(parts)

@@ -21,9 +21,9 @@ const misleading_text = """
   northwest northwestward northwestwards northwestbound northwesterly
   southeast southeastward southeastwards southeastbound southeasterly
   southwest southwestward southwestwards southwestbound southwesterly
-  km kms kilometre kilometres kilometer kilometers mile miles
   """
-const misleading: List<Text> = misleading_text.words().map(word => Text(word))
+const units_text = "km kms kilometre kilometres kilometer kilometers mile miles"
+const misleading: List<Text> = "{misleading_text} {units_text}".words().map(word => Text(word))
 
 type Case = lower | capitalized | upper
 
@@ -72,21 +72,48 @@ fn text_of(prose: Prose) -> Text {
   said
 }
 
-// A paragraph as it should be printed, given all of the writer's words that are in it.
-fn flagged(paragraph: Str, own_words: Str) -> Text {
-  var quoted = List<Text>(), word = ""
+fn misleading_in(own_words: Str) -> List<Text> {
+  var found = List<Text>(), word = ""
   for char in "{own_words} ".chars {
     if unicode.is_letter(char) {
       word.push_char(char)
       continue
     }
 
-    if misleading.has(word.lower_ascii()) { quoted.push_unique("\"{word}\"") }
+    if misleading.has(word.lower_ascii()) { found.push(word) }
     word.clear()
   }
 
+  found
+}
+
+// In an end of a from-to mark, a number misleads too, unless there's a unit to flag.
+fn misleading_in_end(name: Str) -> List<Text> {
+  has_unit = misleading_in(name).any(word => units_text.words().has(word.lower_ascii()))
+  var found = List<Text>()
+  for word in name.split(' ') {
+    found.append(misleading_in(word))
+    chars = " {word}".char_list()
+    has_number = any i in 1..chars.size {
+      chars[i].is_digit() and not chars[i - 1].is_digit() and not unicode.is_letter(chars[i - 1])
+    }
+
+    if has_number and not has_unit { found.push(word) }
+  }
+
+  found
+}
+
+fn with_flag(paragraph: Str, words: [Text]) -> Text {
+  var quoted = List<Text>()
+  for word in words { quoted.push_unique("\"{word}\"") }
   if quoted.is_empty() { return paragraph }
   "{paragraph}\n%% Check, not reversed: {quoted.join(", ")}"
+}
+
+// A paragraph as it should be printed, given all of the writer's words that are in it.
+fn flagged(paragraph: Str, own_words: Str) -> Text {
+  with_flag(paragraph, misleading_in(own_words))
 }
 
 fn expect_told(text: Str, paragraphs: [Text]) {
@@ -178,7 +205,10 @@ test "any name of a road or a place is kept, and flagged where it's printed" (
   text = "[km 0] [start on {one}]\n[km 2] [turn left onto {two}]\n"
     + "[km 9] [finish] [from {from} to {to}]"
   expect_told(text, [
-    flagged("[km 0] [start on {two}] [from {to} to {from}]", "{two} {to} {from}"),
+    with_flag(
+      "[km 0] [start on {two}] [from {to} to {from}]",
+      misleading_in(two) + misleading_in_end(to) + misleading_in_end(from),
+    ),
     flagged("[km 7] [turn right onto {one}]", one),
     "[km 9] [finish]",
   ])

@@ -289,6 +289,13 @@ test "a number that's left as it was in a journey is flagged" {
     == "[km 95] Roadworks [from 42 to km 70].\n%% Check, not reversed: \"42\""
 }
 
+test "a distance in metres is flagged, as one in kilometres is" {
+  text = "[km 0] [start]\n[km 5] A spring in 500 m, and a shop in 800 metres.\n[km 9] [finish]"
+  expect told(text)[1]
+    == "[km 4] A spring in 500 m, and a shop in 800 metres.\n"
+      + "%% Check, not reversed: \"m\", \"metres\""
+}
+
 test "a stretch whose name would be wrong in the other direction is refused" {
   name = each("uphill", "ascent", "headwind", "steep-climb")
   expect mistake_in("[{name} begins]")

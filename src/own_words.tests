@@ -251,3 +251,19 @@ test "a distance that a from-to mark keeps as it was has its number or its unit 
     }
   }
 }
+
+// This starts from how riders give a length of road, and not from the list.
+test "a length is flagged in any unit that's used on a road, however it's spelled" (number: u16) {
+  names = "metre meter kilometre kilometer mile yard".words().list()
+  symbols = "m k km kms mi yd yds ft feet".words().map(symbol => Text(symbol))
+  case = each(Case.all)
+  for unit in names.flat_map(name => [Text(name), "{name}s"]) + symbols {
+    for joint in ["", " ", "-", "\u{a0}", "\n"] {
+      remark = "A spring in {number}{joint}{case.spelling(unit)}."
+      expect_told("[km 0] [start]\n[km 1] [finish] {remark}", [
+        with_flag("[km 0] [start] {remark}", [case.spelling(unit)]),
+        "[km 1] [finish]",
+      ])
+    }
+  }
+}

@@ -40,6 +40,7 @@ SPEC.md is a brief, so these were decided here.
 - A unit such as "km" is flagged unless it's part of a marked distance, since its number wasn't
   recalculated. A number with no unit is flagged only in an end of a from-to mark, like the 42 in
   `[from km 30 to 42]`. Digits that are joined to a letter before them, as in M41, aren't a number.
+- The letters "m" and "k" are units only after a number. A height such as "1,100 m" is flagged too.
 - A paragraph's flag lists each spelling of a word once, in the order that they're printed.
 - Marks are read in either case, and their keywords are written in lower case. Paragraphs are
   separated by one blank line, lines end in LF and lose trailing spaces, and doubled brackets stay

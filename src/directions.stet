@@ -17,7 +17,13 @@ const order = """
 const compass = "north south east west northeast northwest southeast southwest"
 
 // A distance that isn't marked hasn't been recalculated.
-const units = "km kms kilometre kilometres kilometer kilometers mile miles"
+const units = """
+  km kms kilometre kilometres kilometer kilometers metre metres meter meters
+  mi mile miles yd yds yard yards ft feet
+  """
+
+// These are units in "500 m" and "5k", but not in "I'm" or "M41".
+const unit_letters = "m k"
 
 fn listed_words() -> Set<Text> {
   var words = Set<Text>()
@@ -37,22 +43,38 @@ const direction_words: Set<Text> = listed_words()
 
 fn is_direction_word(word: Str) -> Bool { direction_words.has(word.lower_ascii()) }
 
+fn is_among(words: Str, word: Str) -> Bool { words.words().has(word.lower_ascii()) }
+
+fn is_unit(word: Str) -> Bool { is_among(units, word) or is_among(unit_letters, word) }
+
+fn starts_with_digit(text: Str) -> Bool { text.bytes.first()?.is_digit() else false }
+
+fn ends_with_number(text: Str) -> Bool {
+  (rest, _) = unicode.split_suffix_where(text, c => c.is_space() or c == '-')
+  rest.bytes.last()?.is_digit() else false
+}
+
 // Returns them as they were written. Anything but a letter ends a word, as in "left-hand" or
 // "40km".
 pub fn words_in(text: Str) -> List<Text> {
-  unicode
-    .split_where(text, c => not unicode.is_letter(c))
-    .filter(word => is_direction_word(word))
-    .map(word => Text(word))
-}
+  var found = List<Text>(), rest = text
+  while not rest.is_empty() {
+    (before, from_word) = unicode.split_prefix_where(rest, c => not unicode.is_letter(c))
+    (word, after) = unicode.split_prefix_where(from_word, c => unicode.is_letter(c))
+    is_unit_letter =
+      ends_with_number(before) and is_among(unit_letters, word) and not starts_with_digit(after)
+    if is_direction_word(word) or is_unit_letter { found.push(word) }
+    rest = after
+  }
 
-fn is_unit(word: Str) -> Bool { units.words().has(word.lower_ascii()) }
+  found
+}
 
 // Digits that are joined to a letter before them are part of a name, as in "M41".
 fn has_number(word: Str) -> Bool {
   unicode
     .split_where(word, c => not unicode.is_letter(c) and not c.is_digit())
-    .any(run => not run.is_empty() and run[0].is_digit())
+    .any(run => starts_with_digit(run))
 }
 
 // This is for a name that stands where a distance could, as the 42 does in [from km 30 to 42]. If
@@ -65,5 +87,6 @@ pub fn words_and_numbers_in(name: Str) -> List<Text> {
 
 expect words_in("Left-hand bend, then 40km NORTHWARDS") == ["Left", "km", "NORTHWARDS"]
 expect words_in("Bright, upright, cleft, leftovers, éleft").is_empty()
+expect words_in("I'm on route 5 M41, by plan K").is_empty()
 expect words_and_numbers_in("about 42.5 up the M41") == ["42.5", "up"]
 expect words_and_numbers_in("the 30 km post") == ["km"]

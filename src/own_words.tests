@@ -22,7 +22,10 @@ const misleading_text = """
   southeast southeastward southeastwards southeastbound southeasterly
   southwest southwestward southwestwards southwestbound southwesterly
   """
-const units_text = "km kms kilometre kilometres kilometer kilometers mile miles"
+const units_text = """
+  km kms kilometre kilometres kilometer kilometers mi mile miles
+  metre metres meter meters yd yds yard yards ft feet
+  """
 const misleading: List<Text> = "{misleading_text} {units_text}".words().map(word => Text(word))
 
 type Case = lower | capitalized | upper
@@ -41,6 +44,7 @@ table Joint | text: Str {
   nothing   | ""
   hyphen    | "-"
   digit     | "7"
+  metres    | "m"
   accent    | "é"
   colon     | ": "
   wide      | "\u{a0}"
@@ -73,14 +77,17 @@ fn text_of(prose: Prose) -> Text {
 }
 
 fn misleading_in(own_words: Str) -> List<Text> {
-  var found = List<Text>(), word = ""
+  var found = List<Text>(), word = "", is_after_number = false
   for char in "{own_words} ".chars {
     if unicode.is_letter(char) {
       word.push_char(char)
       continue
     }
 
-    if misleading.has(word.lower_ascii()) { found.push(word) }
+    is_unit_letter = word.lower_ascii() is "m" | "k" and is_after_number and not char.is_digit()
+    if misleading.has(word.lower_ascii()) or is_unit_letter { found.push(word) }
+    is_after_number =
+      char.is_digit() or (is_after_number and word.is_empty() and (char.is_space() or char == '-'))
     word.clear()
   }
 
@@ -89,7 +96,8 @@ fn misleading_in(own_words: Str) -> List<Text> {
 
 // In an end of a from-to mark, a number misleads too, unless there's a unit to flag.
 fn misleading_in_end(name: Str) -> List<Text> {
-  has_unit = misleading_in(name).any(word => units_text.words().has(word.lower_ascii()))
+  has_unit = misleading_in(name).any(word => "m k {units_text}".words().has(word.lower_ascii()))
+  if has_unit { return misleading_in(name) }
   var found = List<Text>()
   for word in name.split(' ') {
     found.append(misleading_in(word))
@@ -98,7 +106,7 @@ fn misleading_in_end(name: Str) -> List<Text> {
       chars[i].is_digit() and not chars[i - 1].is_digit() and not unicode.is_letter(chars[i - 1])
     }
 
-    if has_number and not has_unit { found.push(word) }
+    if has_number { found.push(word) }
   }
 
   found

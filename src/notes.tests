@@ -296,6 +296,14 @@ test "a distance in metres is flagged, as one in kilometres is" {
       + "%% Check, not reversed: \"m\", \"metres\""
 }
 
+test "another form of a direction word is flagged, and can't name a stretch" {
+  expect told("[km 0] [start]\n[km 5] Two lefts, with a shop afterwards.\n[km 9] [finish]")[1]
+    == "[km 4] Two lefts, with a shop afterwards.\n"
+      + "%% Check, not reversed: \"lefts\", \"afterwards\""
+  expect mistake_in("[km 0] [start] [drop begins: 900 m]\n[km 9] [drop ends] [finish]")
+    == "1: a stretch called \"drop\" can't be reversed. Use climb, descent or warning"
+}
+
 test "a stretch whose name would be wrong in the other direction is refused" {
   name = each("uphill", "ascent", "headwind", "steep-climb")
   expect mistake_in("[{name} begins]")

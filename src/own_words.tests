@@ -275,3 +275,36 @@ test "a length is flagged in any unit that's used on a road, however it's spelle
     }
   }
 }
+
+// Any of the stems can take any of the endings, or stand alone.
+table Family | stems: Str                                | endings: Str {
+  sides      | "left right"                              | "s most ward wards hand hander handers"
+  hills      | "uphill downhill ascent descent"          | "s"
+  ways       | "up down"                                 | "hill slope stream river wind ward wards"
+  slopes     | "climb ascend descend"                    | "s ed ing"
+  inclines   | "incline decline"                         | "s d"
+  drops      | "drop"                                    | "s ped ping"
+  rises      | "rise"                                    | "s n"
+  falls      | "fall"                                    | "s ing en"
+  irregular  | "rising rose fell inclining declining"    | ""
+  compass    | "north south east west"                   | "ern ernmost most erly ward wards bound"
+  corners    | "northeast northwest southeast southwest" | "ern ernmost most erly ward wards bound"
+  after      | "after"                                   | "ward wards"
+  before     | "before"                                  | "hand"
+  ranks      | "first last previous"                     | "ly"
+}
+
+// This starts from how English builds words, and not from the list.
+test "a direction word is flagged in each of its forms, and can't name a stretch that isn't reversed" {
+  family = each(Family.all)
+  for stem in family.stems.words() {
+    for word in [Text(stem)] + family.endings.words().map(ending => "{stem}{ending}") {
+      expect_told("[km 0] [start] {word}\n[km 1] [finish]", [
+        "[km 0] [start]",
+        with_flag("[km 1] [finish] {word}", [word]),
+      ])
+      stretch = "[km 0] [start] [{word} begins]\n[km 1] [{word} ends] [finish]"
+      if word is not "climb" | "descent" { expect notes.reversed(stretch, 1) fails _ }
+    }
+  }
+}

@@ -2,17 +2,17 @@
 // since a needless flag on "all right" costs less than a missing one on "keep right".
 import unicode
 
-const sides =
-  "left right lefthand righthand leftmost rightmost clockwise anticlockwise counterclockwise"
-
+const sides = "left right clockwise anticlockwise counterclockwise"
 const slopes = """
-  up down uphill downhill upstream downstream upriver downriver climb climbs climbed climbing
+  up down uphills downhills climb climbs climbed climbing
   ascent ascents ascend ascends ascended ascending descent descents descend descends descended
-  descending rise rises rising drops dropping
+  descending incline inclines inclined inclining decline declines declined declining
+  rise rises rose risen rising fall falls fell fallen falling drop drops dropped dropping
   """
 const order = """
-  before after ahead behind beyond past next previous last first later earlier until till toward
-  forward onward backward headwind headwinds tailwind tailwinds
+  before beforehand after afterward ahead behind beyond past next previous previously last lastly
+  first firstly later earlier until till toward forward onward backward
+  headwind headwinds tailwind tailwinds
   """
 const compass = "north south east west northeast northwest southeast southwest"
 
@@ -32,11 +32,17 @@ fn listed_words() -> Set<Text> {
     if word.ends_with("ward") { words.add("{word}s") }
   }
 
-  for stem in "left right up down {compass}".words() {
-    for ending in "ward wards bound erly".words() { words.add("{stem}{ending}") }
-  }
-
+  add_forms(edit words, "left right up down {compass}", "ward wards bound erly")
+  add_forms(edit words, "left right", "s most hand hander handers")
+  add_forms(edit words, "up down", "hill slope stream river wind")
+  add_forms(edit words, compass, "ern ernmost most")
   words
+}
+
+fn add_forms(edit words: Set<Text>, stems: Str, endings: Str) {
+  for stem in stems.words() {
+    for ending in endings.words() { words.add("{stem}{ending}") }
+  }
 }
 
 const direction_words: Set<Text> = listed_words()

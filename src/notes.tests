@@ -180,7 +180,7 @@ test "a stretch's warning comes at its new beginning, and climbs and descents sw
   expect told(text) == [
     "[km 0] [start] [climb begins] [gravel begins: sand]",
     "[km 3] [gravel ends]",
-    "[km 3] At the yurt, [gravel begins: drop on the [right]].",
+    "[km 3] At the yurt, [gravel begins: drop on the [right]].\n%% Check, not reversed: \"drop\"",
     "[km 4] Pass. [descent begins: 800 m] [climb ends]\n%% Check, not reversed: \"m\"",
     "[km 7] At the bridge, [gravel ends].",
     "[km 9] [finish] [descent ends]",

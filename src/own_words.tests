@@ -26,7 +26,37 @@ const units_text = """
   km kms kilometre kilometres kilometer kilometers mi mile miles
   metre metres meter meters yd yds yard yards ft feet
   """
+
+// Any of the stems can take any of the endings, or stand alone.
+table Family | stems: Str                                | endings: Str {
+  sides      | "left right"                              | "s most ward wards hand hander handers"
+  hills      | "uphill downhill ascent descent"          | "s"
+  ways       | "up down"                                 | "hill slope stream river wind ward wards"
+  slopes     | "climb ascend descend"                    | "s ed ing"
+  inclines   | "incline decline"                         | "s d"
+  drops      | "drop"                                    | "s ped ping"
+  rises      | "rise"                                    | "s n"
+  falls      | "fall"                                    | "s ing en"
+  irregular  | "rising rose fell inclining declining"    | ""
+  compass    | "north south east west"                   | "ern ernmost most erly ward wards bound"
+  corners    | "northeast northwest southeast southwest" | "ern ernmost most erly ward wards bound"
+  after      | "after"                                   | "ward wards"
+  before     | "before"                                  | "hand"
+  ranks      | "first last previous"                     | "ly"
+}
+
+fn Family.forms(self) -> List<Text> {
+  var forms = List<Text>()
+  for stem in @stems.words() {
+    forms.push(stem)
+    for ending in @endings.words() { forms.push("{stem}{ending}") }
+  }
+
+  forms
+}
+
 const misleading: List<Text> = "{misleading_text} {units_text}".words().map(word => Text(word))
+  + Family.all.flat_map(family => family.forms())
 
 type Case = lower | capitalized | upper
 
@@ -58,7 +88,7 @@ table Joint | text: Str {
   mark      | "[km 1]"
 }
 
-type Piece = anything(Text) | character(Char) | misleading(u8, Case)
+type Piece = anything(Text) | character(Char) | misleading(u16, Case)
 type Prose = List<(Piece, Joint)>
 
 fn text_of(prose: Prose) -> Text {
@@ -276,35 +306,14 @@ test "a length is flagged in any unit that's used on a road, however it's spelle
   }
 }
 
-// Any of the stems can take any of the endings, or stand alone.
-table Family | stems: Str                                | endings: Str {
-  sides      | "left right"                              | "s most ward wards hand hander handers"
-  hills      | "uphill downhill ascent descent"          | "s"
-  ways       | "up down"                                 | "hill slope stream river wind ward wards"
-  slopes     | "climb ascend descend"                    | "s ed ing"
-  inclines   | "incline decline"                         | "s d"
-  drops      | "drop"                                    | "s ped ping"
-  rises      | "rise"                                    | "s n"
-  falls      | "fall"                                    | "s ing en"
-  irregular  | "rising rose fell inclining declining"    | ""
-  compass    | "north south east west"                   | "ern ernmost most erly ward wards bound"
-  corners    | "northeast northwest southeast southwest" | "ern ernmost most erly ward wards bound"
-  after      | "after"                                   | "ward wards"
-  before     | "before"                                  | "hand"
-  ranks      | "first last previous"                     | "ly"
-}
-
 // This starts from how English builds words, and not from the list.
 test "a direction word is flagged in each of its forms, and can't name a stretch that isn't reversed" {
-  family = each(Family.all)
-  for stem in family.stems.words() {
-    for word in [Text(stem)] + family.endings.words().map(ending => "{stem}{ending}") {
-      expect_told("[km 0] [start] {word}\n[km 1] [finish]", [
-        "[km 0] [start]",
-        with_flag("[km 1] [finish] {word}", [word]),
-      ])
-      stretch = "[km 0] [start] [{word} begins]\n[km 1] [{word} ends] [finish]"
-      if word is not "climb" | "descent" { expect notes.reversed(stretch, 1) fails _ }
-    }
+  for word in each(Family.all).forms() {
+    expect_told("[km 0] [start] {word}\n[km 1] [finish]", [
+      "[km 0] [start]",
+      with_flag("[km 1] [finish] {word}", [word]),
+    ])
+    stretch = "[km 0] [start] [{word} begins]\n[km 1] [{word} ends] [finish]"
+    if word is not "climb" | "descent" { expect notes.reversed(stretch, 1) fails _ }
   }
 }

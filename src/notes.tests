@@ -201,6 +201,12 @@ test "a stretch whose ends don't pair up is refused" {
   expect mistake_in("{start}\n[km 1] [gravel ends] [gravel begins]") == "2: {twice}"
 }
 
+test "a stretch's two marks pair up in either case, in any alphabet" {
+  (one, other) = each(("Gravel", "gravel"), ("Гравий", "гравий"), ("ÉBOULIS", "éboulis"))
+  expect told("[km 0] [start] [{one} begins]\n[km 1] [{other} ends] [finish]")
+    == ["[km 0] [{other} begins] [start]", "[km 1] [finish] [{other} ends]"]
+}
+
 test "water stays at its place, on the other side of the road" {
   expect told(
     "[km 0] [start] [water]\n[km 1] [water on the left: a tap] [water: a well]\n[km 5] [finish]"

@@ -42,9 +42,9 @@ SPEC.md is a brief, so these were decided here.
   `[from km 30 to 42]`. Digits that are joined to a letter before them, as in M41, aren't a number.
 - The letters "m" and "k" are units only after a number. A height such as "1,100 m" is flagged too.
 - A paragraph's flag lists each spelling of a word once, in the order that they're printed.
-- Marks are read in either case, and their keywords are written in lower case. Paragraphs are
-  separated by one blank line, lines end in LF and lose trailing spaces, and doubled brackets stay
-  doubled.
+- Marks are read in either case, and their keywords and the name of a stretch are written in lower
+  case. Paragraphs are separated by one blank line, lines end in LF and lose trailing spaces, and
+  doubled brackets stay doubled.
 - A `%%` line ends a paragraph, as a blank one does.
 - Only the first mistake is reported. One that concerns the route, and not a mark's spelling, gives
   the line where its paragraph begins. A from-to distance is held against the start and the finish

@@ -113,7 +113,7 @@ fn read_kind(word: Str, line: Int) -> Kind {
 // Reads the text of a mark, up to any colon. Its keywords may be in either case.
 pub fn read_mark(label: Str, line: Int) -> Part {
   words = unicode.words(label)
-  keywords = words.map(word => word.lower_ascii())
+  keywords = words.map(word => unicode.lower(word))
   match keywords {
     [word] if Side.from_name(word) is some(side) => :phrase(:side(side))
     ["from", ..] => :phrase(read_journey(words[1..], line))

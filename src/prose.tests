@@ -83,3 +83,9 @@ test "a remark that would be lost, or that swallows a mark, is refused" {
   expect mistake_in("[gravel begins: deep\n[km 5]]") == "1: a [ has no ] before the next mark"
   expect mistake_in("[gravel begins: [left: x]]") == "1: a [ has no ] after it"
 }
+
+test "plain brackets after a colon are refused, without advice to double them" {
+  mark = each("water", "gravel begins")
+  expect mistake_in("a\n[{mark}: by the [[old]] mill]")
+    == "2: plain brackets can't stand inside a mark. Write ( and )"
+}

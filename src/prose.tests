@@ -89,3 +89,24 @@ test "plain brackets after a colon are refused, without advice to double them" {
   expect mistake_in("a\n[{mark}: by the [[old]] mill]")
     == "2: plain brackets can't stand inside a mark. Write ( and )"
 }
+
+test "wherever plain brackets are refused, the message says what will be accepted" {
+  slot = each(
+    "*",
+    "[water: *]",
+    "[water: [left] * [right]]",
+    "[gravel begins: a *.]",
+    "[start on *]",
+    "[turn left onto the * road]",
+    "[from * to b]",
+    "[water: [from a to * b]]",
+  )
+  var text = slot.replace("*", each("[old]", "[[old]]"))
+  for _ in 0..2 {
+    message = mistake_in(text)
+    if message.ends_with("[[ and ]]") { text = slot.replace("*", "[[old]]") }
+    if message.ends_with("( and )") { text = slot.replace("*", "(old)") }
+  }
+
+  expect mistake_in(text) == "none"
+}

@@ -58,6 +58,13 @@ fn Reader.read_words(edit self) -> Text {
 }
 
 fn Reader.close_mark(edit self, line: Int) {
+  if @scanner.eat("[") {
+    fail Mistake {
+      line,
+      message: "a [ has no ] before the next [. For plain brackets inside a mark, write ( and )",
+    }
+  }
+
   if not @scanner.eat("]") { fail Mistake { line, message: "a [ has no ] after it" } }
 }
 
@@ -67,12 +74,16 @@ fn Reader.read_remark(edit self, line: Int) -> Remark {
   loop {
     words = @read_until(brackets)
     if not words.is_empty() { remark.push(:words(words)) }
+    if @scanner.eat("[[") {
+      fail Mistake { line, message: "plain brackets can't stand inside a mark. Write ( and )" }
+    }
+
     if not @scanner.eat("[") { return remark }
 
     label = @read_until(label_ends)
+    @close_mark(line)
     :phrase(phrase) = marks.read_mark(label, line)
       else fail Mistake { line, message: "a [ has no ] before the next mark" }
-    @close_mark(line)
     remark.push(phrase)
   }
 }

@@ -1,7 +1,25 @@
 # Notes
 
 ## Open questions about the spec
-SPEC.md is a brief, so these were decided here.
+These are for the owner. In each case the program gives no warning today.
+- **Should a line that only wraps before a distance begin a new place?** It does. If "At the mosque,
+  [turn left] at" ends one line and "[km 20], by the bridge" begins the next, the turn goes to the
+  place above, at the wrong distance. The alternative is to refuse such a line unless the one above
+  ends in a mark or a full stop, which would also refuse some plain lists.
+- **Should a rider's own words on a `%%` line be dropped?** They are, even if they were added to a
+  flag, and a line added just below a flag becomes a remark apart from its place. The alternative is
+  to refuse a `%%` line that the command wouldn't have written.
+- **Is a sentence beside `[gravel begins]` the stretch's warning?** No, only what follows the colon
+  is. "[gravel begins] Deep ruts." tells me of the ruts as I leave them. The alternative is to flag
+  every paragraph that has both a stretch's mark and words.
+- **Should any word be able to name a stretch?** Any can that isn't on the list of direction words,
+  so a climb called `hill` or `подъём` keeps its name when I ride down it. `[water begins]` isn't a
+  water stop, so its ground is listed as dry. The alternative is a fixed list of kinds.
+- **How far should flags go?** "then", "second", "upper", "above", "NE", "L" and a number with no
+  unit in plain prose have none. Flagging them would catch "a shop, then a tap", at the cost of many
+  needless flags.
+
+SPEC.md is a brief, so these were decided here, and the owner has settled them.
 - **What does a mark look like?** It's a few words in square brackets, inside a sentence, as in
   `At the mosque, [turn left onto M41].` The reversed notes use the same marks.
 - **What is a remark's place?** Its paragraph. Paragraphs change order, and sentences don't.

@@ -45,7 +45,7 @@ places, or at the top or the bottom.
 | `[turn left]`, `[bear left]`, `[turn sharp left]`, `[go straight]` | A junction. Each can end in `onto ROAD`, and can say `right` |
 | `[water]`, `[water on the left]`, `[water: REMARK]` | A water stop. It can have both a side and a remark |
 | `[climb begins]`, `[climb begins: WARNING]`, `[climb ends]` | A stretch. The same goes for `descent`, `gravel` or another single word, such as `tunnel`. Different kinds can overlap |
-| `[left]`, `[right]`, `[from A to B]` | These swap wherever they stand, even inside a warning |
+| `[left]`, `[right]`, `[from A to B]` | These swap, in any paragraph or after the colon in a mark |
 | `[from km 30 to km 42]`, `[from the ford to km 42]` | An end that's just `km` and one more word is a distance, and is recalculated |
 | `[[`, `]]` | Plain brackets, outside a mark |
 
@@ -98,8 +98,8 @@ the ground that's ridden. Both rest on src/outline.stet, which says how a reader
   count of water stops. Two simulated riders describe a random landscape from opposite ends, with
   every kind of mark, and each one's notes must reverse into the other's (src/model.tests).
 - That the writer's words survive those two steps, and that direction words are flagged. Arbitrary
-  prose is put in paragraphs, warnings, water remarks and names, and each word on the list is tried
-  (src/own_words.tests).
+  prose is put in paragraphs, warnings, water remarks and names. Each word on the list is tried in
+  its forms, each unit after a number, and loose distances in a from-to mark (src/own_words.tests).
 - That sound notes are accepted, and that a mistake is reported at the right line. Small
   arrangements of marks are compared with a plain model of the rules (src/refusals.tests).
 - The options, the exit codes, and a route of 100,000 places (src/main.tests and test/).

@@ -2,10 +2,6 @@
 
 ## Open questions about the spec
 These are for the owner. In each case the program gives no warning today.
-- **Should a line that only wraps before a distance begin a new place?** It does. If "At the mosque,
-  [turn left] at" ends one line and "[km 20], by the bridge" begins the next, the turn goes to the
-  place above, at the wrong distance. The alternative is to refuse such a line unless the one above
-  ends in a mark or a full stop, which would also refuse some plain lists.
 - **Should a rider's own words on a `%%` line be dropped?** They are, even if they were added to a
   flag, and a line added just below a flag becomes a remark apart from its place. The alternative is
   to refuse a `%%` line that the command wouldn't have written.
@@ -63,6 +59,8 @@ SPEC.md is a brief, so these were decided here, and the owner has settled them.
 - Marks are read in either case, and their keywords and the name of a stretch are written in lower
   case. Paragraphs are separated by one blank line, lines end in LF and lose trailing spaces, and
   doubled brackets stay doubled.
+- For the rule on wrapped lines, spaces at either end of a line don't count. A line that ends in `.)`
+  or `.]` doesn't end in a full stop, and a from-to mark isn't a distance.
 - A `%%` line ends a paragraph, as a blank one does.
 - Only the first mistake is reported. One that concerns the route, and not a mark's spelling, gives
   the line where its paragraph begins. A from-to distance is held against the start and the finish

@@ -34,9 +34,16 @@ become:
 
 ## Marking up notes
 
-Give each place a paragraph with one distance in it. A paragraph ends at a blank line, or before a
-line that begins with a distance. One with no distance is a remark, and stays between the same two
-places, or at the top or the bottom.
+Give each place a paragraph with one distance in it. One with no distance is a remark, and stays
+between the same two places, or at the top or the bottom.
+
+A paragraph ends at a blank line. A line that begins with a distance needs no blank line above it if
+the line above also begins with a distance, or ends in `.`, `!` or `?`. Otherwise the notes are
+refused, since it may be the rest of a sentence: add a blank line, or join the two.
+
+That rule can't catch every wrapped sentence. If `[km 5] Shop. At the mosque, [turn left] at` is one
+line and `[km 20]` begins the next, the turn is put at km 5, with no warning. A line that ends in an
+abbreviation, such as "approx.", is taken to end a sentence too.
 
 | Mark | Meaning |
 |-|-|
@@ -97,7 +104,9 @@ the ground that's ridden. Both rest on src/outline.stet, which says how a reader
   distance from a name in a from-to mark, and spelling out the paragraphs and the summary, with its
   count of water stops. Two simulated riders describe a random landscape from opposite ends, with
   every kind of mark, and each one's notes must reverse into the other's (src/model.tests).
-- That the writer's words survive those two steps, and that direction words are flagged. Arbitrary
+- Where a paragraph begins, and when a wrapped line is refused. Lines that begin and end in each way
+  are compared with a plain model of the rule (src/lines.tests).
+- That the writer's words survive reading and spelling out, and that direction words are flagged. Arbitrary
   prose is put in paragraphs, warnings, water remarks and names. Each word on the list is tried in
   its forms, each unit after a number, and loose distances in a from-to mark (src/own_words.tests).
 - That sound notes are accepted, and that a mistake is reported at the right line. Small

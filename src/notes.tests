@@ -15,11 +15,13 @@ fn mistake_in(text: Str) -> Text {
 }
 
 test "distances are counted from the other end, exactly" {
-  expect told("[km 0] [start] Osh\n\nBridge at [km 0.1]\n[+0.2 km] Shop\n[km 10.001] [finish] Mady")
+  expect told(
+    "[km 0] [start] Osh\n\nBridge at [km 0.1].\n[+0.2 km] Shop\n[km 10.001] [finish] Mady"
+  )
     == [
       "[km 0] [start] Mady",
       "[km 9.701] Shop",
-      "Bridge at [km 9.901]",
+      "Bridge at [km 9.901].",
       "[km 10.001] [finish] Osh",
     ]
 }
@@ -50,7 +52,7 @@ test "distances that don't make a route are refused" {
 }
 
 test "a marked side swaps wherever it stands, and so do the ends of a journey" {
-  expect told("[from A to B]\n[km 0] [start] [left]\n\nLake [right]\n[km 1] [finish]\n\n[Left]")
+  expect told("[from A to B]\n\n[km 0] [start] [left]\n\nLake [right]\n\n[km 1] [finish]\n\n[Left]")
     == ["[from B to A]", "[km 0] [start]", "Lake [left]", "[km 1] [finish] [right]", "[right]"]
 }
 
@@ -107,14 +109,14 @@ test "wherever a journey stands, only distances from the start to the finish are
   // Each * is somewhere for a journey, and each paragraph has two lines.
   slots = """
     Title
-    *
+    *.
     [km 10] [start]
     * [water: *]
 
     Lake
-    *
+    *.
     [km 12]
-    * [gravel begins: *]
+    * [gravel begins: *].
     [+8 km] [finish]
     * [gravel ends] [water on the left: *]
 
@@ -219,7 +221,7 @@ test "water stays at its place, on the other side of the road" {
 }
 
 test "water with no distance is refused" {
-  expect mistake_in("[km 0] [start]\n\nA spring [water]\n[km 5] [finish]")
+  expect mistake_in("[km 0] [start]\n\nA spring [water].\n[km 5] [finish]")
     == "3: [water] needs a distance such as [km 12] in its paragraph"
 }
 
@@ -317,7 +319,7 @@ test "a stretch whose name would be wrong in the other direction is refused" {
 }
 
 const every_mark = """
-  [from A to B] [[é]]
+  [from A to B] [[é]].
   [km 2] [start on a] [climb begins: steep [left]]
 
   Lake [right], north, [from km 2.5 to the ford].
@@ -361,7 +363,7 @@ test "the undamaged notes are accepted" { expect mistake_in(every_mark) == "none
 
 test "a byte order mark among the writer's words isn't lost by coming first in the output" {
   text = each(
-    "\n\u{feff}Title\n[km 0] [start]\n[km 1] [finish]",
+    "\n\u{feff}Title.\n[km 0] [start]\n[km 1] [finish]",
     "[km 0] [start]\n\n\u{feff}[km 1] [finish]",
   )
   once = reversed(text, 3)

@@ -159,6 +159,11 @@ fn expect_told(text: Str, paragraphs: [Text]) {
   expect printed == paragraphs.join("\n\n")
 }
 
+fn refused_at(text: Str) -> Int? {
+  _ = notes.reversed(text, 1) catch mistake { return mistake.line }
+  none
+}
+
 fn is_break(line: Str) -> Bool {
   line.char_list().all(c => c.is_space()) or line.starts_with("%%")
 }
@@ -182,6 +187,23 @@ fn outside_marks(prose: Prose) -> Text {
   " " + text_of(prose).replace("[", "[[").replace("]", "]]")
 }
 
+// Each place goes directly under the text above it, unless that has to be refused.
+fn with_places(title: Str, places: [Text]) -> Text {
+  var text = Text(title)
+  for place in places {
+    above = text.cut_last('\n').1 else text
+    is_ended = [".", "!", "?"].any(stop => unicode.trim(above).ends_with(stop))
+    if not (is_ended or is_break(above) or above.starts_with("[km ")) {
+      expect refused_at("{text}\n{place}") == text.count("\n") + 2
+      text.add("\n")
+    }
+
+    text.add("\n{place}")
+  }
+
+  text
+}
+
 test "any prose stays with its place, or between its places, and is flagged" (
   top: Prose,
   start: Prose,
@@ -194,7 +216,7 @@ test "any prose stays with its place, or between its places, and is flagged" (
   at_middle = told_after("[km 7]", b)
   at_finish = told_after("[km 0] [start]", c)
   expect_told(
-    "Title{t}\n[km 0] [start]{a}\n[km 2]{b}\n[km 9] [finish]{c}",
+    with_places("Title{t}", ["[km 0] [start]{a}", "[km 2]{b}", "[km 9] [finish]{c}"]),
     told_after("Title", t)
       + at_finish[..1]
       + at_middle[1..]
@@ -216,8 +238,8 @@ test "any warning moves with its stretch, and any water remark stays, and both a
   water: Prose,
 ) {
   (steep, rough, wet) = (after_colon(climb), after_colon(gravel), after_colon(water))
-  text = "[km 0] [start] [climb begins:{steep}]\n[km 2] [gravel begins:{rough}]\n"
-    + "[km 5] [water:{wet}] [climb ends]\n[km 9] [gravel ends] [finish]"
+  text = "[km 0] [start] [climb begins:{steep}]\n\n[km 2] [gravel begins:{rough}]\n\n"
+    + "[km 5] [water:{wet}] [climb ends]\n\n[km 9] [gravel ends] [finish]"
   expect_told(text, [
     flagged("[km 0] [gravel begins:{rough}] [start]", rough),
     flagged("[km 4] [water:{wet}] [descent begins:{steep}]", "{wet} {steep}"),

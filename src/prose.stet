@@ -103,6 +103,7 @@ fn Reader.read_mark(edit self) -> Part {
 }
 
 // A line that begins with a distance begins a paragraph, so a list of places needs no blank lines.
+// It's refused where it may only be the rest of a sentence that has wrapped.
 fn paragraphs_in(block: Block) -> List<Paragraph> {
   var reader = Reader { scanner: scan.new(block.text), line: block.line }
   var found = List<Paragraph>(), current = Paragraph { line: block.line, parts: [] }
@@ -119,6 +120,15 @@ fn paragraphs_in(block: Block) -> List<Paragraph> {
         and words.cut_last('\n') is (above, some(indent))
         and indent.is_blank() {
       current.add_words(above)
+      is_under_distance = current.line == line - 1 and current.begins_with_distance()
+      if not is_under_distance and not ends_sentence(above) {
+        fail Mistake {
+          line,
+          message: "a distance begins this line, but the line above doesn't end a sentence. "
+            + "Add a blank line between them, or join the two",
+        }
+      }
+
       found.push(current)
       current = Paragraph { line, parts: [] }
       current.add_words(indent)
@@ -128,6 +138,13 @@ fn paragraphs_in(block: Block) -> List<Paragraph> {
 
     current.parts.push(mark)
   }
+}
+
+fn ends_sentence(words: Str) -> Bool { unicode.trim(words).bytes.last() is some('.' | '!' | '?') }
+
+fn Paragraph.begins_with_distance(self) -> Bool {
+  @parts.first_where(part => not (part is :phrase(:words(indent)) and indent.is_blank()))
+    is some(:at(_) | :further(_))
 }
 
 fn Paragraph.add_words(edit self, words: Str) {

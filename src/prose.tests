@@ -17,8 +17,8 @@ test "a mark may be in capitals, loosely spaced, or wrapped" {
 }
 
 test "a blank line ends a paragraph, and so does a line that begins with a distance" {
-  text = "\u{feff}Title\r\n[km 0] a\r\nb\r\n  [+1 km] c\r\n \r\n\r\nd\r\ne [km 2]"
-  expect rewritten(text) == ["Title", "[km 0] a\nb", "  [+1 km] c", "d\ne [km 2]"]
+  text = "\u{feff}Title.\r\n[km 0] a\r\nb.\r\n  [+1 km] c\r\n \r\n\r\nd\r\ne [km 2]"
+  expect rewritten(text) == ["Title.", "[km 0] a\nb.", "  [+1 km] c", "d\ne [km 2]"]
   expect read(text).map(paragraph => paragraph.line) == [1, 2, 4, 7]
 }
 

@@ -431,3 +431,21 @@ test "a place needs no blank line below a sentence, or below a line that begins 
     "[km 50] [finish] in Osh",
   ]
 }
+
+const not_printed =
+  "the command doesn't print this %% line, and would lose it. Put your words on a line without %%"
+
+test "a rider's words on a %% line are refused" {
+  expect mistake_in("""
+    [km 0] [start]
+    %% Longest gaps without water:
+
+    [km 20] [water] Tap after the bridge.
+    %% Check, not reversed: "after" dry in August
+
+    [km 50] [finish]
+    """)
+    == "5: {not_printed}"
+  expect mistake_in("[km 0] [start]\n%% Ask for Aziz at the homestay\n[km 50] [finish]\n")
+    == "2: {not_printed}"
+}

@@ -1,0 +1,54 @@
+// The command's own lines, tried on what it really prints. Nothing here knows their forms.
+import unicode
+import ./notes
+
+// Reversing these prints every form of line, and flags every kind of word.
+const sample = """
+  [km 0] [start]
+  [km 2.5] [water] A tap 50 m after the Left bend [from 1,200", to (7)].
+  [km 9] [water]
+  [km 20] [finish]
+  """
+
+fn printed_lines() -> List<Text> { notes.reversed(sample, 3).lines().map(line => Text(line)) }
+
+fn refused_at(lines: [Text]) -> Int? {
+  _ = notes.reversed(lines.join("\n"), 3) catch mistake { return mistake.line }
+  none
+}
+
+// Puts the addition at each position in each of the command's lines.
+fn expect_refused_everywhere(addition: Str) {
+  lines = printed_lines()
+  for index, line in lines {
+    if not line.starts_with("%%") { continue }
+    for at in 2..=line.size {
+      if at < line.size and line[at] is 0x80..=0xbf { continue }
+      var changed = copy lines
+      changed[index].insert(at, addition)
+      expect (changed[index], refused_at(changed)) == (changed[index], index + 1)
+    }
+  }
+}
+
+test "words that are added anywhere in one of the command's lines are refused, at that line" {
+  expect_refused_everywhere(
+    each(" dry", "dry ", " dry in August", ", \"dry\"", ", \"dry in 2026\"", " (сухо)", " [water]")
+  )
+}
+
+test "any words on a %% line are refused, alone or after one of the command's" (words: Text) {
+  addition = unicode.words(words).join(" ")
+  if addition.is_empty() { return }
+  lines = printed_lines()
+  for index, line in lines {
+    var changed = copy lines
+    changed[index] = if line.starts_with("%%") { "{line} {addition}" } else { "%% {addition}!" }
+    expect refused_at(changed) == index + 1
+  }
+}
+
+test "the command's lines are accepted, even with spaces or a CR at the end" {
+  ending = each("", " \t", "\r")
+  expect refused_at(printed_lines().map(line => line + ending)) is none
+}

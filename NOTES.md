@@ -2,9 +2,6 @@
 
 ## Open questions about the spec
 These are for the owner. In each case the program gives no warning today.
-- **Should a rider's own words on a `%%` line be dropped?** They are, even if they were added to a
-  flag, and a line added just below a flag becomes a remark apart from its place. The alternative is
-  to refuse a `%%` line that the command wouldn't have written.
 - **Is a sentence beside `[gravel begins]` the stretch's warning?** No, only what follows the colon
   is. "[gravel begins] Deep ruts." tells me of the ruts as I leave them. The alternative is to flag
   every paragraph that has both a stretch's mark and words.
@@ -34,8 +31,10 @@ SPEC.md is a brief, so these were decided here, and the owner has settled them.
    descent.
 5. No gap between water stops is longer than the list says.
 6. The writer's own words are never lost or changed, they stay with their place or stretch, and the
-   direction words and units among them are flagged, wherever they stand.
+   direction words and units among them are flagged, wherever they stand. That goes for words on a
+   `%%` line too: they're kept, or the notes are refused.
 7. If a mark can't be understood, I'm told where, and I get no notes rather than wrong ones.
+8. Whatever the command prints, it can read and reverse again.
 
 ## Other rules that a user would notice
 - A distance has at most three decimals, and is never rounded. It's digits and a point, so a comma, a
@@ -61,7 +60,10 @@ SPEC.md is a brief, so these were decided here, and the owner has settled them.
   doubled brackets stay doubled.
 - For the rule on wrapped lines, spaces at either end of a line don't count. A line that ends in `.)`
   or `.]` doesn't end in a full stop, and a from-to mark isn't a distance.
+- A `%%` line is the command's own only if it's spelled just as the command spells it, apart from
+  spaces at its end, and a flag quotes only words that could be flagged. It needn't be true of the
+  notes, or stand where it was printed. An indented `%%` is ordinary text.
 - A `%%` line ends a paragraph, as a blank one does.
-- Only the first mistake is reported. One that concerns the route, and not a mark's spelling, gives
-  the line where its paragraph begins. A from-to distance is held against the start and the finish
-  last, once the rest of the route is sound.
+- Only the first mistake is reported. Misspelled marks, wrapped lines and `%%` lines are looked for
+  first. A mistake that concerns the route gives the line where its paragraph begins. A from-to
+  distance is held against the start and the finish last, once the rest of the route is sound.

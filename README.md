@@ -61,8 +61,9 @@ includes the start and the finish. It doesn't make its paragraph a place, and ne
 in order. Any other end, such as `the 30 km post`, is the writer's own words, and is kept and
 flagged like any others. If it has a number and no unit, the number is flagged.
 
-Lines that begin with `%%` are the command's own, and are dropped when it reads them. So its output
-can be reversed again for the next rider.
+The command's own lines begin with `%%`, and are dropped when it reads them. So its output can be
+reversed again for the next rider. Put your own words on a line without `%%`: one that has anything
+added, or that the command doesn't print, is refused.
 
 It exits with 1 for a mistake in the notes, which it reports with a line number, 2 for a wrong
 option or unreadable input, and 3 if the output couldn't be written.
@@ -109,6 +110,8 @@ the ground that's ridden. Both rest on src/outline.stet, which says how a reader
 - That the writer's words survive reading and spelling out, and that direction words are flagged. Arbitrary
   prose is put in paragraphs, warnings, water remarks and names. Each word on the list is tried in
   its forms, each unit after a number, and loose distances in a from-to mark (src/own_words.tests).
+- That words on a `%%` line are refused, wherever in it they're put (src/added.tests), and that the
+  output can be reversed again (src/own_words.tests, src/model.tests and src/notes.tests).
 - That sound notes are accepted, and that a mistake is reported at the right line. Small
   arrangements of marks are compared with a plain model of the rules (src/refusals.tests).
 - The options, the exit codes, and a route of 100,000 places (src/main.tests and test/).

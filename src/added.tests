@@ -52,3 +52,19 @@ test "the command's lines are accepted, even with spaces or a CR at the end" {
   ending = each("", " \t", "\r")
   expect refused_at(printed_lines().map(line => line + ending)) is none
 }
+
+test "a line that's only like the command's is refused" {
+  line = each(
+    "%%",
+    "%% Check, not reversed:",
+    "%% Check, not reversed: \"\"",
+    "%% Check, not reversed: \"left\", \"left\"",
+    "%% Check, not reversed: \"left\", \"10:30\"",
+    "%% Reversed route: 5 km",
+    "%% Reversed route: 5 km, no water stops.",
+    "%% Reversed route: 5 km, -1 water stops.",
+    "%%   5 km, from Osh at km 0 to the finish at km 5",
+    "%%   5 km, from the finish at km 0 to the start at km 5",
+  )
+  expect refused_at([line] + printed_lines()) == 1
+}

@@ -91,6 +91,9 @@ pub fn words_and_numbers_in(name: Str) -> List<Text> {
   unicode.words(name).flat_map(word => words_in(word) + if has_number(word) { [word] } else { [] })
 }
 
+// Whether the two functions above find this word in any text.
+pub fn can_be_flagged(word: Str) -> Bool { is_unit(word) or words_and_numbers_in(word).has(word) }
+
 expect words_in("Left-hand bend, then 40km NORTHWARDS") == ["Left", "km", "NORTHWARDS"]
 expect words_in("Bright, upright, cleft, leftovers, éleft").is_empty()
 expect words_in("I'm on route 5 M41, by plan K").is_empty()

@@ -55,7 +55,7 @@ pub data Mistake { line: Int, message: Text }
 pub fn km_text(km: Km) -> Text { km.text().without_trailing_zeros() }
 
 // `Distance.read` also takes a sign or an exponent, and would make km 20 of a mistyped "2e1".
-fn read_km(number: Str, line: Int) -> Km {
+pub fn read_km(number: Str, line: Int) -> Km {
   if Distance.read(number) is some(distance)
       and Km.of(distance) is some(km)
       and number[0].is_digit()
@@ -109,6 +109,9 @@ fn read_kind(word: Str, line: Int) -> Kind {
     }
   }
 }
+
+// These end a mark's keywords and names, so no name has one.
+pub const label_ends = ascii_set("[]:")
 
 // Reads the text of a mark, up to any colon. Its keywords may be in either case.
 pub fn read_mark(label: Str, line: Int) -> Part {

@@ -1,4 +1,5 @@
 // The whole job, from one rider's notes to the other's.
+import ./added
 import ./gaps { GapCount }
 import ./marks { Part }
 import ./narrate
@@ -12,15 +13,10 @@ import ./survey
 
 // The flag goes just below its paragraph, where the rider will see it on the road.
 fn flagged(parts: [Part]) -> Text {
-  var quoted = Set<Text>()
-  for part in parts {
-    for word in part.words_to_check() { quoted.add("\"{word}\"") }
-  }
-
+  var words = Set<Text>()
+  for part in parts { words.extend(part.words_to_check()) }
   paragraph = prose.written(parts)
-  if quoted.is_empty() { return paragraph }
-  flag = prose.added_line("Check, not reversed: {quoted.keys().join(", ")}")
-  "{paragraph}\n{flag}"
+  if words.is_empty() { paragraph } else { "{paragraph}\n{added.Line.flag(words).written()}" }
 }
 
 // Returns the route for the other direction, and the paragraphs that tell it.
@@ -48,6 +44,6 @@ pub fn reversed(text: Str, gap_count: GapCount) -> Text {
   (route, told) = retold(text)
   var paragraphs = List<Text>()
   for parts in take told { paragraphs.push(flagged(parts)) }
-  paragraphs.push(summary.lines(route, gap_count).map(line => prose.added_line(line)).join("\n"))
+  paragraphs.push(summary.lines(route, gap_count).map(line => line.written()).join("\n"))
   prose.file_text(paragraphs)
 }

@@ -256,7 +256,7 @@ test "a route with no water is one gap" {
 }
 
 test "an earlier summary is dropped, and what was written below it is kept" {
-  expect told("[km 0] [start]\n[km 1] [finish]\n\n%% Reversed route: 1 km\nP.S.")
+  expect told("[km 0] [start]\n[km 1] [finish]\n\n%% Reversed route: 1 km, 0 water stops.\nP.S.")
     == ["[km 0] [start]", "[km 1] [finish]", "P.S."]
 }
 
@@ -325,7 +325,7 @@ const every_mark = """
   Lake [right], north, [from km 2.5 to the ford].
   [+1.5 km] [bear left onto b] [gravel begins: [from c to d]] [water on the left: tap [from e to km 9]]
   [km 4] [go straight] [climb ends]
-  %% Added
+  %% Check, not reversed: "north"
   [km 9] [finish] [gravel ends] [water]
   """
 

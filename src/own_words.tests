@@ -103,7 +103,8 @@ fn text_of(prose: Prose) -> Text {
     said.add(joint.text)
   }
 
-  said
+  // A line that began with %% would be refused, as src/added.tests shows.
+  said.replace("\n%%", "\n %%")
 }
 
 fn misleading_in(own_words: Str) -> List<Text> {
@@ -155,8 +156,12 @@ fn flagged(paragraph: Str, own_words: Str) -> Text {
 }
 
 fn expect_told(text: Str, paragraphs: [Text]) {
-  (printed, _) = notes.reversed(text, 1).cut_last_text("\n\n%% Reversed route")
+  output = notes.reversed(text, 1)
+  (printed, _) = output.cut_last_text("\n\n%% Reversed route")
   expect printed == paragraphs.join("\n\n")
+
+  // Whatever was flagged, the next rider can reverse it.
+  expect notes.reversed(notes.reversed(output, 1), 1) == output
 }
 
 fn refused_at(text: Str) -> Int? {
@@ -164,9 +169,7 @@ fn refused_at(text: Str) -> Int? {
   none
 }
 
-fn is_break(line: Str) -> Bool {
-  line.char_list().all(c => c.is_space()) or line.starts_with("%%")
-}
+fn is_break(line: Str) -> Bool { line.char_list().all(c => c.is_space()) }
 
 fn paragraphs_of(text: Str) -> List<Text> {
   runs = text.split('\n').list().split_where(line => is_break(line))

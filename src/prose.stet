@@ -1,34 +1,39 @@
 // Splits notes into paragraphs, and each paragraph into its words and its marks.
 import scan
 import unicode
-import ./marks { Mistake, Part, Remark }
+import ./added
+import ./marks { Mistake, Part, Remark, label_ends }
 
 pub data Paragraph { line: Int, parts: List<Part> }
 
 const brackets = ascii_set("[]")
-const label_ends = ascii_set("[]:")
 const byte_order_mark = "\u{feff}"
 
-// This begins each line that the program adds. Such a line is only true of one direction, so it's
-// read as a blank one.
-const added_prefix = "%%"
-
-pub fn added_line(text: Str) -> Text { "{added_prefix} {text}" }
-
-// A run of lines with no blank one among them.
-data Block { line: Int, text: Text }
+// A run of lines with no blank one among them, and none of the program's own.
+data Block {
+  line: Int,
+  text: Text,
+  stray_line: Int? = none,  // the first that begins as the program's own do
+}
 
 fn blocks(text: Str) -> List<Block> {
   var found = List<Block>(), is_open = false
-  for index, line in text.lines() {
-    if unicode.trim(line).is_empty() or line.starts_with(added_prefix) {
+  for index, whole_line in text.lines() {
+    line = whole_line.trim_end()
+    if unicode.trim(line).is_empty() or added.is_own(line) {
       is_open = false
-    } else if is_open {
-      found[found.size - 1].text.add("\n{line.trim_end()}")
+      continue
+    }
+
+    if is_open {
+      found[found.size - 1].text.add("\n{line}")
     } else {
-      found.push(Block { line: index + 1, text: line.trim_end() })
+      found.push(Block { line: index + 1, text: line })
       is_open = true
     }
+
+    edit block = found[found.size - 1]
+    if line.starts_with(added.prefix) and block.stray_line is none { block.stray_line = index + 1 }
   }
 
   found
@@ -151,9 +156,26 @@ fn Paragraph.add_words(edit self, words: Str) {
   if not words.is_empty() { @parts.push(:phrase(:words(words))) }
 }
 
+fn stray(line: Int) -> Mistake {
+  Mistake {
+    line,
+    message: "the command doesn't print this %% line, and would lose it. "
+      + "Put your words on a line without %%",
+  }
+}
+
 pub fn read(text: Str) -> List<Paragraph> {
   var found = List<Paragraph>()
-  for block in blocks(text) { found.append(paragraphs_in(block)) }
+  for block in blocks(text) {
+    paragraphs = paragraphs_in(block) catch mistake {
+      if block.stray_line is some(line) and line <= mistake.line { fail stray(line) }
+      fail mistake
+    }
+
+    if block.stray_line is some(line) { fail stray(line) }
+    found.append(paragraphs)
+  }
+
   found
 }
 

@@ -110,3 +110,11 @@ test "wherever plain brackets are refused, the message says what will be accepte
 
   expect mistake_in(text) == "none"
 }
+
+test "of a rider's %% line and a broken mark, the earlier is reported" {
+  gap = each("\n", "\n\n")
+  expect mistake_in("[mile 3]{gap}%% Mine").starts_with("1: [mile 3] isn't a mark")
+  expect mistake_in("%% Mine{gap}[mile 3]") == "1: {stray(1).message}"
+  expect mistake_in("%% Mine]{gap}%% Mine too") == "1: {stray(1).message}"
+  expect mistake_in("[water: a\n%% tap]") == "2: {stray(2).message}"
+}

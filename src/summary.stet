@@ -1,22 +1,17 @@
 // What the program adds below the notes: the route's length and its longest gaps without water.
+import ./added { GapEnd }
 import ./gaps { GapCount }
-import ./marks { km_text }
-import ./route { Route }
+import ./route { Place, Route }
 
-fn gap_end(route: Route, index: Size) -> Text {
-  place = route.places[index]
-  what = if place.has_water() { "water" } else if index == 0 { "the start" } else { "the finish" }
-  "{what} at km {km_text(place.km)}"
-}
+fn gap_end(place: Place) -> GapEnd { GapEnd { km: place.km, has_water: place.has_water() } }
 
-pub fn lines(route: Route, gap_count: GapCount) -> List<Text> {
-  stops = route.places.count(place => place.has_water()).with_noun("water stop", "water stops")
-  var said: List<Text> = ["Reversed route: {km_text(route.length())} km, {stops}."]
+pub fn lines(route: Route, gap_count: GapCount) -> List<added.Line> {
+  stops = route.places.count(place => place.has_water())
+  var said: List<added.Line> = [:totals(route.length(), stops)]
   longest = gaps.longest(route, gap_count)
-  if not longest.is_empty() { said.push("Longest gaps without water:") }
+  if not longest.is_empty() { said.push(:gaps_heading) }
   for gap in longest {
-    ends = "from {gap_end(route, gap.first)} to {gap_end(route, gap.last)}"
-    said.push("  {km_text(gap.length)} km, {ends}")
+    said.push(:gap(gap.length, gap_end(route.places[gap.first]), gap_end(route.places[gap.last])))
   }
 
   said

@@ -1,0 +1,76 @@
+// The lines that the program adds. They're only true of one direction, so they're dropped when
+// notes are read, and so they have to be told from anything that a rider wrote.
+import ./directions
+import ./marks { Kind, Km, km_text }
+
+pub const prefix = "%%"
+
+// A gap that doesn't begin at water begins at the start, and likewise ends at the finish.
+pub data GapEnd { km: Km, has_water: Bool }
+
+pub type Line =
+  | flag(Set<Text>)
+  | totals(length: Km, water_stops: Int)
+  | gaps_heading
+  | gap(length: Km, from: GapEnd, to: GapEnd)
+
+fn GapEnd.written(self, if_dry: Str) -> Text {
+  "{if @has_water { "water" } else { if_dry }} at km {km_text(@km)}"
+}
+
+pub fn Line.written(self) -> Text {
+  text = match self {
+    :flag(words) => "Check, not reversed: {words.map(word => "\"{word}\"").join(", ")}"
+    :totals(length, water_stops) =>
+      "Reversed route: {km_text(length)} km, {water_stops.with_noun("water stop")}."
+    :gaps_heading => "Longest gaps without water:"
+    :gap(length, from, to) =>
+      "  {km_text(length)} km, from {from.written("the start")} to {to.written("the finish")}"
+  }
+
+  "{prefix} {text}"
+}
+
+// A rider's word is still theirs if they put it in quotes, unless it's one that could be flagged.
+fn read_flag(list: Str) -> Line? {
+  var words = Set<Text>()
+  for quoted in list.split_text(", ") {
+    word = try (try quoted.strip_prefix("\"")).strip_suffix("\"")
+    if not directions.can_be_flagged(word) or word.find_in(marks.label_ends) is not none {
+      return none
+    }
+
+    words.add(word)
+  }
+
+  :flag(words)
+}
+
+fn read_km(number: Str) -> Km? {
+  marks.read_km(number, 0) catch _ { none }
+}
+
+fn read_gap_end(text: Str) -> GapEnd? {
+  (what, number) = text.cut_text(" at km ")
+  GapEnd { km: try read_km(try number), has_water: what == "water" }
+}
+
+// This only picks out the values, and leaves `is_own` to check what lies between them.
+fn read(line: Str) -> Line? {
+  match line.words().list() {
+    [_, "Check,", "not", ..] => read_flag(try line.cut_text(": ").1)
+    [_, "Reversed", "route:", length, "km,", stops, ..] =>
+      :totals(try read_km(length), try stops.replace(",", "").parse_digits(10))
+    [_, "Longest", ..] => :gaps_heading
+    [_, length, "km,", "from", ..] => {
+      (from, to) = (try line.cut_text(" from ").1).cut_text(" to ")
+      :gap(try read_km(length), try read_gap_end(from), try read_gap_end(try to))
+    }
+    else => none
+  }
+}
+
+// Whether the program prints such a line, to the letter.
+pub fn is_own(line: Str) -> Bool {
+  line.starts_with(prefix) and read(line) is some(own) and own.written() == line
+}

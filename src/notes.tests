@@ -449,3 +449,25 @@ test "a rider's words on a %% line are refused" {
   expect mistake_in("[km 0] [start]\n%% Ask for Aziz at the homestay\n[km 50] [finish]\n")
     == "2: {not_printed}"
 }
+
+test "a line that's added just below a flag stays with its place" {
+  text = """
+    [km 0] [start]
+
+    [km 20] [water] Tap after the bridge.
+    %% Check, not reversed: "after"
+    Boil it.
+
+    [km 50] [finish]
+
+    %% Reversed route: 50 km, 1 water stop.
+    %% Longest gaps without water:
+    %%   30 km, from water at km 20 to the finish at km 50
+    %%   20 km, from the start at km 0 to water at km 20
+    """
+  expect told(text) == [
+    "[km 0] [start]",
+    "[km 30] [water] Tap after the bridge.\nBoil it.\n%% Check, not reversed: \"after\"",
+    "[km 50] [finish]",
+  ]
+}

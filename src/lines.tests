@@ -75,3 +75,34 @@ test "a distance under any line begins a place, or is refused, as the rule says"
 test "any lines are split into paragraphs, or refused, as the rule says" (rows: List<Row>) {
   check(rows)
 }
+
+const own_lines: List<Text> = [
+  "%% Check, not reversed: \"after\"",
+  "%% Reversed route: 5 km, 0 water stops.",
+  "%% Longest gaps without water:",
+  "%%   5 km, from the start at km 0 to the finish at km 5",
+]
+
+// Each paragraph or the mistake, with its line.
+fn outcome(lines: [Text]) -> List<(Int, Text)> {
+  paragraphs = prose.read(lines.join("\n")) catch mistake {
+    return [(mistake.line, mistake.message)]
+  }
+
+  paragraphs.map(paragraph => (paragraph.line, prose.written(paragraph.parts)))
+}
+
+test "the command's own lines change nothing but line numbers, wherever they're put" (
+  rows: List<Row>,
+  insertions: List<(u8, u8)>,
+) {
+  last_line = each("", "\n[mile 3]", "\n%% Mine")
+  var lines = (rows.map(row => row.text()).join("\n") + last_line).split('\n').map(l => Text(l))
+  var wanted = outcome(lines)
+  for (position, choice) in insertions {
+    at = Int(position) % (lines.size + 1)
+    lines.insert(at, own_lines[Int(choice) % own_lines.size])
+    wanted = wanted.map(((line, text)) => (if line > at { line + 1 } else { line }, text))
+    expect outcome(lines) == wanted
+  }
+}

@@ -61,9 +61,10 @@ includes the start and the finish. It doesn't make its paragraph a place, and ne
 in order. Any other end, such as `the 30 km post`, is the writer's own words, and is kept and
 flagged like any others. If it has a number and no unit, the number is flagged.
 
-The command's own lines begin with `%%`, and are dropped when it reads them. So its output can be
-reversed again for the next rider. Put your own words on a line without `%%`: one that has anything
-added, or that the command doesn't print, is refused.
+The command's own lines begin with `%%`. It skips them as if they weren't there, though they count
+in line numbers. So its output can be reversed again for the next rider, and a line that you add just
+below a flag stays in its paragraph. Put your own words on a line without `%%`. A `%%` line that has
+anything added, or that the command doesn't print, is refused.
 
 It exits with 1 for a mistake in the notes, which it reports with a line number, 2 for a wrong
 option or unreadable input, and 3 if the output couldn't be written.
@@ -106,7 +107,8 @@ the ground that's ridden. Both rest on src/outline.stet, which says how a reader
   count of water stops. Two simulated riders describe a random landscape from opposite ends, with
   every kind of mark, and each one's notes must reverse into the other's (src/model.tests).
 - Where a paragraph begins, and when a wrapped line is refused. Lines that begin and end in each way
-  are compared with a plain model of the rule (src/lines.tests).
+  are compared with a plain model of the rule, and the command's own lines are put anywhere among
+  them (src/lines.tests).
 - That the writer's words survive reading and spelling out, and that direction words are flagged. Arbitrary
   prose is put in paragraphs, warnings, water remarks and names. Each word on the list is tried in
   its forms, each unit after a number, and loose distances in a from-to mark (src/own_words.tests).

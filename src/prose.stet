@@ -9,10 +9,11 @@ pub data Paragraph { line: Int, parts: List<Part> }
 const brackets = ascii_set("[]")
 const byte_order_mark = "\u{feff}"
 
-// A run of lines with no blank one among them, and none of the program's own.
+// A run of lines with no blank one among them. The program's own lines are left out of it, so the
+// numbers of the others may skip.
 data Block {
-  line: Int,
   text: Text,
+  line_numbers: List<Int>,
   stray_line: Int? = none,  // the first that begins as the program's own do
 }
 
@@ -20,30 +21,35 @@ fn blocks(text: Str) -> List<Block> {
   var found = List<Block>(), is_open = false
   for index, whole_line in text.lines() {
     line = whole_line.trim_end()
-    if unicode.trim(line).is_empty() or added.is_own(line) {
+    if added.is_own(line) { continue }
+    if unicode.trim(line).is_empty() {
       is_open = false
       continue
     }
 
-    if is_open {
-      found[found.size - 1].text.add("\n{line}")
-    } else {
-      found.push(Block { line: index + 1, text: line })
-      is_open = true
-    }
-
-    edit block = found[found.size - 1]
-    if line.starts_with(added.prefix) and block.stray_line is none { block.stray_line = index + 1 }
+    if not is_open { found.push(Block { text: "", line_numbers: [] }) }
+    is_open = true
+    found[found.size - 1].add_line(line, index + 1)
   }
 
   found
 }
 
-type Reader { scanner: scan.Scanner, line: Int }
+fn Block.add_line(edit self, line: Str, number: Int) {
+  if not @text.is_empty() { @text.push('\n') }
+  @text.add(line)
+  @line_numbers.push(number)
+  if line.starts_with(added.prefix) and @stray_line is none { @stray_line = number }
+}
+
+// The row counts the block's lines, from 0.
+type Reader { scanner: scan.Scanner, line_numbers: [Int], row: Size = 0 }
+
+fn Reader.line(self) -> Int { @line_numbers[@row] }
 
 fn Reader.read_until(edit self, stops: AsciiSet) -> Text {
   text = @scanner.eat_until_one_of(stops)
-  @line += text.count("\n")
+  @row += text.count("\n")
   text
 }
 
@@ -94,7 +100,7 @@ fn Reader.read_remark(edit self, line: Int) -> Remark {
 }
 
 fn Reader.read_mark(edit self) -> Part {
-  line = @line
+  line = @line()
   if not @scanner.eat("[") { fail Mistake { line, message: "a ] has no [ before it" } }
   label = @read_until(label_ends)
   has_remark = @scanner.eat(":")
@@ -110,8 +116,8 @@ fn Reader.read_mark(edit self) -> Part {
 // A line that begins with a distance begins a paragraph, so a list of places needs no blank lines.
 // It's refused where it may only be the rest of a sentence that has wrapped.
 fn paragraphs_in(block: Block) -> List<Paragraph> {
-  var reader = Reader { scanner: scan.new(block.text), line: block.line }
-  var found = List<Paragraph>(), current = Paragraph { line: block.line, parts: [] }
+  var reader = Reader { scanner: scan.new(block.text), line_numbers: block.line_numbers }
+  var found = List<Paragraph>(), current = Paragraph { line: reader.line(), parts: [] }
   loop {
     words = reader.read_words()
     if reader.scanner.is_at_end() {
@@ -119,13 +125,14 @@ fn paragraphs_in(block: Block) -> List<Paragraph> {
       return found + [current]
     }
 
-    line = reader.line
+    (row, line) = (reader.row, reader.line())
     mark = reader.read_mark()
     if mark is :at(_) | :further(_)
         and words.cut_last('\n') is (above, some(indent))
         and indent.is_blank() {
       current.add_words(above)
-      is_under_distance = current.line == line - 1 and current.begins_with_distance()
+      line_above = block.line_numbers[row - 1]
+      is_under_distance = current.line == line_above and current.begins_with_distance()
       if not is_under_distance and not ends_sentence(above) {
         fail Mistake {
           line,

@@ -8,6 +8,7 @@ const metres_per_post = 625
 type Step = Int where 0 <= it <= 4
 type RemarkCount = Int where 0 <= it <= 3
 type ListedGaps = Int where 1 <= it <= 12
+type MarkCount = Int where 0 <= it <= 4
 type Surface = same | tarmac | gravel
 type Slope = same | flat | rising | falling  // as it's ridden eastward
 type Verge = northern | southern
@@ -15,6 +16,17 @@ type Angle = gentle | square | hairpin
 type Fork = crossing | corner(Angle, Verge)  // the verge that an eastbound rider turns to
 
 data Well { verge: Verge?, is_described: Bool }
+
+// What a rider may write among the marks for a spot's stretches.
+table Aside   | text: Str            | has_words: Bool {
+  nothing     | ""                   | false
+  sentence    | " Deep ruts."        | true
+  next_line   | "\n[[ямы]]"          | true
+  digit       | " (7)"               | true
+  other_digit | " ٣"                 | true
+  punctuation | " … [[!]]"           | false
+  mark        | " [from Osh to Osh]" | false
+}
 
 // A named village, or a point anywhere on the road, which needn't be near a spot.
 type Landmark = village(u8) | point(u8) | western_end | eastern_end
@@ -33,6 +45,8 @@ data Spot {
   surface: Surface,
   slope: Slope,
   has_warnings: Bool,  // for the stretches that have their western end here
+  aside: Aside,
+  marks_before_aside: MarkCount,
   remarks: RemarkCount,
   span: Span,  // mentioned in all the free text that belongs to this spot
 }
@@ -115,25 +129,53 @@ fn Rider.warning(self, spot: Spot, danger: Str) -> Text {
   if spot.has_warnings { ": {danger}{@mention(spot.span)}" } else { "" }
 }
 
-// The marks for the stretches that cover `here` and not `there`.
-fn stretch_marks(
-  spots: [Spot],
-  here: Ground?,
-  there: Ground?,
-  is_entered: Bool,
-  rider: Rider,
-) -> Text {
-  ground = here else return ""
-  var said = ""
-  if ground.gravel is some(id) and there?.gravel != id {
-    warning = rider.warning(spots[id], "ruts {id}")
-    said.add(if is_entered { " [gravel begins{warning}]" } else { " [gravel ends]" })
-  }
+// Gravel has no slope.
+data Stretch { west: Int, slope: Slope? }
 
-  if ground.hill is some((id, slope)) and there?.hill != ground.hill {
-    kind = if (slope is :rising) == rider.is_eastbound { "climb" } else { "descent" }
-    warning = rider.warning(spots[id], "hill {id}")
-    said.add(if is_entered { " [{kind} begins{warning}]" } else { " [{kind} ends]" })
+fn stretches_on(ground: Ground?) -> List<Stretch> {
+  var found = List<Stretch>()
+  if ground?.gravel is some(west) { found.push(Stretch { west, slope: none }) }
+  if ground?.hill is some((west, slope)) { found.push(Stretch { west, slope }) }
+  found
+}
+
+// Those that have an end at this spot, in the order that both riders mark them.
+fn stretches_at(all: [Ground], i: Int) -> List<Stretch> {
+  (west, east) = (stretches_on(all.get(i - 1)), stretches_on(all.get(i)))
+  (west + east).filter(stretch => west.has(stretch) != east.has(stretch))
+}
+
+fn Rider.enters(self, stretch: Stretch, i: Int) -> Bool { (stretch.west == i) == @is_eastbound }
+
+fn Rider.kind_of(self, stretch: Stretch) -> Str {
+  slope = stretch.slope else return "gravel"
+  if (slope is :rising) == @is_eastbound { "climb" } else { "descent" }
+}
+
+fn Rider.stretch_marks(self, spots: [Spot], all: [Ground], i: Int) -> Text {
+  var said = stretches_at(all, i).map(stretch => {
+    danger = if stretch.slope is none { "ruts" } else { "hill" }
+    warning = @warning(spots[stretch.west], "{danger} {stretch.west}")
+    " [{@kind_of(stretch)} {if @enters(stretch, i) { "begins{warning}" } else { "ends" }}]"
+  })
+
+  said.insert(min(spots[i].marks_before_aside, said.size), spots[i].aside.text)
+  said.join("")
+}
+
+// The other rider entered each of these stretches at its far end, and may have said something
+// there.
+fn Rider.pointers(self, spots: [Spot], all: [Ground], i: Int) -> Text {
+  var said = ""
+  for stretch in stretches_at(all, i) {
+    if not @enters(stretch, i) or spots[stretch.west].has_warnings { continue }
+    for j, far in spots {
+      is_before_aside = stretches_at(all, j).first_items(far.marks_before_aside).has(stretch)
+      if j == i or not is_before_aside or not far.aside.has_words { continue }
+      from_west = spots[..j].sum(spot => Int(spot.posts))
+      posts = if @is_eastbound { from_west } else { @length - from_west }
+      said.add("\n%% Check, may be about this {@kind_of(stretch)}: the words at km {km(posts)}")
+    }
   }
 
   said
@@ -195,8 +237,8 @@ fn ridden(spots: [Spot], is_eastbound: Bool, style: Style, gap_count: Int) -> Te
       stops.push((covered, if step == 0 { "the start" } else { "the finish" }))
     }
 
-    said.add(stretch_marks(spots, west, east, not is_eastbound, rider))
-    said.add(stretch_marks(spots, east, west, is_eastbound, rider))
+    said.add(rider.stretch_marks(spots, all, i))
+    if style is :printed { said.add(rider.pointers(spots, all, i)) }
     said.add("\n\n")
     if ahead is none { break }
 
@@ -217,7 +259,7 @@ test "each rider's notes reverse into the other's" (
   gap_count: ListedGaps,
 ) {
   spots = [west] + between + [east]
-  style: Style = each(:printed, :written(0), :written(odometer))
+  style: Style = each(:written(0), :written(odometer), :printed)
   for is_eastbound in [true, false] {
     expect notes.reversed(ridden(spots, is_eastbound, style, 3), gap_count)
       == ridden(spots, not is_eastbound, :printed, gap_count)

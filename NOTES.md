@@ -2,9 +2,6 @@
 
 ## Open questions about the spec
 These are for the owner. In each case the program gives no warning today.
-- **Is a sentence beside `[gravel begins]` the stretch's warning?** No, only what follows the colon
-  is. "[gravel begins] Deep ruts." tells me of the ruts as I leave them. The alternative is to flag
-  every paragraph that has both a stretch's mark and words.
 - **Should any word be able to name a stretch?** Any can that isn't on the list of direction words,
   so a climb called `hill` or `подъём` keeps its name when I ride down it. `[water begins]` isn't a
   water stop, so its ground is listed as dry. The alternative is a fixed list of kinds.
@@ -47,6 +44,8 @@ SPEC.md is a brief, so these were decided here, and the owner has settled them.
   names none either.
 - A stretch can't be named by a direction word, such as `uphill`, apart from `climb` and `descent`.
 - `[water begins]` is an ordinary stretch, and isn't a water stop.
+- A colon with only spaces after it is no warning, so words after that mark are pointed to. Letters
+  and digits of any alphabet count as words.
 - Several water marks at one place count as one stop.
 - Three gaps are listed by default. Equal ones are in riding order, and one of 0 km is left out.
 - Several remarks between the same two places keep their order.

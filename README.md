@@ -61,6 +61,17 @@ includes the start and the finish. It doesn't make its paragraph a place, and ne
 in order. Any other end, such as `the 30 km post`, is the writer's own words, and is kept and
 flagged like any others. If it has a number and no unit, the number is flagged.
 
+Only what follows the colon is a stretch's warning. In `[gravel begins] Deep ruts.`, the words stay
+at their place, which is where you leave the gravel. So where you enter it, you're told:
+
+    %% Check, may be about this gravel: the words at km 40
+
+You get that line if the writer's begin mark has no warning, and a letter or a digit follows it in
+its paragraph, outside any mark. You get none for words before the mark, as in `Deep ruts where the
+[gravel begins].`, for words in another paragraph, or for words beside a mark that has a warning.
+
+Only `climb` and `descent` swap. A slope under another name, such as `hill`, isn't reversed.
+
 The command's own lines begin with `%%`. It skips them as if they weren't there, though they count
 in line numbers. So its output can be reversed again for the next rider, and a line that you add just
 below a flag stays in its paragraph. Put your own words on a line without `%%`. A `%%` line that has
@@ -88,7 +99,7 @@ reversed paragraphs and the list of gaps, before those are spelled out as text.
   you're on the road that the writer was on.
 - A stretch begins, with its warning, where it used to end, and ends where it used to begin. Climbs
   and descents swap. So between any two places, you're on just the stretches that the writer was on,
-  and have had their warnings.
+  and have had the warnings that are in their marks.
 - Each gap in the list is a real one, and is there once. The longest comes first, and equal ones are
   in riding order. Unless it's 0 km, a gap is left out only if the list is full and it would come
   after them all. No run between the writer's water marks is longer than the first.
@@ -106,6 +117,7 @@ the ground that's ridden. Both rest on src/outline.stet, which says how a reader
   distance from a name in a from-to mark, and spelling out the paragraphs and the summary, with its
   count of water stops. Two simulated riders describe a random landscape from opposite ends, with
   every kind of mark, and each one's notes must reverse into the other's (src/model.tests).
+- That you're pointed to the words after a begin mark, which those riders write too.
 - Where a paragraph begins, and when a wrapped line is refused. Lines that begin and end in each way
   are compared with a plain model of the rule, and the command's own lines are put anywhere among
   them (src/lines.tests).

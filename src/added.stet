@@ -10,6 +10,7 @@ pub data GapEnd { km: Km, has_water: Bool }
 
 pub type Line =
   | flag(Set<Text>)
+  | pointer(Kind, words_at: Km)
   | totals(length: Km, water_stops: Int)
   | gaps_heading
   | gap(length: Km, from: GapEnd, to: GapEnd)
@@ -21,6 +22,8 @@ fn GapEnd.written(self, if_dry: Str) -> Text {
 pub fn Line.written(self) -> Text {
   text = match self {
     :flag(words) => "Check, not reversed: {words.map(word => "\"{word}\"").join(", ")}"
+    :pointer(kind, words_at) =>
+      "Check, may be about this {kind.written()}: the words at km {km_text(words_at)}"
     :totals(length, water_stops) =>
       "Reversed route: {km_text(length)} km, {water_stops.with_noun("water stop")}."
     :gaps_heading => "Longest gaps without water:"
@@ -50,6 +53,12 @@ fn read_km(number: Str) -> Km? {
   marks.read_km(number, 0) catch _ { none }
 }
 
+fn read_kind(name: Str) -> Kind? {
+  if name.find_in(marks.label_ends) is not none { return none }
+  mark = marks.read_mark("{name} ends", 0) catch _ { return none }
+  if mark is :ends(kind) { kind } else { none }
+}
+
 fn read_gap_end(text: Str) -> GapEnd? {
   (what, number) = text.cut_text(" at km ")
   GapEnd { km: try read_km(try number), has_water: what == "water" }
@@ -59,6 +68,8 @@ fn read_gap_end(text: Str) -> GapEnd? {
 fn read(line: Str) -> Line? {
   match line.words().list() {
     [_, "Check,", "not", ..] => read_flag(try line.cut_text(": ").1)
+    [_, "Check,", "may", "be", "about", "this", name, .., words_at] =>
+      :pointer(try read_kind(try name.strip_suffix(":")), try read_km(words_at))
     [_, "Reversed", "route:", length, "km,", stops, ..] =>
       :totals(try read_km(length), try stops.replace(",", "").parse_digits(10))
     [_, "Longest", ..] => :gaps_heading

@@ -6,8 +6,8 @@ import ./notes
 const sample = """
   [km 0] [start]
   [km 2.5] [water] A tap 50 m after the Left bend [from 1,200", to (7)].
-  [km 9] [water]
-  [km 20] [finish]
+  [km 9] [water] [climb begins] [Песок begins] Hut.
+  [km 20] [finish] [climb ends] [песок ends]
   """
 
 fn printed_lines() -> List<Text> { notes.reversed(sample, 3).lines().map(line => Text(line)) }
@@ -60,6 +60,9 @@ test "a line that's only like the command's is refused" {
     "%% Check, not reversed: \"\"",
     "%% Check, not reversed: \"left\", \"left\"",
     "%% Check, not reversed: \"left\", \"10:30\"",
+    "%% Check, may be about this hut[1]: the words at km 4",
+    "%% Check, may be about this uphill: the words at km 4",
+    "%% Check, may be about this gravel: the words at km forty",
     "%% Reversed route: 5 km",
     "%% Reversed route: 5 km, no water stops.",
     "%% Reversed route: 5 km, -1 water stops.",
@@ -67,4 +70,14 @@ test "a line that's only like the command's is refused" {
     "%%   5 km, from the finish at km 0 to the start at km 5",
   )
   expect refused_at([line] + printed_lines()) == 1
+}
+
+test "a stretch of any name is pointed to by a line that can be read again" (drawn: Text) {
+  // With a space, a colon or a bracket in it, the mark would be another one.
+  word = unicode.split_where(drawn, c => c.is_space() or c is ':' | '[' | ']').join("")
+  name = each("", "İ", "ΟΔΟΣ", "water", "%%", "\"a\",") + word
+  text = "[km 0] [start] [{name} begins] Hut.\n\n[km 9] [{name} ends] [finish]"
+  once = notes.reversed(text, 3) catch _ { return }
+  expect once.count("\n%% Check, may be about this ") == 1
+  expect notes.reversed(notes.reversed(once, 3), 3) == once
 }

@@ -3,6 +3,7 @@ import ./added
 import ./gaps { GapCount }
 import ./marks { Part }
 import ./narrate
+import ./pointers
 import ./prose
 import ./reading
 import ./reversal
@@ -42,8 +43,18 @@ fn retold(text: Str) -> (Route, List<List<Part>>) {
 
 pub fn reversed(text: Str, gap_count: GapCount) -> Text {
   (route, told) = retold(text)
-  var paragraphs = List<Text>()
-  for parts in take told { paragraphs.push(flagged(parts)) }
+  pointers_at = pointers.by_place(route)
+  var paragraphs = List<Text>(), place = 0
+  for parts in take told {
+    var paragraph = flagged(parts)
+    if parts.any(part => part is :at(_)) {
+      for pointer in pointers_at[place] { paragraph.add("\n{pointer.written()}") }
+      place += 1
+    }
+
+    paragraphs.push(paragraph)
+  }
+
   paragraphs.push(summary.lines(route, gap_count).map(line => line.written()).join("\n"))
   prose.file_text(paragraphs)
 }

@@ -5,8 +5,9 @@ set -eu
 awk 'BEGIN {
   print "[km 0] [start on road 0]\n"
   for (i = 1; i <= 50000; i++) {
-    printf "[km %d] Go north. [turn left onto road %d] [water: a well] [gravel begins: ruts]\n\n", 3 * i, i
-    printf "[km %d.5] [gravel ends] Dogs [from the ford to km %d].\n\n", 3 * i, i
+    printf "[km %d] Go north. [turn left onto road %d] [water: a well] [gravel begins: ruts]\n", 3 * i, i
+    print "[sand begins] Soft.\n"
+    printf "[km %d.5] [gravel ends] [sand ends] Dogs [from the ford to km %d].\n\n", 3 * i, i
   }
   print "[km 150010] [finish]\n"
 }' > there
@@ -14,7 +15,9 @@ awk 'BEGIN {
 "$PROGRAM" there > back
 grep -qxF '%% Reversed route: 150010 km, 50,000 water stops.' back
 grep -qxF '%%   10 km, from the start at km 0 to water at km 10' back
-grep -qxF '[km 150006.5] [gravel begins: ruts] Dogs [from km 150009 to the ford].' back
+grep -qxF '[km 150006.5] [gravel begins: ruts] [sand begins] Dogs [from km 150009 to the ford].' back
 [ "$(grep -cxF '%% Check, not reversed: "north"' back)" = 50000 ]
+grep -qxF '%% Check, may be about this sand: the words at km 150007' back
+[ "$(grep -c '^%% Check, may be about' back)" = 50000 ]
 
 "$PROGRAM" < back | grep -v '^%%' | cmp - there

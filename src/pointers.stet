@@ -1,0 +1,40 @@
+// Words that follow a stretch's first mark may be its warning, or may be about the place. So they
+// stay where they are, which is now where the stretch ends, and the rider is pointed to them.
+import unicode
+import ./added
+import ./marks { Remark }
+import ./route { Item, Route }
+
+fn has_words(item: Item) -> Bool {
+  item is :phrase(:words(text)) and text.chars.any(c => unicode.is_letter(c) or unicode.is_digit(c))
+}
+
+fn is_blank(warning: Remark) -> Bool {
+  warning.all(phrase => phrase is :words(text) and text.is_blank())
+}
+
+// Returns the indexes of the stretches that have no warning, and have words after their last mark.
+fn stretches_with_late_words(route: Route) -> Set<Size> {
+  var found = Set<Size>()
+  for at, place in route.places {
+    last_words = place.items.find_last_where(has_words) else continue
+    for item in place.items[..last_words] {
+      :boundary(index) = item else continue
+      stretch = route.stretches[index]
+      if stretch.last == at and is_blank(stretch.warning) { found.add(index) }
+    }
+  }
+
+  found
+}
+
+// Returns the lines for each place of a route that has been reversed, in the order of its marks.
+pub fn by_place(route: Route) -> List<List<added.Line>> {
+  late = stretches_with_late_words(route)
+  List.filled_by(route.places.size, at => route.places[at].items.filter_map(item => {
+    :boundary(index) = item else return none
+    stretch = route.stretches[index]
+    if stretch.first != at or not late.has(index) { return none }
+    added.Line.pointer(stretch.kind, route.places[stretch.last].km)
+  }))
+}

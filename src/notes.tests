@@ -505,3 +505,19 @@ test "a colon with only spaces after it is no warning, and words on a later line
     "[km 2.5] [finish] [песок ends]\nDeep.",
   ]
 }
+
+test "cue-sheet shorthand is flagged, and the list goes no further" {
+  text = """
+    [km 0] [start]
+    [km 10] Keep L at the fork, then take the second track NE.
+    [km 20] Shop on the E40 sells 5L bottles, above the upper ford.
+    [km 50] [finish] [water: Third house on the R]
+    """
+  expect told(text) == [
+    "[km 0] [start] [water: Third house on the R]\n%% Check, not reversed: \"Third\", \"R\"",
+    "[km 30] Shop on the E40 sells 5L bottles, above the upper ford.",
+    "[km 40] Keep L at the fork, then take the second track NE.\n"
+      + "%% Check, not reversed: \"L\", \"then\", \"second\", \"NE\"",
+    "[km 50] [finish]",
+  ]
+}

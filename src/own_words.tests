@@ -10,6 +10,7 @@ const misleading_text = """
   descent descents descend descends descended descending
   before after ahead behind beyond past next previous last first later earlier until till
   toward towards forward forwards onward onwards backward backwards
+  then second third
   headwind headwinds tailwind tailwinds
   leftward leftwards leftbound rightward rightwards rightbound
   upward upwards upbound downward downwards downbound
@@ -27,6 +28,9 @@ const units_text = """
   metre metres meter meters yd yds yard yards ft feet
   """
 
+// These mislead only in capitals, and where no letter or digit touches them.
+const shorthand: List<Text> = ["L", "R", "N", "S", "E", "W", "NE", "NW", "SE", "SW"]
+
 // Any of the stems can take any of the endings, or stand alone.
 table Family | stems: Str                                | endings: Str {
   sides      | "left right"                              | "s most ward wards hand hander handers"
@@ -43,6 +47,7 @@ table Family | stems: Str                                | endings: Str {
   after      | "after"                                   | "ward wards"
   before     | "before"                                  | "hand"
   ranks      | "first last previous"                     | "ly"
+  counts     | "then second third"                       | ""
 }
 
 fn Family.forms(self) -> List<Text> {
@@ -88,7 +93,7 @@ table Joint | text: Str {
   mark      | "[km 1]"
 }
 
-type Piece = anything(Text) | character(Char) | misleading(u16, Case)
+type Piece = anything(Text) | character(Char) | misleading(u16, Case) | shorthand(u8, Case)
 type Prose = List<(Piece, Joint)>
 
 fn text_of(prose: Prose) -> Text {
@@ -98,6 +103,8 @@ fn text_of(prose: Prose) -> Text {
       :anything(text) => said.add(text)
       :character(char) => said.push_char(char)
       :misleading(n, case) => said.add(case.spelling(misleading[Int(n) % misleading.size]))
+      :shorthand(n, case) =>
+        said.add(case.spelling(shorthand[Int(n) % shorthand.size].lower_ascii()))
     }
 
     said.add(joint.text)
@@ -108,7 +115,7 @@ fn text_of(prose: Prose) -> Text {
 }
 
 fn misleading_in(own_words: Str) -> List<Text> {
-  var found = List<Text>(), word = "", is_after_number = false
+  var found = List<Text>(), word = "", is_after_number = false, is_after_digit = false
   for char in "{own_words} ".chars {
     if unicode.is_letter(char) {
       word.push_char(char)
@@ -116,7 +123,9 @@ fn misleading_in(own_words: Str) -> List<Text> {
     }
 
     is_unit_letter = word.lower_ascii() is "m" | "k" and is_after_number and not char.is_digit()
-    if misleading.has(word.lower_ascii()) or is_unit_letter { found.push(word) }
+    is_shorthand = shorthand.has(word) and not is_after_digit and not unicode.is_digit(char)
+    if misleading.has(word.lower_ascii()) or is_unit_letter or is_shorthand { found.push(word) }
+    is_after_digit = unicode.is_digit(char)
     is_after_number =
       char.is_digit() or (is_after_number and word.is_empty() and (char.is_space() or char == '-'))
     word.clear()
@@ -340,5 +349,44 @@ test "a direction word is flagged in each of its forms, and can't name a stretch
     ])
     stretch = "[km 0] [start] [{word} begins]\n[km 1] [{word} ends] [finish]"
     if word is not "climb" | "descent" { expect notes.reversed(stretch, 1) fails _ }
+  }
+}
+
+test "of all one or two letters, just the shorthand in capitals is flagged, where nothing touches it" {
+  letters = "ABCDEFGHIJKLMNOPQRSTUVWXYZ".char_list().map(letter => "{letter}")
+  case = each(Case.all)
+  for one in letters {
+    for other in [""] + letters {
+      word = case.spelling("{one}{other}".lower_ascii())
+      is_flagged = shorthand.has(word) or misleading.has(word.lower_ascii())
+      expect_told("[km 0] [start]\n[km 1] [finish] {word}", [
+        with_flag("[km 0] [start] {word}", if is_flagged { [word] } else { [] }),
+        "[km 1] [finish]",
+      ])
+    }
+  }
+}
+
+test "shorthand is flagged beside anything but a letter or a digit" {
+  (neighbor, is_flagged) = each(
+    ("/", true),
+    ("-", true),
+    (".", true),
+    ("’", true),
+    ("[[", true),
+    (" 5 ", true),
+    ("5", false),
+    ("٣", false),
+    ("x", false),
+    ("é", false),
+    ("Ж", false),
+  )
+  for word in shorthand {
+    for prose in ["{neighbor}{word}", "{word}{neighbor}"] {
+      expect_told("[km 0] [start]\n[km 1] [finish] {prose}.", [
+        with_flag("[km 0] [start] {prose}.", if is_flagged { [word] } else { [] }),
+        "[km 1] [finish]",
+      ])
+    }
   }
 }

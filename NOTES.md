@@ -1,15 +1,7 @@
 # Notes
 
 ## Open questions about the spec
-These are for the owner. In each case the program gives no warning today.
-- **Should any word be able to name a stretch?** Any can that isn't on the list of direction words,
-  so a climb called `hill` or `подъём` keeps its name when I ride down it. `[water begins]` isn't a
-  water stop, so its ground is listed as dry. The alternative is a fixed list of kinds.
-- **How far should flags go?** "then", "second", "upper", "above", "NE", "L" and a number with no
-  unit in plain prose have none. Flagging them would catch "a shop, then a tap", at the cost of many
-  needless flags.
-
-SPEC.md is a brief, so these were decided here, and the owner has settled them.
+None is open. SPEC.md is a brief, so these were decided here, and the owner has settled them.
 - **What does a mark look like?** It's a few words in square brackets, inside a sentence, as in
   `At the mosque, [turn left onto M41].` The reversed notes use the same marks.
 - **What is a remark's place?** Its paragraph. Paragraphs change order, and sentences don't.
@@ -17,6 +9,10 @@ SPEC.md is a brief, so these were decided here, and the owner has settled them.
   to the finish, is as dry as any other. Neither end is taken to have water unless it's marked.
 - **Is a direction word inside a road's name or a warning "unmarked"?** Yes, it's flagged. "M41
   north" would mislead, and a needless flag on "North Road" costs little.
+- **Can any word name a stretch?** Any can that isn't a direction word. Only `climb` and `descent`
+  swap, and `[water begins]` isn't a water stop.
+- **How far do flags go?** As far as "then", "second", "third" and cue-sheet shorthand. "upper",
+  "above" and a bare number in prose have none.
 
 ## Rules that must always hold
 1. The route is just as long in both directions, and every place is as far from my start as it was
@@ -42,8 +38,9 @@ SPEC.md is a brief, so these were decided here, and the owner has settled them.
   more, write another paragraph at the same distance.
 - A turn with no `onto` enters a road with no name, so the turn that enters it from the other end
   names none either.
-- A stretch can't be named by a direction word, such as `uphill`, apart from `climb` and `descent`.
-- `[water begins]` is an ordinary stretch, and isn't a water stop.
+- A stretch can't be named by a direction word, such as `uphill` or `second`, apart from `climb` and
+  `descent`. Its name is read in lower case, so shorthand in it, as in `[S-bends begins]`, is neither
+  refused nor flagged.
 - A colon with only spaces after it is no warning, so words after that mark are pointed to. Letters
   and digits of any alphabet count as words.
 - Several water marks at one place count as one stop.

@@ -123,7 +123,8 @@ the ground that's ridden. Both rest on src/outline.stet, which says how a reader
   them (src/lines.tests).
 - That the writer's words survive reading and spelling out, and that direction words are flagged. Arbitrary
   prose is put in paragraphs, warnings, water remarks and names. Each word on the list is tried in
-  its forms, each unit after a number, and loose distances in a from-to mark (src/own_words.tests).
+  its forms, each unit after a number, shorthand beside each kind of character, and loose distances
+  in a from-to mark (src/own_words.tests).
 - That words on a `%%` line are refused, wherever in it they're put (src/added.tests), and that the
   output can be reversed again (src/own_words.tests, src/model.tests and src/notes.tests).
 - That sound notes are accepted, and that a mistake is reported at the right line. Small
@@ -131,4 +132,6 @@ the ground that's ridden. Both rest on src/outline.stet, which says how a reader
 - The options, the exit codes, and a route of 100,000 places (src/main.tests and test/).
 
 Flags come from a list of English words (src/directions.stet), so they can't catch everything that
-depends on the direction, such as "the road to Osh".
+depends on the direction, such as "the road to Osh" or "the upper ford". L, R, N, S, E, W, NE, NW, SE
+and SW are flagged when they're in capitals and no letter or digit touches them, so not in "E40" or
+"5L". The S in "P.S." gets a needless flag.

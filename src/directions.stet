@@ -11,7 +11,7 @@ const slopes = """
   """
 const order = """
   before beforehand after afterward ahead behind beyond past next previous previously last lastly
-  first firstly later earlier until till toward forward onward backward
+  first firstly second third then later earlier until till toward forward onward backward
   headwind headwinds tailwind tailwinds
   """
 const compass = "north south east west northeast northwest southeast southwest"
@@ -60,6 +60,13 @@ fn ends_with_number(text: Str) -> Bool {
   rest.bytes.last()?.is_digit() else false
 }
 
+// Cue sheets put these in capitals. In "E40" or "5L" they mean something else.
+fn is_shorthand(before: Str, word: Str, after: Str) -> Bool {
+  word is "L" | "R" | "N" | "S" | "E" | "W" | "NE" | "NW" | "SE" | "SW"
+    and unicode.split_suffix_where(before, c => unicode.is_digit(c)).1.is_empty()
+    and unicode.split_prefix_where(after, c => unicode.is_digit(c)).0.is_empty()
+}
+
 // Returns them as they were written. Anything but a letter ends a word, as in "left-hand" or
 // "40km".
 pub fn words_in(text: Str) -> List<Text> {
@@ -69,7 +76,10 @@ pub fn words_in(text: Str) -> List<Text> {
     (word, after) = unicode.split_prefix_where(from_word, c => unicode.is_letter(c))
     is_unit_letter =
       ends_with_number(before) and is_among(unit_letters, word) and not starts_with_digit(after)
-    if is_direction_word(word) or is_unit_letter { found.push(word) }
+    if is_direction_word(word) or is_unit_letter or is_shorthand(before, word, after) {
+      found.push(word)
+    }
+
     rest = after
   }
 
@@ -94,7 +104,7 @@ pub fn words_and_numbers_in(name: Str) -> List<Text> {
 // Whether the two functions above find this word in any text.
 pub fn can_be_flagged(word: Str) -> Bool { is_unit(word) or words_and_numbers_in(word).has(word) }
 
-expect words_in("Left-hand bend, then 40km NORTHWARDS") == ["Left", "km", "NORTHWARDS"]
+expect words_in("Left-hand bend, then 40km NORTHWARDS") == ["Left", "then", "km", "NORTHWARDS"]
 expect words_in("Bright, upright, cleft, leftovers, éleft").is_empty()
 expect words_in("I'm on route 5 M41, by plan K").is_empty()
 expect words_and_numbers_in("about 42.5 up the M41") == ["42.5", "up"]

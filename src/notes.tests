@@ -257,7 +257,7 @@ test "a route with no water is one gap" {
 
 test "an earlier summary is dropped, and what was written below it is kept" {
   expect told("[km 0] [start]\n[km 1] [finish]\n\n%% Reversed route: 1 km, 0 water stops.\nP.S.")
-    == ["[km 0] [start]", "[km 1] [finish]", "P.S."]
+    == ["[km 0] [start]", "[km 1] [finish]", "P.S.\n%% Check, not reversed: \"S\""]
 }
 
 test "unmarked direction words are left as written, and flagged below their paragraph" {
@@ -274,7 +274,7 @@ test "unmarked direction words are left as written, and flagged below their para
       + "%% Check, not reversed: \"north\", \"after\", \"uphill\"",
     "Shop at km 3, on the [right].\n%% Check, not reversed: \"km\"",
     "[km 5] [finish] Left, then left, then left. [gravel ends]\n"
-      + "%% Check, not reversed: \"Left\", \"left\"",
+      + "%% Check, not reversed: \"Left\", \"then\", \"left\"",
   ]
 }
 
@@ -520,4 +520,9 @@ test "cue-sheet shorthand is flagged, and the list goes no further" {
       + "%% Check, not reversed: \"L\", \"then\", \"second\", \"NE\"",
     "[km 50] [finish]",
   ]
+}
+
+test "a stretch's name is in lower case, so it's never shorthand" {
+  expect told("[km 0] [start] [S-bends begins]\n[km 1] [S-bends ends] [finish]")
+    == ["[km 0] [s-bends begins] [start]", "[km 1] [finish] [s-bends ends]"]
 }

@@ -102,7 +102,9 @@ pub fn words_and_numbers_in(name: Str) -> List<Text> {
 }
 
 // Whether the two functions above find this word in any text.
-pub fn can_be_flagged(word: Str) -> Bool { is_unit(word) or words_and_numbers_in(word).has(word) }
+pub fn can_be_flagged(word: Str) -> Bool {
+  is_direction_word(word) or is_among(unit_letters, word) or words_and_numbers_in(word).has(word)
+}
 
 expect words_in("Left-hand bend, then 40km NORTHWARDS") == ["Left", "then", "km", "NORTHWARDS"]
 expect words_in("Bright, upright, cleft, leftovers, éleft").is_empty()

@@ -1,7 +1,13 @@
 # Notes
 
 ## Open questions about the spec
-None is open. SPEC.md is a brief, so these were decided here, and the owner has settled them.
+This is for the owner.
+- **Should a `%%` line be held against the notes?** It's judged by its form alone. So if I add
+  `, "left"` or `, "2026"` to a flag, or change the stretch's name in a "may be about" line, it's
+  taken for the command's and dropped. The alternative is to refuse a line that doesn't fit its
+  paragraph, which would also refuse a flag whose word I've since corrected.
+
+SPEC.md is a brief, so these were decided here, and the owner has settled them.
 - **What does a mark look like?** It's a few words in square brackets, inside a sentence, as in
   `At the mosque, [turn left onto M41].` The reversed notes use the same marks.
 - **What is a remark's place?** Its paragraph. Paragraphs change order, and sentences don't.
@@ -25,13 +31,13 @@ None is open. SPEC.md is a brief, so these were decided here, and the owner has 
 5. No gap between water stops is longer than the list says.
 6. The writer's own words are never lost or changed, they stay with their place or stretch, and the
    direction words and units among them are flagged, wherever they stand. That goes for words on a
-   `%%` line too: they're kept, or the notes are refused.
+   `%%` line too: they're kept, or the notes are refused. The open question above gives the limit.
 7. If a mark can't be understood, I'm told where, and I get no notes rather than wrong ones.
 8. Whatever the command prints, it can read and reverse again.
 
 ## Other rules that a user would notice
-- A distance has at most three decimals, and is never rounded. It's digits and a point, so a comma, a
-  sign or an exponent in one is refused.
+- A distance has at most three decimals, and is never rounded. It's digits and a point, so a comma,
+  a sign or an exponent in one is refused.
 - Distances can't go down, but two places can share one. The reversed notes always begin at km 0,
   even if the original didn't, and give every distance as `[km N]`.
 - A paragraph has at most one start, turn or finish, and one mark for each kind of stretch. For
@@ -39,8 +45,8 @@ None is open. SPEC.md is a brief, so these were decided here, and the owner has 
 - A turn with no `onto` enters a road with no name, so the turn that enters it from the other end
   names none either.
 - A stretch can't be named by a direction word, such as `uphill` or `second`, apart from `climb` and
-  `descent`. Its name is read in lower case, so shorthand in it, as in `[S-bends begins]`, is neither
-  refused nor flagged.
+  `descent`. Its name is read in lower case, so shorthand in it, as in `[S-bends begins]`, is
+  neither refused nor flagged.
 - A colon with only spaces after it is no warning, so words after that mark are pointed to. Letters
   and digits of any alphabet count as words.
 - Several water marks at one place count as one stop.
@@ -54,8 +60,8 @@ None is open. SPEC.md is a brief, so these were decided here, and the owner has 
 - Marks are read in either case, and their keywords and the name of a stretch are written in lower
   case. Paragraphs are separated by one blank line, lines end in LF and lose trailing spaces, and
   doubled brackets stay doubled.
-- For the rule on wrapped lines, spaces at either end of a line don't count. A line that ends in `.)`
-  or `.]` doesn't end in a full stop, and a from-to mark isn't a distance.
+- For the rule on wrapped lines, spaces at either end of a line don't count. A line that ends in
+  `.)` or `.]` doesn't end in a full stop, and a from-to mark isn't a distance.
 - A `%%` line is the command's own only if it's spelled just as the command spells it, apart from
   spaces at its end, and a flag quotes only words that could be flagged. It needn't be true of the
   notes, or stand where it was printed. An indented `%%` is ordinary text.

@@ -73,9 +73,11 @@ its paragraph, outside any mark. You get none for words before the mark, as in `
 Only `climb` and `descent` swap. A slope under another name, such as `hill`, isn't reversed.
 
 The command's own lines begin with `%%`. It skips them as if they weren't there, though they count
-in line numbers. So its output can be reversed again for the next rider, and a line that you add just
-below a flag stays in its paragraph. Put your own words on a line without `%%`. A `%%` line that has
-anything added, or that the command doesn't print, is refused.
+in line numbers. So its output can be reversed again for the next rider, and a line that you add
+just below a flag stays in its paragraph. Put your own words on a line without `%%`. A `%%` line
+that has anything added, or that the command doesn't print, is refused. It goes by the line's form,
+so it can't notice a change that leaves a line which it might have printed, such as `, "left"` added
+to a flag.
 
 It exits with 1 for a mistake in the notes, which it reports with a line number, 2 for a wrong
 option or unreadable input, and 3 if the output couldn't be written.
@@ -117,21 +119,21 @@ the ground that's ridden. Both rest on src/outline.stet, which says how a reader
   distance from a name in a from-to mark, and spelling out the paragraphs and the summary, with its
   count of water stops. Two simulated riders describe a random landscape from opposite ends, with
   every kind of mark, and each one's notes must reverse into the other's (src/model.tests).
-- That you're pointed to the words after a begin mark, which those riders write too.
+- That you're pointed to the words after a begin mark. Those two riders write such words too.
 - Where a paragraph begins, and when a wrapped line is refused. Lines that begin and end in each way
   are compared with a plain model of the rule, and the command's own lines are put anywhere among
   them (src/lines.tests).
-- That the writer's words survive reading and spelling out, and that direction words are flagged. Arbitrary
-  prose is put in paragraphs, warnings, water remarks and names. Each word on the list is tried in
-  its forms, each unit after a number, shorthand beside each kind of character, and loose distances
-  in a from-to mark (src/own_words.tests).
-- That words on a `%%` line are refused, wherever in it they're put (src/added.tests), and that the
-  output can be reversed again (src/own_words.tests, src/model.tests and src/notes.tests).
+- That the writer's words survive reading and spelling out, and that direction words are flagged.
+  Arbitrary prose is put in paragraphs, warnings, water remarks and names. Each word on the list is
+  tried in its forms, each unit after a number, shorthand beside each kind of character, and loose
+  distances in a from-to mark (src/own_words.tests).
+- That words which are added to a `%%` line are refused, wherever they're put (src/added.tests), and
+  that the output can be reversed again (src/own_words.tests, src/model.tests and src/notes.tests).
 - That sound notes are accepted, and that a mistake is reported at the right line. Small
   arrangements of marks are compared with a plain model of the rules (src/refusals.tests).
 - The options, the exit codes, and a route of 100,000 places (src/main.tests and test/).
 
 Flags come from a list of English words (src/directions.stet), so they can't catch everything that
-depends on the direction, such as "the road to Osh" or "the upper ford". L, R, N, S, E, W, NE, NW, SE
-and SW are flagged when they're in capitals and no letter or digit touches them, so not in "E40" or
-"5L". The S in "P.S." gets a needless flag.
+depends on the direction, such as "the road to Osh" or "the upper ford". L, R, N, S, E, W, NE, NW,
+SE and SW are flagged when they're in capitals and no letter or digit touches them, so not in "E40"
+or "5L". The S in "P.S." gets a needless flag.

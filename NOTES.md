@@ -1,13 +1,9 @@
 # Notes
 
 ## Open questions about the spec
-This is for the owner.
-- **Should a `%%` line be held against the notes?** It's judged by its form alone. So if I add
-  `, "left"` or `, "2026"` to a flag, or change the stretch's name in a "may be about" line, it's
-  taken for the command's and dropped. The alternative is to refuse a line that doesn't fit its
-  paragraph, which would also refuse a flag whose word I've since corrected.
-
-SPEC.md is a brief, so these were decided here, and the owner has settled them.
+None is open. SPEC.md is a brief, so these were decided here, and the owner has settled them.
+- **Should a `%%` line be held against the notes?** No, it's judged by its form alone, and README.md
+  gives the limit of that.
 - **What does a mark look like?** It's a few words in square brackets, inside a sentence, as in
   `At the mosque, [turn left onto M41].` The reversed notes use the same marks.
 - **What is a remark's place?** Its paragraph. Paragraphs change order, and sentences don't.
@@ -24,16 +20,19 @@ SPEC.md is a brief, so these were decided here, and the owner has settled them.
 1. The route is just as long in both directions, and every place is as far from my start as it was
    from the writer's finish. Every marked distance, including one in a from-to mark, names the same
    spot on the road as it did.
-2. Every marked water stop is still there, at the same spot.
+2. Every marked water stop is still there, at the same spot. So is doubtful water, which never makes
+   a gap look shorter.
 3. Left and right swap, and each turn names the road that I'm about to enter.
 4. A stretch covers the same ground, its warning comes where I enter it, and a climb becomes a
    descent.
 5. No gap between water stops is longer than the list says.
 6. The writer's own words are never lost or changed, they stay with their place or stretch, and the
    direction words and units among them are flagged, wherever they stand. That goes for words on a
-   `%%` line too: they're kept, or the notes are refused. The open question above gives the limit.
+   `%%` line too: they're kept, or the notes are refused. README.md gives the limit.
 7. If a mark can't be understood, I'm told where, and I get no notes rather than wrong ones.
 8. Whatever the command prints, it can read and reverse again.
+9. With `--carry`, every gap that's longer is announced at the last place where I can fill up, no
+   other gap is, and every figure in those lines is true of the route as I ride it.
 
 ## Other rules that a user would notice
 - A distance has at most three decimals, and is never rounded. It's digits and a point, so a comma,
@@ -49,7 +48,13 @@ SPEC.md is a brief, so these were decided here, and the owner has settled them.
   neither refused nor flagged.
 - A colon with only spaces after it is no warning, so words after that mark are pointed to. Letters
   and digits of any alphabet count as words.
-- Several water marks at one place count as one stop.
+- Several water marks at one place count as one stop, and several `[maybe water]` marks as one
+  doubtful place. Two places at one distance count as two, so one can be doubtful beside a stop.
+- Every count in the summary has commas from 1,000 on. Distances have none.
+- Under a "Fill up" line, kinds of equal length go by name, in the order of character codes. Doubtful
+  water has one line for each distance, and none at the distance of either end of the gap.
+- A gap that ends at water at the finish's distance runs "to water", even if the finish has none.
+  Likewise, water at the start's distance gets "Fill up", and the start then gets no "Start full".
 - Three gaps are listed by default. Equal ones are in riding order, and one of 0 km is left out.
 - Several remarks between the same two places keep their order.
 - A unit such as "km" is flagged unless it's part of a marked distance, since its number wasn't

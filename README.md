@@ -50,11 +50,15 @@ abbreviation, such as "approx.", is taken to end a sentence too.
 | `[km 12.5]`, `[+3 km]` | The distance from the start, or from the place before |
 | `[start]`, `[start on ROAD]`, `[finish]` | The first and the last place, which need them |
 | `[turn left]`, `[bear left]`, `[turn sharp left]`, `[go straight]` | A junction. Each can end in `onto ROAD`, and can say `right` |
-| `[water]`, `[water on the left]`, `[water: REMARK]` | A water stop. It can have both a side and a remark |
+| `[water]`, `[water on the left]`, `[water: REMARK]` | A water stop, whatever its remark says. It can have both a side and a remark |
+| `[maybe water]` | Water that you can't count on. It can have a side and a remark too |
 | `[climb begins]`, `[climb begins: WARNING]`, `[climb ends]` | A stretch. The same goes for `descent`, `gravel` or another single word, such as `tunnel`. Different kinds can overlap |
 | `[left]`, `[right]`, `[from A to B]` | These swap, in any paragraph or after the colon in a mark |
 | `[from km 30 to km 42]`, `[from the ford to km 42]` | An end that's just `km` and one more word is a distance, and is recalculated |
 | `[[`, `]]` | Plain brackets, outside a mark |
+
+`[water: dry by August]` is still a stop, so write `[maybe water: dry by August]`. A place that has
+that mark and no `[water]` is doubtful. It isn't a water stop, and doesn't end a gap.
 
 A distance in a from-to mark is counted as the places are, and has to lie on the route, which
 includes the start and the finish. It doesn't make its paragraph a place, and needn't be near it or

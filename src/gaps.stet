@@ -9,7 +9,8 @@ pub data Gap { first: Size, last: Size, length: Km }
 
 // This is worded apart from `Place.has_water`, so that a slip there can't hide a gap.
 pub spec fn is_stop(route: Route, place: Int) -> Bool {
-  0 <= place < route.places.size and any item in route.places[place].items { item is :water(_, _) }
+  0 <= place < route.places.size
+    and any item in route.places[place].items { item is :water(:sure, _, _) }
 }
 
 spec fn is_dry_between(route: Route, first: Int, last: Int) -> Bool {

@@ -37,6 +37,12 @@ pub type Remark = List<Phrase>
 // What a stretch is. Any other kind, such as gravel or a tunnel, is the same in both directions.
 pub type Kind = climb | descent | other(Text)
 
+// Whether a rider can count on some water.
+pub table Supply | keywords: Str {
+  sure           | "water"
+  doubtful       | "maybe water"
+}
+
 // A paragraph is a list of these.
 pub type Part =
   | phrase(Phrase)
@@ -47,7 +53,7 @@ pub type Part =
   | finish
   | begins(Kind, Remark)  // a stretch, with its warning
   | ends(Kind)
-  | water(Side?, Remark)
+  | water(Supply, Side?, Remark)
 
 // Something that's wrong with the notes, and that only their owner can mend.
 pub data Mistake { line: Int, message: Text }
@@ -125,8 +131,11 @@ pub fn read_mark(label: Str, line: Int) -> Part {
     ["start"] => :start(none)
     ["start", "on", _, ..] => :start(words[2..].join(" "))
     ["finish"] => :finish
-    ["water"] => :water(none, [])
-    ["water", "on", "the", word] if Side.from_name(word) is some(side) => :water(side, [])
+    ["water"] => :water(:sure, none, [])
+    ["water", "on", "the", word] if Side.from_name(word) is some(side) => :water(:sure, side, [])
+    ["maybe", "water"] => :water(:doubtful, none, [])
+    ["maybe", "water", "on", "the", word] if Side.from_name(word) is some(side) =>
+      :water(:doubtful, side, [])
     [kind, "begins"] => :begins(read_kind(kind, line), [])
     [kind, "ends"] => :ends(read_kind(kind, line))
     else => read_junction(words, keywords) else fail Mistake {
@@ -140,7 +149,7 @@ pub fn read_mark(label: Str, line: Int) -> Part {
 pub fn Part.with_remark(self, remark: Remark) -> Part? {
   match self {
     :begins(kind, _) => :begins(kind, remark)
-    :water(side, _) => :water(side, remark)
+    :water(supply, side, _) => :water(supply, side, remark)
     else => none
   }
 }
@@ -191,8 +200,9 @@ pub fn Part.written(self) -> Text {
     :finish => "[finish]"
     :begins(kind, warning) => "[{kind.written()} begins{after_colon(warning)}]"
     :ends(kind) => "[{kind.written()} ends]"
-    :water(none, remark) => "[water{after_colon(remark)}]"
-    :water(some(side), remark) => "[water on the {side.name}{after_colon(remark)}]"
+    :water(supply, none, remark) => "[{supply.keywords}{after_colon(remark)}]"
+    :water(supply, some(side), remark) =>
+      "[{supply.keywords} on the {side.name}{after_colon(remark)}]"
   }
 }
 
@@ -200,7 +210,7 @@ pub fn Part.written(self) -> Text {
 pub fn Part.journey_ends(self) -> List<End> {
   match self {
     :phrase(phrase) => phrase.journey_ends()
-    :begins(_, remark) | :water(_, remark) => remark.flat_map(phrase => phrase.journey_ends())
+    :begins(_, remark) | :water(_, _, remark) => remark.flat_map(phrase => phrase.journey_ends())
     :at(_) | :further(_) | :start(_) | :junction(_, _) | :finish | :ends(_) => []
   }
 }
@@ -214,7 +224,7 @@ pub fn Part.words_to_check(self) -> List<Text> {
   match self {
     :phrase(phrase) => phrase.words_to_check()
     :start(road) | :junction(_, road) => directions.words_in(road else "")
-    :begins(_, remark) | :water(_, remark) => remark.flat_map(phrase => phrase.words_to_check())
+    :begins(_, remark) | :water(_, _, remark) => remark.flat_map(phrase => phrase.words_to_check())
     :at(_) | :further(_) | :finish | :ends(_) => []
   }
 }

@@ -62,7 +62,8 @@ pub spec fn is_mirrored_item(finish: Int, item: Item, mirrored: Item) -> Bool {
     :phrase(phrase) => mirrored is :phrase(other) and is_mirrored_phrase(finish, phrase, other)
     :distance | :terminus | :boundary(_) => mirrored == item
     :junction(turn) => mirrored is :junction(other) and is_mirrored_turn(turn, other)
-    :water(side, remark) => mirrored is :water(new_side, new_remark)
+    :water(supply, side, remark) => mirrored is :water(new_supply, new_side, new_remark)
+      and new_supply == supply
       and is_mirrored_side(side, new_side)
       and is_mirrored(finish, remark, new_remark)
   }

@@ -15,7 +15,7 @@ type Verge = northern | southern
 type Angle = gentle | square | hairpin
 type Fork = crossing | corner(Angle, Verge)  // the verge that an eastbound rider turns to
 
-data Well { verge: Verge?, is_described: Bool }
+data Well { verge: Verge?, is_described: Bool, is_doubtful: Bool }
 
 // What a rider may write among the marks for a spot's stretches.
 table Aside   | text: Str            | has_words: Bool {
@@ -49,6 +49,10 @@ data Spot {
   marks_before_aside: MarkCount,
   remarks: RemarkCount,
   span: Span,  // mentioned in all the free text that belongs to this spot
+}
+
+fn Spot.has_sure_water(self) -> Bool {
+  @well is some(well) and (not well.is_doubtful or @second_well?.is_doubtful == false)
 }
 
 // A piece of road between two spots. A stretch is known by the spot at its western end.
@@ -116,7 +120,8 @@ fn Rider.turn_at(self, fork: Fork) -> Text {
 
 fn Rider.water_mark(self, well: Well, description: Str) -> Text {
   side = if well.verge is some(verge) { " on the {hand(verge, @is_eastbound)}" } else { "" }
-  " [water{side}{if well.is_described { ": {description}" } else { "" }}]"
+  maybe = if well.is_doubtful { "maybe " } else { "" }
+  " [{maybe}water{side}{if well.is_described { ": {description}" } else { "" }}]"
 }
 
 // Both riders give a spot's remarks in the same order.
@@ -232,6 +237,9 @@ fn ridden(spots: [Spot], is_eastbound: Bool, style: Style, gap_count: Int) -> Te
     if spot.well is some(well) {
       said.add(rider.water_mark(well, "well {i}{span}"))
       if spot.second_well is some(tap) { said.add(rider.water_mark(tap, "tap {i}")) }
+    }
+
+    if spot.has_sure_water() {
       stops.push((covered, "water"))
     } else if step == 0 or ahead is none {
       stops.push((covered, if step == 0 { "the start" } else { "the finish" }))

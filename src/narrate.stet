@@ -13,7 +13,7 @@ pub fn part_for(route: Route, place: Size, item: Item) -> Part {
     :distance => :at(route.places[place].km)
     :terminus => if place == 0 { :start(route.legs[0].road) } else { :finish }
     :junction(turn) => :junction(turn, route.legs[place].road)
-    :water(side, remark) => :water(side, remark)
+    :water(supply, side, remark) => :water(supply, side, remark)
     :boundary(index) => {
       stretch = route.stretches[index]
       if place == stretch.first {

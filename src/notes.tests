@@ -225,6 +225,34 @@ test "water with no distance is refused" {
     == "3: [water] needs a distance such as [km 12] in its paragraph"
 }
 
+test "doubtful water is reversed and flagged as water is" {
+  expect told("""
+    [km 0] [start] [Maybe Water]
+    [km 40] [maybe water on the left: dry by August, trough on the [right] after the wall]
+    [km 110] [finish] [maybe water: [from km 100 to km 110]] or [water: a shop].
+    """)
+    == [
+      "[km 0] [start] [maybe water: [from km 0 to km 10]] or [water: a shop].",
+      "[km 70] [maybe water on the right: dry by August, trough on the [left] after the wall]\n"
+        + "%% Check, not reversed: \"after\"",
+      "[km 110] [finish] [maybe water]",
+    ]
+}
+
+test "doubtful water with no distance is refused" {
+  expect mistake_in("[km 0] [start]\n\nSomewhere here there's [maybe water].\n\n[km 90] [finish]\n")
+    == "3: [maybe water] needs a distance such as [km 12] in its paragraph"
+}
+
+test "only a [water] mark ends a gap, whatever its remark says" {
+  (marks, longest) = each(
+    ("[maybe water: never dry]", "110 km, from the start at km 0 to the finish at km 110"),
+    ("[water: dry by August]", "55 km, from the start at km 0 to water at km 55"),
+    ("[maybe water] [water]", "55 km, from the start at km 0 to water at km 55"),
+  )
+  expect summary_of("[km 0] [start]\n[km 55] {marks}\n[km 110] [finish]", 1)[2] == "%%   {longest}"
+}
+
 test "the longest gaps are listed, with ties in riding order and none of no length" {
   text = """
     [km 0] [start]
@@ -324,7 +352,7 @@ const every_mark = """
 
   Lake [right], north, [from km 2.5 to the ford].
   [+1.5 km] [bear left onto b] [gravel begins: [from c to d]] [water on the left: tap [from e to km 9]]
-  [km 4] [go straight] [climb ends]
+  [km 4] [go straight] [climb ends] [maybe water on the right: ditch [left]]
   %% Check, not reversed: "north"
   [km 9] [finish] [gravel ends] [water]
   """

@@ -250,11 +250,12 @@ test "any warning moves with its stretch, and any water remark stays, and both a
   water: Prose,
 ) {
   (steep, rough, wet) = (after_colon(climb), after_colon(gravel), after_colon(water))
+  mark = each("water", "maybe water")
   text = "[km 0] [start] [climb begins:{steep}]\n\n[km 2] [gravel begins:{rough}]\n\n"
-    + "[km 5] [water:{wet}] [climb ends]\n\n[km 9] [gravel ends] [finish]"
+    + "[km 5] [{mark}:{wet}] [climb ends]\n\n[km 9] [gravel ends] [finish]"
   expect_told(text, [
     flagged("[km 0] [gravel begins:{rough}] [start]", rough),
-    flagged("[km 4] [water:{wet}] [descent begins:{steep}]", "{wet} {steep}"),
+    flagged("[km 4] [{mark}:{wet}] [descent begins:{steep}]", "{wet} {steep}"),
     "[km 7] [gravel ends]",
     "[km 9] [finish] [descent ends]",
   ])

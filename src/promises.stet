@@ -45,10 +45,11 @@ pub proof fn distances_add_up_to_the_whole(route: Route, place: Size, position: 
 pub proof fn water_remains(route: Route, place: Size, position: Size) {
   require has_item(route, place, position)
 
-  claim (said(route, place, position) is :water(_, _))
-    == (said_in_reverse(route, place, position) is :water(_, _))
-  claim if said(route, place, position) is :water(side, remark) {
-    said_in_reverse(route, place, position) is :water(new_side, new_remark)
+  claim (said(route, place, position) is :water(_, _, _))
+    == (said_in_reverse(route, place, position) is :water(_, _, _))
+  claim if said(route, place, position) is :water(supply, side, remark) {
+    said_in_reverse(route, place, position) is :water(new_supply, new_side, new_remark)
+      and new_supply == supply
       and is_mirrored_side(side, new_side)
       and is_mirrored(route.finish_km().units, remark, new_remark)
   }

@@ -72,6 +72,12 @@ test "half a turn isn't a mark" {
   expect mistake_in("[{label}]") == "1: [{label}] isn't a mark. For plain brackets, write [[ and ]]"
 }
 
+test "half a mark for doubtful water isn't a mark" {
+  label =
+    each("maybe", "water maybe", "maybe maybe water", "maybe water on the way", "maybe finish")
+  expect mistake_in("[{label}]") == "1: [{label}] isn't a mark. For plain brackets, write [[ and ]]"
+}
+
 test "a warning is kept as it's written, and may hold a side" {
   expect read("[Gravel begins: NB: a\n drop, [left]]")[0].parts
     == [:begins(:other("gravel"), [:words(" NB: a\n drop, "), :side(:left)])]

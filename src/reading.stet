@@ -16,7 +16,7 @@ pub spec fn is_read_as(part: Part, item: Item) -> Bool {
     :start(_) | :finish => item is :terminus
     :junction(turn, _) => item == :junction(turn)
     :begins(_, _) | :ends(_) => item is :boundary(_)
-    :water(side, remark) => item == :water(side, remark)
+    :water(supply, side, remark) => item == :water(supply, side, remark)
   }
 }
 
@@ -101,7 +101,7 @@ pub spec fn is_remark_within(remark: Remark, start: Km, finish: Km) -> Bool {
 pub spec fn is_within(part: Part, start: Km, finish: Km) -> Bool {
   match part {
     :phrase(phrase) => is_phrase_within(phrase, start, finish)
-    :begins(_, remark) | :water(_, remark) => is_remark_within(remark, start, finish)
+    :begins(_, remark) | :water(_, _, remark) => is_remark_within(remark, start, finish)
     :at(_) | :further(_) | :start(_) | :junction(_, _) | :finish | :ends(_) => true
   }
 }

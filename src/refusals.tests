@@ -15,6 +15,7 @@ table Mark      | text: Str {
   climb_begins  | "[climb begins]"
   climb_ends    | "[climb ends]"
   water         | "[water]"
+  maybe_water   | "[maybe water]"
   journey       | "[from km 1 to km 3]"
 }
 

@@ -29,7 +29,8 @@ spec fn is_retold(written: [List<Part>], place: Int, part: Part, told: Part) -> 
       and mirror.is_mirrored_kind(kind, other)
       and warning_from(written, place - 1, kind) is some(warning)
       and mirror.is_mirrored(finish, warning, new_warning)
-    :water(side, remark) => told is :water(new_side, new_remark)
+    :water(supply, side, remark) => told is :water(new_supply, new_side, new_remark)
+      and new_supply == supply
       and mirror.is_mirrored_side(side, new_side)
       and mirror.is_mirrored(finish, remark, new_remark)
   }

@@ -1,5 +1,5 @@
 // A route, and what it is to ride it the other way.
-import ./marks { End, Kind, Km, Phrase, Remark, Road, Side, Turn }
+import ./marks { End, Kind, Km, Phrase, Remark, Road, Side, Supply, Turn }
 import ./mirror
 
 // What a place's paragraph holds, in the order that it was written.
@@ -9,11 +9,11 @@ pub type Item =
   | terminus  // the start or the finish
   | junction(Turn)
   | boundary(Size)  // either end of the stretch that has this index
-  | water(Side?, Remark)
+  | water(Supply, Side?, Remark)
 
 pub data Place { km: Km, items: List<Item> } where items.any(item => item is :distance)
 
-pub fn Place.has_water(self) -> Bool { @items.any(item => item is :water(_, _)) }
+pub fn Place.has_water(self) -> Bool { @items.any(item => item is :water(:sure, _, _)) }
 
 // The ground between one place and the next. A road's name is kept here and not at a junction,
 // since which junction enters it depends on the direction.
@@ -57,7 +57,7 @@ fn Item.fits(self, place: Int, finish: Int, stretches: [Stretch]) -> Bool {
     :junction(_) => 0 < place < finish
     :boundary(index) =>
       index < stretches.size and (place == stretches[index].first or place == stretches[index].last)
-    :phrase(_) | :distance | :water(_, _) => true
+    :phrase(_) | :distance | :water(_, _, _) => true
   }
 }
 
@@ -93,7 +93,7 @@ fn Extent.has_remark(self, remark: Remark) -> Bool { remark.all(phrase => @has_p
 fn Extent.has_item(self, item: Item) -> Bool {
   match item {
     :phrase(phrase) => @has_phrase(phrase)
-    :water(_, remark) => @has_remark(remark)
+    :water(_, _, remark) => @has_remark(remark)
     :distance | :terminus | :junction(_) | :boundary(_) => true
   }
 }
@@ -162,7 +162,7 @@ fn Item.reversed(self, extent: Extent) -> Item {
     :terminus => :terminus
     :junction(turn) => :junction(reversed_turn(turn))
     :boundary(stretch) => :boundary(stretch)
-    :water(side, remark) => :water(side?.opposite, reversed_remark(remark, extent))
+    :water(supply, side, remark) => :water(supply, side?.opposite, reversed_remark(remark, extent))
   }
 }
 

@@ -13,7 +13,11 @@ import ./reversal
 import ./route { Route }
 
 spec fn has_water(parts: [Part]) -> Bool {
-  any part in parts { part is :water(_, _) }
+  any part in parts { part is :water(:sure, _, _) }
+}
+
+spec fn has_doubtful_water(parts: [Part]) -> Bool {
+  any part in parts { part is :water(:doubtful, _, _) }
 }
 
 // No place is nearer or further than the rider expects, and no water is lost or made up.
@@ -22,6 +26,7 @@ spec fn has_same_places(written: [List<Part>], printed: [List<Part>]) -> Bool {
   printed.size == written.size and every i in 0..written.size {
     metres_at(printed, last - i) == metres_at(written, last) - metres_at(written, i)
       and has_water(printed[last - i]) == has_water(written[i])
+      and has_doubtful_water(printed[last - i]) == has_doubtful_water(written[i])
   }
 }
 
@@ -58,8 +63,8 @@ pub spec fn is_safe(notes: [List<Part>], told: [List<Part>]) -> Bool {
     and has_same_stretches(written, printed)
 }
 
-// Wherever the writer went without water, the list for the other direction begins with a gap that's
-// at least as long.
+// Wherever the writer went without water, or with only doubtful water, the list for the other
+// direction begins with a gap that's at least as long.
 pub proof fn no_dry_run_is_hidden(
   notes: [List<Part>],
   route: Route,

@@ -189,7 +189,7 @@ fn Survey.follow(edit self, part: Part, line: Int) -> Item {
       @is_finished = true
       :terminus
     }
-    :water(side, remark) => :water(side, remark)
+    :water(supply, side, remark) => :water(supply, side, remark)
     :begins(kind, warning) => :boundary(@begin_stretch(kind, warning, line))
     :ends(kind) => :boundary(@end_stretch(kind, line))
   }

@@ -50,6 +50,7 @@ pub proof fn a_reversal_is_safe(notes: [List<Part>], route: Route, told: [List<P
   prove every i in 0..written.size {
     metres_at(printed, last - i) == metres_at(written, last) - metres_at(written, i)
       and has_water(printed[last - i]) == has_water(written[i])
+      and has_doubtful_water(printed[last - i]) == has_doubtful_water(written[i])
   }
 
   prove every leg in 0..last {

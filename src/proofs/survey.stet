@@ -146,7 +146,7 @@ proof fn all_is_on_the_route(survey: Survey, notes: [List<Part>], stretches: [St
     every j, item in place.items {
       reading.is_within(survey.written[i][j], start, finish) and match item {
         :phrase(phrase) => reading.is_phrase_within(phrase, start, finish)
-        :water(_, remark) => reading.is_remark_within(remark, start, finish)
+        :water(_, _, remark) => reading.is_remark_within(remark, start, finish)
         :terminus => i == 0 or i == survey.legs.size
         :junction(_) => 0 < i < survey.legs.size
         :boundary(index) =>

@@ -58,7 +58,10 @@ abbreviation, such as "approx.", is taken to end a sentence too.
 | `[[`, `]]` | Plain brackets, outside a mark |
 
 `[water: dry by August]` is still a stop, so write `[maybe water: dry by August]`. A place that has
-that mark and no `[water]` is doubtful. It isn't a water stop, and doesn't end a gap.
+that mark and no `[water]` is doubtful. It isn't a water stop, and doesn't end a gap. The totals
+count such places apart, if there are any:
+
+    %% Reversed route: 160 km, 4 water stops, 1 doubtful.
 
 A distance in a from-to mark is counted as the places are, and has to lie on the route, which
 includes the start and the finish. It doesn't make its paragraph a place, and needn't be near it or

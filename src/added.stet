@@ -11,7 +11,7 @@ pub data GapEnd { km: Km, has_water: Bool }
 pub type Line =
   | flag(Set<Text>)
   | pointer(Kind, words_at: Km)
-  | totals(length: Km, water_stops: Int)
+  | totals(length: Km, water_stops: Int, doubtful: Int)
   | gaps_heading
   | gap(length: Km, from: GapEnd, to: GapEnd)
 
@@ -24,8 +24,10 @@ pub fn Line.written(self) -> Text {
     :flag(words) => "Check, not reversed: {words.map(word => "\"{word}\"").join(", ")}"
     :pointer(kind, words_at) =>
       "Check, may be about this {kind.written()}: the words at km {km_text(words_at)}"
-    :totals(length, water_stops) =>
-      "Reversed route: {km_text(length)} km, {water_stops.with_noun("water stop")}."
+    :totals(length, water_stops, doubtful) => {
+      others = if doubtful == 0 { "" } else { ", {doubtful.with_commas()} doubtful" }
+      "Reversed route: {km_text(length)} km, {water_stops.with_noun("water stop")}{others}."
+    }
     :gaps_heading => "Longest gaps without water:"
     :gap(length, from, to) =>
       "  {km_text(length)} km, from {from.written("the start")} to {to.written("the finish")}"
@@ -53,6 +55,8 @@ fn read_km(number: Str) -> Km? {
   marks.read_km(number, 0) catch _ { none }
 }
 
+fn read_count(number: Str) -> Int? { number.replace(",", "").parse_digits(10) }
+
 fn read_kind(name: Str) -> Kind? {
   if name.find_in(marks.label_ends) is not none { return none }
   mark = marks.read_mark("{name} ends", 0) catch _ { return none }
@@ -70,8 +74,10 @@ fn read(line: Str) -> Line? {
     [_, "Check,", "not", ..] => read_flag(try line.cut_text(": ").1)
     [_, "Check,", "may", "be", "about", "this", name, .., words_at] =>
       :pointer(try read_kind(try name.strip_suffix(":")), try read_km(words_at))
+    [_, "Reversed", "route:", length, "km,", stops, .., doubtful, "doubtful."] =>
+      :totals(try read_km(length), try read_count(stops), try read_count(doubtful))
     [_, "Reversed", "route:", length, "km,", stops, ..] =>
-      :totals(try read_km(length), try stops.replace(",", "").parse_digits(10))
+      :totals(try read_km(length), try read_count(stops), 0)
     [_, "Longest", ..] => :gaps_heading
     [_, length, "km,", "from", ..] => {
       (from, to) = (try line.cut_text(" from ").1).cut_text(" to ")

@@ -7,10 +7,15 @@ const sample = """
   [km 0] [start]
   [km 2.5] [water] A tap 50 m after the Left bend [from 1,200", to (7)].
   [km 9] [water] [climb begins] [Песок begins] Hut.
+  [km 12] [maybe water]
   [km 20] [finish] [climb ends] [песок ends]
   """
 
-fn printed_lines() -> List<Text> { notes.reversed(sample, 3).lines().map(line => Text(line)) }
+// The totals have another form where no place is doubtful.
+fn printed_lines() -> List<Text> {
+  text = sample.replace("[maybe water]", each("[maybe water]", "Dry."))
+  notes.reversed(text, 3).lines().map(line => Text(line))
+}
 
 fn refused_at(lines: [Text]) -> Int? {
   _ = notes.reversed(lines.join("\n"), 3) catch mistake { return mistake.line }
@@ -66,6 +71,9 @@ test "a line that's only like the command's is refused" {
     "%% Reversed route: 5 km",
     "%% Reversed route: 5 km, no water stops.",
     "%% Reversed route: 5 km, -1 water stops.",
+    "%% Reversed route: 5 km, 1 water stop, 0 doubtful.",
+    "%% Reversed route: 5 km, 1 water stop, 1000 doubtful.",
+    "%% Reversed route: 5 km, 2 doubtful.",
     "%%   5 km, from Osh at km 0 to the finish at km 5",
     "%%   5 km, from the finish at km 0 to the start at km 5",
   )

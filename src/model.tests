@@ -55,6 +55,8 @@ fn Spot.has_sure_water(self) -> Bool {
   @well is some(well) and (not well.is_doubtful or @second_well?.is_doubtful == false)
 }
 
+fn Spot.is_doubtful(self) -> Bool { @well is not none and not @has_sure_water() }
+
 // A piece of road between two spots. A stretch is known by the spot at its western end.
 data Ground { road: Text?, gravel: Int?, hill: (Int, Slope)? }
 
@@ -187,11 +189,12 @@ fn Rider.pointers(self, spots: [Spot], all: [Ground], i: Int) -> Text {
 }
 
 // Each stop is its distance and what's there.
-fn summary(stops: [(Int, Str)], gap_count: Int) -> Text {
+fn summary(stops: [(Int, Str)], doubtful: Int, gap_count: Int) -> Text {
   length = stops[stops.size - 1].0
   waters = stops.count(stop => stop.1 == "water")
   var said =
-    "%% Reversed route: {km(length)} km, {waters} water stop{if waters == 1 { "" } else { "s" }}.\n"
+    "%% Reversed route: {km(length)} km, {waters} water stop{if waters == 1 { "" } else { "s" }}"
+  said.add(if doubtful > 0 { ", {doubtful} doubtful.\n" } else { ".\n" })
   var listed = 0
   if length > 0 { said.add("%% Longest gaps without water:\n") }
   for size in reverse 1..=length {
@@ -256,7 +259,8 @@ fn ridden(spots: [Spot], is_eastbound: Bool, style: Style, gap_count: Int) -> Te
     covered += latest_leg
   }
 
-  said + rider.remarks(spots[spots.size - 1], "Good luck") + summary(stops, gap_count)
+  said.add(rider.remarks(spots[spots.size - 1], "Good luck"))
+  said + summary(stops, spots.count(spot => spot.is_doubtful()), gap_count)
 }
 
 test "each rider's notes reverse into the other's" (

@@ -253,6 +253,39 @@ test "only a [water] mark ends a gap, whatever its remark says" {
   expect summary_of("[km 0] [start]\n[km 55] {marks}\n[km 110] [finish]", 1)[2] == "%%   {longest}"
 }
 
+test "each doubtful place is counted once, and a place with both marks is a stop" {
+  text = """
+    [km 0] [start] [maybe water]
+    [km 10] [Maybe Water: a ditch] or [water: a shop].
+    [km 25] [maybe water on the right] and [maybe water on the left].
+    [km 30] [finish]
+    """
+  expect reversed(text, 3) == """
+    [km 0] [start]
+
+    [km 5] [maybe water on the left] and [maybe water on the right].
+
+    [km 20] [maybe water: a ditch] or [water: a shop].
+
+    [km 30] [finish] [maybe water]
+
+    %% Reversed route: 30 km, 1 water stop, 2 doubtful.
+    %% Longest gaps without water:
+    %%   20 km, from the start at km 0 to water at km 20
+    %%   10 km, from water at km 20 to the finish at km 30
+
+    """
+}
+
+test "doubtful water doesn't halve a dry run" {
+  expect summary_of("[km 0] [start] [water]\n[km 40] [maybe water]\n[km 110] [finish] [water]", 3)
+    == [
+      "%% Reversed route: 110 km, 2 water stops, 1 doubtful.",
+      "%% Longest gaps without water:",
+      "%%   110 km, from water at km 0 to water at km 110",
+    ]
+}
+
 test "the longest gaps are listed, with ties in riding order and none of no length" {
   text = """
     [km 0] [start]

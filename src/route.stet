@@ -15,6 +15,10 @@ pub data Place { km: Km, items: List<Item> } where items.any(item => item is :di
 
 pub fn Place.has_water(self) -> Bool { @items.any(item => item is :water(:sure, _, _)) }
 
+pub fn Place.is_doubtful(self) -> Bool {
+  @items.any(item => item is :water(:doubtful, _, _)) and not @has_water()
+}
+
 // The ground between one place and the next. A road's name is kept here and not at a junction,
 // since which junction enters it depends on the direction.
 pub data Leg { road: Road, remarks: List<Remark> }

@@ -7,7 +7,8 @@ fn gap_end(place: Place) -> GapEnd { GapEnd { km: place.km, has_water: place.has
 
 pub fn lines(route: Route, gap_count: GapCount) -> List<added.Line> {
   stops = route.places.count(place => place.has_water())
-  var said: List<added.Line> = [:totals(route.length(), stops)]
+  doubtful = route.places.count(place => place.is_doubtful())
+  var said: List<added.Line> = [:totals(route.length(), stops, doubtful)]
   longest = gaps.longest(route, gap_count)
   if not longest.is_empty() { said.push(:gaps_heading) }
   for gap in longest {

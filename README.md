@@ -7,7 +7,7 @@ longest gaps between water stops.
 
     stet build
     tmp/main examples/osh-to-sary-tash.txt
-    tmp/main --gaps 10 < examples/osh-to-sary-tash.txt > tmp/mine.txt
+    tmp/main --gaps 10 --carry 60 < examples/osh-to-sary-tash.txt > tmp/mine.txt
 
 Only the marks in square brackets are rewritten. These notes:
 
@@ -88,6 +88,22 @@ to a flag.
 
 It exits with 1 for a mistake in the notes, which it reports with a line number, 2 for a wrong
 option or unreadable input, and 3 if the output couldn't be written.
+
+## Where to fill up
+
+`--carry KM` says how far you ride on your usual bottles. KM is written like the number in a
+distance mark, and can be 0. Every gap that's longer is announced where it begins, whatever `--gaps`
+says:
+
+    [km 30] [water: a shop]
+    %% Fill up: 70 km to water at km 100
+
+Of several stops at one distance, that's the last that you meet. A start that isn't a water stop has
+"Start full", and a gap that ends at a finish that isn't one runs to "the finish".
+
+The summary then ends with a count, even if it's 0:
+
+    %% Gaps longer than 60 km: 1
 
 ## What's proved, and what's tested
 

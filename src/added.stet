@@ -1,7 +1,7 @@
 // The lines that the program adds. They're only true of one direction, so they're dropped when
 // notes are read, and so they have to be told from anything that a rider wrote.
 import ./directions
-import ./marks { Kind, Km, km_text }
+import ./marks { Kind, Km, km_text, parse_km }
 
 pub const prefix = "%%"
 
@@ -11,9 +11,11 @@ pub data GapEnd { km: Km, has_water: Bool }
 pub type Line =
   | flag(Set<Text>)
   | pointer(Kind, words_at: Km)
+  | fill_up(is_at_water: Bool, length: Km, to: GapEnd)
   | totals(length: Km, water_stops: Int, doubtful: Int)
   | gaps_heading
   | gap(length: Km, from: GapEnd, to: GapEnd)
+  | long_gaps(carry: Km, count: Int)
 
 fn GapEnd.written(self, if_dry: Str) -> Text {
   "{if @has_water { "water" } else { if_dry }} at km {km_text(@km)}"
@@ -24,6 +26,10 @@ pub fn Line.written(self) -> Text {
     :flag(words) => "Check, not reversed: {words.map(word => "\"{word}\"").join(", ")}"
     :pointer(kind, words_at) =>
       "Check, may be about this {kind.written()}: the words at km {km_text(words_at)}"
+    :fill_up(is_at_water, length, to) => {
+      advice = if is_at_water { "Fill up" } else { "Start full" }
+      "{advice}: {km_text(length)} km to {to.written("the finish")}"
+    }
     :totals(length, water_stops, doubtful) => {
       others = if doubtful == 0 { "" } else { ", {doubtful.with_commas()} doubtful" }
       "Reversed route: {km_text(length)} km, {water_stops.with_noun("water stop")}{others}."
@@ -31,6 +37,7 @@ pub fn Line.written(self) -> Text {
     :gaps_heading => "Longest gaps without water:"
     :gap(length, from, to) =>
       "  {km_text(length)} km, from {from.written("the start")} to {to.written("the finish")}"
+    :long_gaps(carry, count) => "Gaps longer than {km_text(carry)} km: {count.with_commas()}"
   }
 
   "{prefix} {text}"
@@ -51,10 +58,6 @@ fn read_flag(list: Str) -> Line? {
   :flag(words)
 }
 
-fn read_km(number: Str) -> Km? {
-  marks.read_km(number, 0) catch _ { none }
-}
-
 fn read_count(number: Str) -> Int? { number.replace(",", "").parse_digits(10) }
 
 fn read_kind(name: Str) -> Kind? {
@@ -65,7 +68,7 @@ fn read_kind(name: Str) -> Kind? {
 
 fn read_gap_end(text: Str) -> GapEnd? {
   (what, number) = text.cut_text(" at km ")
-  GapEnd { km: try read_km(try number), has_water: what == "water" }
+  GapEnd { km: try parse_km(try number), has_water: what == "water" }
 }
 
 // This only picks out the values, and leaves `is_own` to check what lies between them.
@@ -73,16 +76,20 @@ fn read(line: Str) -> Line? {
   match line.words().list() {
     [_, "Check,", "not", ..] => read_flag(try line.cut_text(": ").1)
     [_, "Check,", "may", "be", "about", "this", name, .., words_at] =>
-      :pointer(try read_kind(try name.strip_suffix(":")), try read_km(words_at))
+      :pointer(try read_kind(try name.strip_suffix(":")), try parse_km(words_at))
+    [_, verb, _, length, "km", "to", ..] =>
+      :fill_up(verb == "Fill", try parse_km(length), try read_gap_end(try line.cut_text(" to ").1))
     [_, "Reversed", "route:", length, "km,", stops, .., doubtful, "doubtful."] =>
-      :totals(try read_km(length), try read_count(stops), try read_count(doubtful))
+      :totals(try parse_km(length), try read_count(stops), try read_count(doubtful))
     [_, "Reversed", "route:", length, "km,", stops, ..] =>
-      :totals(try read_km(length), try read_count(stops), 0)
+      :totals(try parse_km(length), try read_count(stops), 0)
     [_, "Longest", ..] => :gaps_heading
     [_, length, "km,", "from", ..] => {
       (from, to) = (try line.cut_text(" from ").1).cut_text(" to ")
-      :gap(try read_km(length), try read_gap_end(from), try read_gap_end(try to))
+      :gap(try parse_km(length), try read_gap_end(from), try read_gap_end(try to))
     }
+    [_, "Gaps", "longer", "than", carry, "km:", count] =>
+      :long_gaps(try parse_km(carry), try read_count(count))
     else => none
   }
 }

@@ -14,7 +14,7 @@ const sample = """
 // The totals have another form where no place is doubtful.
 fn printed_lines() -> List<Text> {
   text = sample.replace("[maybe water]", each("[maybe water]", "Dry."))
-  notes.reversed(text, 3).lines().map(line => Text(line))
+  notes.reversed(text, 3, 0).lines().map(line => Text(line))
 }
 
 fn refused_at(lines: [Text]) -> Int? {
@@ -74,6 +74,13 @@ test "a line that's only like the command's is refused" {
     "%% Reversed route: 5 km, 1 water stop, 0 doubtful.",
     "%% Reversed route: 5 km, 1 water stop, 1000 doubtful.",
     "%% Reversed route: 5 km, 2 doubtful.",
+    "%% Fill full: 5 km to water at km 5",
+    "%% Start up: 5 km to water at km 5",
+    "%% Fill up: 5 km to the start at km 5",
+    "%% Fill up: 5 km to maybe water at km 5",
+    "%% Fill up: 90 km to the finish at km 90, take 8 litres",
+    "%% Gaps longer than 70.50 km: 0",
+    "%% Gaps longer than 60 km: none",
     "%%   5 km, from Osh at km 0 to the finish at km 5",
     "%%   5 km, from the finish at km 0 to the start at km 5",
   )

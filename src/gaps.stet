@@ -85,6 +85,11 @@ pub fn longest(route: Route, count: GapCount) -> List<Gap> {
   gaps
 }
 
+// They're in the order that they're ridden.
+pub fn longer_than(route: Route, carry: Km) -> List<Gap> {
+  all_gaps(route).filter(gap => gap.length > carry)
+}
+
 // A rider who carries enough for the first gap in the list never runs dry, wherever they set out.
 pub proof fn no_dry_run_is_longer(route: Route, count: GapCount, first: Size, last: Size) {
   require is_dry_between(route, first, last)

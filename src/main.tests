@@ -36,6 +36,31 @@ test "three gaps are listed, unless --gaps gives another number" with scenarios 
   })
 }
 
+test "--carry takes a distance as a mark gives it, and prints it as elsewhere" with scenarios {
+  (given, printed, count) = each(
+    ("0", "0", 1),
+    ("4.999", "4.999", 1),
+    ("05", "5", 0),
+    ("70.50", "70.5", 0),
+    ("9223372036854775.807", "9223372036854775.807", 0),
+  )
+  advice = "\n%% Start full: 5 km to the finish at km 5".repeat(count)
+  stdout = back.replace("Mady", "Mady{advice}") + "%% Gaps longer than {printed} km: {count}\n"
+  with_tool(() => {
+    expect run_command("--carry {given} in") == CommandResult { stdout }
+  })
+}
+
+test "anything else after --carry is a wrong option" with scenarios {
+  given = each("", "60km", "-1", "-0", "+1", "1,200", "1.2345", ".5", "2e1", "9223372036854776")
+  with_tool(() => {
+    for command in ["in --carry {given}", "in --carry={given}"] {
+      result = run_command(command)
+      expect result.exit_code == 2 and result.stdout == "" and result.stderr.contains("--carry")
+    }
+  })
+}
+
 test "a mistake is reported with its line, and no notes are printed" with scenarios {
   with_tool(() => {
     expect run_command("", input: there + "[km 4]")

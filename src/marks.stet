@@ -61,15 +61,15 @@ pub data Mistake { line: Int, message: Text }
 pub fn km_text(km: Km) -> Text { km.text().without_trailing_zeros() }
 
 // `Distance.read` also takes a sign or an exponent, and would make km 20 of a mistyped "2e1".
-pub fn read_km(number: Str, line: Int) -> Km {
-  if Distance.read(number) is some(distance)
-      and Km.of(distance) is some(km)
-      and number[0].is_digit()
-      and number.bytes.all(byte => byte.is_digit() or byte == '.') {
-    return km
-  }
+pub fn parse_km(number: Str) -> Km? {
+  km = try Km.of(try Distance.read(number))
+  is_plain = number[0].is_digit() and number.bytes.all(byte => byte.is_digit() or byte == '.')
+  if is_plain { km } else { none }
+}
 
-  fail Mistake { line, message: "\"{number}\" isn't a distance such as 12 or 12.345" }
+fn read_km(number: Str, line: Int) -> Km {
+  parse_km(number)
+    else fail Mistake { line, message: "\"{number}\" isn't a distance such as 12 or 12.345" }
 }
 
 fn read_end(words: [Str], line: Int) -> End {

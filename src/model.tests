@@ -1,5 +1,6 @@
 // Makes up a landscape, and has two riders describe it, one from each end. Each rider's notes must
 // reverse into the other's. The riders share no code with the program.
+import ./marks { Distance }
 import ./notes
 
 // Distances are counted in posts, so that gaps often tie and still need all three decimals.
@@ -8,6 +9,7 @@ const metres_per_post = 625
 type Step = Int where 0 <= it <= 4
 type RemarkCount = Int where 0 <= it <= 3
 type ListedGaps = Int where 1 <= it <= 12
+type Carry = Int where 0 <= it <= 8  // in posts
 type MarkCount = Int where 0 <= it <= 4
 type Surface = same | tarmac | gravel
 type Slope = same | flat | rising | falling  // as it's ridden eastward
@@ -188,8 +190,25 @@ fn Rider.pointers(self, spots: [Spot], all: [Ground], i: Int) -> Text {
   said
 }
 
+// The rider looks ahead from this spot, a leg at a time, as far as the next water or the finish.
+fn Rider.fill_up(self, spots: [Spot], i: Int, covered: Int, carry: Int) -> Text {
+  step = if @is_eastbound { 1 } else { -1 }
+  if spots.get(i - step) is not none and not spots[i].has_sure_water() { return "" }
+  var at = i, posts = 0
+  while spots.get(at + step) is some(next) {
+    posts += spots[min(at, at + step)].posts
+    at += step
+    if next.has_sure_water() { break }
+  }
+
+  if posts <= carry { return "" }
+  advice = if spots[i].has_sure_water() { "Fill up" } else { "Start full" }
+  goal = if spots[at].has_sure_water() { "water" } else { "the finish" }
+  "\n%% {advice}: {km(posts)} km to {goal} at km {km(covered + posts)}"
+}
+
 // Each stop is its distance and what's there.
-fn summary(stops: [(Int, Str)], doubtful: Int, gap_count: Int) -> Text {
+fn summary(stops: [(Int, Str)], doubtful: Int, gap_count: Int, carry: Carry?) -> Text {
   length = stops[stops.size - 1].0
   waters = stops.count(stop => stop.1 == "water")
   var said =
@@ -206,13 +225,18 @@ fn summary(stops: [(Int, Str)], doubtful: Int, gap_count: Int) -> Text {
     }
   }
 
+  if carry is some(posts) {
+    lengths = List.filled_by(stops.size - 1, i => stops[i + 1].0 - stops[i].0)
+    said.add("%% Gaps longer than {km(posts)} km: {lengths.count(size => size > posts)}\n")
+  }
+
   said
 }
 
 // A writer has habits that the program doesn't copy: any odometer, and distances such as [+3 km].
 type Style = written(odometer: Int) | printed
 
-fn ridden(spots: [Spot], is_eastbound: Bool, style: Style, gap_count: Int) -> Text {
+fn ridden(spots: [Spot], is_eastbound: Bool, style: Style, gap_count: Int, carry: Carry?) -> Text {
   odometer = if style is :written(reading) { reading } else { 0 }
   all = grounds(spots)
   length = spots[..spots.size - 1].sum(spot => Int(spot.posts))
@@ -250,6 +274,7 @@ fn ridden(spots: [Spot], is_eastbound: Bool, style: Style, gap_count: Int) -> Te
 
     said.add(rider.stretch_marks(spots, all, i))
     if style is :printed { said.add(rider.pointers(spots, all, i)) }
+    if carry is some(posts) { said.add(rider.fill_up(spots, i, covered, posts)) }
     said.add("\n\n")
     if ahead is none { break }
 
@@ -260,7 +285,7 @@ fn ridden(spots: [Spot], is_eastbound: Bool, style: Style, gap_count: Int) -> Te
   }
 
   said.add(rider.remarks(spots[spots.size - 1], "Good luck"))
-  said + summary(stops, spots.count(spot => spot.is_doubtful()), gap_count)
+  said + summary(stops, spots.count(spot => spot.is_doubtful()), gap_count, carry)
 }
 
 test "each rider's notes reverse into the other's" (
@@ -269,11 +294,14 @@ test "each rider's notes reverse into the other's" (
   east: Spot,
   odometer: u8,
   gap_count: ListedGaps,
+  writers_carry: Carry?,
+  carry: Carry?,
 ) {
   spots = [west] + between + [east]
   style: Style = each(:written(0), :written(odometer), :printed)
+  carry_km = carry.map(posts => Distance.units(posts * metres_per_post))
   for is_eastbound in [true, false] {
-    expect notes.reversed(ridden(spots, is_eastbound, style, 3), gap_count)
-      == ridden(spots, not is_eastbound, :printed, gap_count)
+    expect notes.reversed(ridden(spots, is_eastbound, style, 3, writers_carry), gap_count, carry_km)
+      == ridden(spots, not is_eastbound, :printed, gap_count, carry)
   }
 }

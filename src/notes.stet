@@ -1,7 +1,8 @@
 // The whole job, from one rider's notes to the other's.
 import ./added
+import ./fill_ups
 import ./gaps { GapCount }
-import ./marks { Part }
+import ./marks { Km, Part }
 import ./narrate
 import ./pointers
 import ./prose
@@ -41,20 +42,26 @@ fn retold(text: Str) -> (Route, List<List<Part>>) {
   (back, told)
 }
 
-pub fn reversed(text: Str, gap_count: GapCount) -> Text {
+// `carry` is how far the rider goes on their usual bottles, if they've said.
+pub fn reversed(text: Str, gap_count: GapCount, carry: Km? = none) -> Text {
   (route, told) = retold(text)
   pointers_at = pointers.by_place(route)
+  fill_ups_at = if carry is some(km) { fill_ups.by_place(route, km) } else { Map() }
   var paragraphs = List<Text>(), place = 0
   for parts in take told {
     var paragraph = flagged(parts)
     if parts.any(part => part is :at(_)) {
       for pointer in pointers_at[place] { paragraph.add("\n{pointer.written()}") }
+      if fill_ups_at.get(place) is some(lines) {
+        for line in lines { paragraph.add("\n{line.written()}") }
+      }
+
       place += 1
     }
 
     paragraphs.push(paragraph)
   }
 
-  paragraphs.push(summary.lines(route, gap_count).map(line => line.written()).join("\n"))
+  paragraphs.push(summary.lines(route, gap_count, carry).map(line => line.written()).join("\n"))
   prose.file_text(paragraphs)
 }

@@ -416,8 +416,9 @@ test "damaged notes are refused, or give notes that reverse back and forth uncha
     for char in scrap.text.char_list().reversed() { chars.insert(at, char) }
   }
 
-  once = reversed(chars.map(char => "{char}").join(""), 3) catch _ { return }
-  expect reversed(reversed(once, 3), 3) == once
+  carry: Km? = each(none, 0)
+  once = reversed(chars.map(char => "{char}").join(""), 3, carry) catch _ { return }
+  expect reversed(reversed(once, 3, carry), 3, carry) == once
 }
 
 test "the undamaged notes are accepted" { expect mistake_in(every_mark) == "none" }

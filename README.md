@@ -84,7 +84,7 @@ in line numbers. So its output can be reversed again for the next rider, and a l
 just below a flag stays in its paragraph. Put your own words on a line without `%%`. A `%%` line
 that has anything added, or that the command doesn't print, is refused. It goes by the line's form,
 so it can't notice a change that leaves a line which it might have printed, such as `, "left"` added
-to a flag.
+to a flag, or `gravel` changed to `gravel/sand`.
 
 It exits with 1 for a mistake in the notes, which it reports with a line number, 2 for a wrong
 option or unreadable input, and 3 if the output couldn't be written.
@@ -97,9 +97,14 @@ says:
 
     [km 30] [water: a shop]
     %% Fill up: 70 km to water at km 100
+    %%   30 km of it is climb
+    %%   19.5 km of it is gravel
 
 Of several stops at one distance, that's the last that you meet. A start that isn't a water stop has
 "Start full", and a gap that ends at a finish that isn't one runs to "the finish".
+
+Each kind of stretch has its total within the gap, the longest first, and is named as you meet it.
+Different kinds may cover the same ground, so they can add up to more than the gap.
 
 The summary then ends with a count, even if it's 0:
 

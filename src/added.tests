@@ -1,4 +1,4 @@
-// The command's own lines, tried on what it really prints. Nothing here knows their forms.
+// The command's own lines, tried on what it really prints. Little here knows their forms.
 import unicode
 import ./notes
 
@@ -31,7 +31,11 @@ fn expect_refused_everywhere(addition: Str) {
       if at < line.size and line[at] is 0x80..=0xbf { continue }
       var changed = copy lines
       changed[index].insert(at, addition)
-      expect (changed[index], refused_at(changed)) == (changed[index], index + 1)
+
+      // A word that's joined to a name at the line's end makes the name of another stretch.
+      is_renamed = addition == "dry " and at == line.size and line.contains(" km of it is ")
+      wanted: Int? = if is_renamed { none } else { index + 1 }
+      expect (changed[index], refused_at(changed)) == (changed[index], wanted)
     }
   }
 }
@@ -79,6 +83,11 @@ test "a line that's only like the command's is refused" {
     "%% Fill up: 5 km to the start at km 5",
     "%% Fill up: 5 km to maybe water at km 5",
     "%% Fill up: 90 km to the finish at km 90, take 8 litres",
+    "%%   5 km of it is uphill",
+    "%%   5 km of it is Gravel",
+    "%%   5 km of it is loose gravel",
+    "%%   5 km of it is gravel:",
+    "%% 5 km of it is gravel",
     "%% Gaps longer than 70.50 km: 0",
     "%% Gaps longer than 60 km: none",
     "%%   5 km, from Osh at km 0 to the finish at km 5",
@@ -87,12 +96,15 @@ test "a line that's only like the command's is refused" {
   expect refused_at([line] + printed_lines()) == 1
 }
 
-test "a stretch of any name is pointed to by a line that can be read again" (drawn: Text) {
+test "a stretch of any name is pointed to and measured by lines that can be read again" (
+  drawn: Text,
+) {
   // With a space, a colon or a bracket in it, the mark would be another one.
   word = unicode.split_where(drawn, c => c.is_space() or c is ':' | '[' | ']').join("")
-  name = each("", "İ", "ΟΔΟΣ", "water", "%%", "\"a\",") + word
+  name = each("", "İ", "ΟΔΟΣ", "water", "maybe", "to", "%%", "\"a\",") + word
   text = "[km 0] [start] [{name} begins] Hut.\n\n[km 9] [{name} ends] [finish]"
-  once = notes.reversed(text, 3) catch _ { return }
+  once = notes.reversed(text, 3, 0) catch _ { return }
   expect once.count("\n%% Check, may be about this ") == 1
-  expect notes.reversed(notes.reversed(once, 3), 3) == once
+  expect once.count("\n%%   9 km of it is ") == 1
+  expect notes.reversed(notes.reversed(once, 3), 3, 0) == once
 }

@@ -40,3 +40,49 @@ test "of several stops at one distance, I fill up at the last that I meet" {
 test "a route of no length has no gap to announce" {
   expect advice("[km 0] [start]\n[km 0] [finish]", 0) == ["%% Gaps longer than 0 km: 0"]
 }
+
+test "each kind has its total within the gap, named as I meet it" {
+  text = """
+    [km 0] [start] [sand begins] [descent begins]
+    [km 5] [water]
+    [km 6] [gravel begins] [descent ends]
+    [km 8] [gravel ends] [ford begins]
+    [km 8] [ford ends]
+    [km 9] [gravel begins]
+    [km 12.5] [gravel ends]
+    [km 14] [climb begins]
+    [km 20] [water] [tunnel begins]
+    [km 21] [finish] [sand ends] [climb ends] [tunnel ends]
+    """
+  expect advice(text, 5) == [
+    """
+      [km 1] [water] [tunnel ends]
+      %% Fill up: 15 km to water at km 16
+      %%   15 km of it is sand
+      %%   6 km of it is descent
+      %%   5.5 km of it is gravel
+      %%   1 km of it is climb
+      """,
+    "%% Gaps longer than 5 km: 1",
+  ]
+}
+
+test "equal kinds go by the character codes of the names that I'm told" {
+  written = "𝔞 ｚ песок éboulis zigzag descent dam climb 4x4".words().list()
+  marks = written.map(name => "[{name} *]").join(" ")
+  text =
+    "[km 0] [start] {marks.replace("*", "begins")}\n[km 1] [finish] {marks.replace("*", "ends")}"
+  names = advice(text, 0)[0].lines().filter_map(line => line.strip_prefix("%%   1 km of it is "))
+  expect names.join(" ") == "4x4 climb dam descent zigzag éboulis песок ｚ 𝔞"
+}
+
+test "the longest route that can be written is measured exactly" {
+  far = "9223372036854775.807"
+  text = """
+    [km 0] [start] [sand begins]
+    [km 1] [sand ends]
+    [km 1] [sand begins]
+    [km {far}] [finish] [sand ends]
+    """
+  expect advice(text, 0)[0].ends_with("at km {far}\n%%   {far} km of it is sand")
+}

@@ -191,12 +191,17 @@ fn Rider.pointers(self, spots: [Spot], all: [Ground], i: Int) -> Text {
 }
 
 // The rider looks ahead from this spot, a leg at a time, as far as the next water or the finish.
-fn Rider.fill_up(self, spots: [Spot], i: Int, covered: Int, carry: Int) -> Text {
+fn Rider.fill_up(self, spots: [Spot], all: [Ground], i: Int, covered: Int, carry: Int) -> Text {
   step = if @is_eastbound { 1 } else { -1 }
   if spots.get(i - step) is not none and not spots[i].has_sure_water() { return "" }
-  var at = i, posts = 0
+  var at = i, posts = 0, kinds = List<Text>()  // a kind is listed once for each post
   while spots.get(at + step) is some(next) {
-    posts += spots[min(at, at + step)].posts
+    leg = min(at, at + step)
+    for _ in 0..spots[leg].posts {
+      posts += 1
+      for stretch in stretches_on(all[leg]) { kinds.push(@kind_of(stretch)) }
+    }
+
     at += step
     if next.has_sure_water() { break }
   }
@@ -204,7 +209,16 @@ fn Rider.fill_up(self, spots: [Spot], i: Int, covered: Int, carry: Int) -> Text 
   if posts <= carry { return "" }
   advice = if spots[i].has_sure_water() { "Fill up" } else { "Start full" }
   goal = if spots[at].has_sure_water() { "water" } else { "the finish" }
-  "\n%% {advice}: {km(posts)} km to {goal} at km {km(covered + posts)}"
+  var said = "\n%% {advice}: {km(posts)} km to {goal} at km {km(covered + posts)}"
+  for size in reverse 1..=posts {
+    for name in ["climb", "descent", "gravel"] {
+      if kinds.count(kind => kind == name) == size {
+        said.add("\n%%   {km(size)} km of it is {name}")
+      }
+    }
+  }
+
+  said
 }
 
 // Each stop is its distance and what's there.
@@ -274,7 +288,7 @@ fn ridden(spots: [Spot], is_eastbound: Bool, style: Style, gap_count: Int, carry
 
     said.add(rider.stretch_marks(spots, all, i))
     if style is :printed { said.add(rider.pointers(spots, all, i)) }
-    if carry is some(posts) { said.add(rider.fill_up(spots, i, covered, posts)) }
+    if carry is some(posts) { said.add(rider.fill_up(spots, all, i, covered, posts)) }
     said.add("\n\n")
     if ahead is none { break }
 

@@ -99,12 +99,14 @@ says:
     %% Fill up: 70 km to water at km 100
     %%   30 km of it is climb
     %%   19.5 km of it is gravel
+    %%   maybe water at km 75
 
 Of several stops at one distance, that's the last that you meet. A start that isn't a water stop has
 "Start full", and a gap that ends at a finish that isn't one runs to "the finish".
 
 Each kind of stretch has its total within the gap, the longest first, and is named as you meet it.
-Different kinds may cover the same ground, so they can add up to more than the gap.
+Different kinds may cover the same ground, so they can add up to more than the gap. Last comes each
+distance between the gap's ends that has a doubtful place.
 
 The summary then ends with a count, even if it's 0:
 

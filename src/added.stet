@@ -13,6 +13,7 @@ pub type Line =
   | pointer(Kind, words_at: Km)
   | fill_up(is_at_water: Bool, length: Km, to: GapEnd)
   | cover(length: Km, Kind)
+  | maybe_water(Km)
   | totals(length: Km, water_stops: Int, doubtful: Int)
   | gaps_heading
   | gap(length: Km, from: GapEnd, to: GapEnd)
@@ -32,6 +33,7 @@ pub fn Line.written(self) -> Text {
       "{advice}: {km_text(length)} km to {to.written("the finish")}"
     }
     :cover(length, kind) => "  {km_text(length)} km of it is {kind.written()}"
+    :maybe_water(km) => "  maybe water at km {km_text(km)}"
     :totals(length, water_stops, doubtful) => {
       others = if doubtful == 0 { "" } else { ", {doubtful.with_commas()} doubtful" }
       "Reversed route: {km_text(length)} km, {water_stops.with_noun("water stop")}{others}."
@@ -82,6 +84,7 @@ fn read(line: Str) -> Line? {
     [_, verb, _, length, "km", "to", ..] =>
       :fill_up(verb == "Fill", try parse_km(length), try read_gap_end(try line.cut_text(" to ").1))
     [_, length, "km", "of", "it", "is", name] => :cover(try parse_km(length), try read_kind(name))
+    [_, "maybe", "water", "at", "km", km] => :maybe_water(try parse_km(km))
     [_, "Reversed", "route:", length, "km,", stops, .., doubtful, "doubtful."] =>
       :totals(try parse_km(length), try read_count(stops), try read_count(doubtful))
     [_, "Reversed", "route:", length, "km,", stops, ..] =>

@@ -88,6 +88,8 @@ test "a line that's only like the command's is refused" {
     "%%   5 km of it is loose gravel",
     "%%   5 km of it is gravel:",
     "%% 5 km of it is gravel",
+    "%%   water at km 5",
+    "%%   maybe water at km 5.0",
     "%% Gaps longer than 70.50 km: 0",
     "%% Gaps longer than 60 km: none",
     "%%   5 km, from Osh at km 0 to the finish at km 5",

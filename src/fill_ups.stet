@@ -34,6 +34,20 @@ fn ranked(totals: Map<Kind, Km>) -> List<Cover> {
   covers
 }
 
+// Returns each distance strictly within the gap that has a doubtful place, once, in riding order.
+fn doubtful_within(route: Route, gap: Gap) -> List<Km> {
+  var found = List<Km>(), passed = route.places[gap.first].km
+  for i in gap.first + 1..gap.last {
+    place = route.places[i]
+    if place.is_doubtful() and passed < place.km < route.places[gap.last].km {
+      found.push(place.km)
+      passed = place.km
+    }
+  }
+
+  found
+}
+
 // Returns the lines for each place where such a gap begins, by the place's index.
 pub fn by_place(route: Route, carry: Km) -> Map<Size, List<added.Line>> {
   long_gaps = gaps.longer_than(route, carry)
@@ -44,6 +58,7 @@ pub fn by_place(route: Route, carry: Km) -> Map<Size, List<added.Line>> {
     end = added.GapEnd { km: to.km, has_water: to.has_water() }
     var lines: List<added.Line> = [:fill_up(from.has_water(), gap.length, end)]
     for cover in ranked(totals[i]) { lines.push(:cover(cover.length, cover.kind)) }
+    for km in doubtful_within(route, gap) { lines.push(:maybe_water(km)) }
     found[gap.first] = lines
   }
 

@@ -86,3 +86,155 @@ test "the longest route that can be written is measured exactly" {
     """
   expect advice(text, 0)[0].ends_with("at km {far}\n%%   {far} km of it is sand")
 }
+
+test "doubtful water is listed once for each distance, and not at the gap's ends" {
+  text = """
+    [km 0] [start] [maybe water]
+    [km 0] [maybe water]
+    [km 0.001] [maybe water]
+    [km 4] [maybe water] [maybe water]
+    [km 4] Dry.
+    [km 4] [maybe water]
+    [km 10] [maybe water]
+    [km 10] [finish] [water] [maybe water]
+    """
+  expect advice(text, 0) == [
+    """
+      [km 0] [start] [water] [maybe water]
+      %% Fill up: 10 km to the finish at km 10
+      %%   maybe water at km 6
+      %%   maybe water at km 9.999
+      """,
+    "%% Gaps longer than 0 km: 1",
+  ]
+}
+
+const from_the_bazaar = """
+  [km 0] [start on M41] [water] at the bazaar.
+  [km 60] [water: a pump] The [gravel begins: ruts].
+  [km 70] The [gravel ends].
+  [km 85] [maybe water on the left: a stream, dry by August]
+  [km 100] The [descent begins].
+  [km 120.5] The [gravel begins].
+  [km 130] [water: a shop]
+  [km 150] The [descent ends] and the [gravel ends].
+  [km 160] [finish] [water]
+
+  """
+
+const to_the_bazaar = """
+  [km 0] [start on M41] [water]
+
+  [km 10] The [climb begins] and the [gravel begins].
+
+  [km 30] [water: a shop]
+  %% Fill up: 70 km to water at km 100
+  %%   30 km of it is climb
+  %%   19.5 km of it is gravel
+  %%   maybe water at km 75
+
+  [km 39.5] The [gravel ends].
+
+  [km 60] The [climb ends].
+
+  [km 75] [maybe water on the right: a stream, dry by August]
+
+  [km 90] The [gravel begins: ruts].
+
+  [km 100] [water: a pump] The [gravel ends].
+
+  [km 160] [finish] [water] at the bazaar.
+
+  %% Reversed route: 160 km, 4 water stops, 1 doubtful.
+  %% Longest gaps without water:
+  %%   70 km, from water at km 30 to water at km 100
+  %%   60 km, from water at km 100 to water at km 160
+  %%   30 km, from water at km 0 to water at km 30
+  %% Gaps longer than 60 km: 1
+
+  """
+
+test "a long gap is announced with its stretches and its doubtful water" {
+  expect notes.reversed(from_the_bazaar, 3, 60) == to_the_bazaar
+}
+
+test "the lines are skipped when they're read again, with or without the option" {
+  back = """
+    [km 0] [start on M41] [water] at the bazaar.
+
+    [km 60] [water: a pump] The [gravel begins: ruts].
+
+    [km 70] The [gravel ends].
+
+    [km 85] [maybe water on the left: a stream, dry by August]
+
+    [km 100] The [descent begins].
+    %% Check, may be about this descent: the words at km 150
+
+    [km 120.5] The [gravel begins].
+
+    [km 130] [water: a shop]
+
+    [km 150] The [descent ends] and the [gravel ends].
+
+    [km 160] [finish] [water]
+
+    %% Reversed route: 160 km, 4 water stops, 1 doubtful.
+    %% Longest gaps without water:
+    %%   70 km, from water at km 60 to water at km 130
+    %%   60 km, from water at km 0 to water at km 60
+    %%   30 km, from water at km 130 to water at km 160
+    %% Gaps longer than 70.5 km: 0
+
+    """
+  expect notes.reversed(to_the_bazaar, 3, 70.5) == back
+  expect notes.reversed(to_the_bazaar, 3) == back.trim_suffix("%% Gaps longer than 70.5 km: 0\n")
+}
+
+test "the lines come after a place's Check lines, with doubtful water last" {
+  text = """
+    [km 0] [start] [maybe water]
+    [km 4] The [tunnel begins] and the [gravel begins].
+    [km 6] The [tunnel ends] and the [gravel ends].
+    [km 8] The [climb begins] Steep.
+    [km 12] [water: a tap] after the pass, where the [climb ends].
+    [km 12] [water: a cafe]
+    [km 17] [maybe water: a ditch]
+    [km 17] [maybe water: a trough]
+    [km 20] [finish]
+    """
+  expect notes.reversed(text, 1, 0) == """
+    [km 0] [start]
+    %% Start full: 8 km to water at km 8
+    %%   maybe water at km 3
+
+    [km 3] [maybe water: a trough]
+
+    [km 3] [maybe water: a ditch]
+
+    [km 8] [water: a cafe]
+
+    [km 8] [water: a tap] after the pass, where the [descent begins].
+    %% Check, not reversed: "after"
+    %% Check, may be about this descent: the words at km 12
+    %% Fill up: 12 km to the finish at km 20
+    %%   4 km of it is descent
+    %%   2 km of it is gravel
+    %%   2 km of it is tunnel
+
+    [km 12] The [descent ends] Steep.
+
+    [km 14] The [tunnel begins] and the [gravel begins].
+    %% Check, may be about this tunnel: the words at km 16
+
+    [km 16] The [tunnel ends] and the [gravel ends].
+
+    [km 20] [finish] [maybe water]
+
+    %% Reversed route: 20 km, 2 water stops, 3 doubtful.
+    %% Longest gaps without water:
+    %%   12 km, from water at km 8 to the finish at km 20
+    %% Gaps longer than 0 km: 2
+
+    """
+}

@@ -80,6 +80,7 @@ const own_lines: List<Text> = [
   "%% Check, not reversed: \"after\"",
   "%% Fill up: 5 km to water at km 5",
   "%%   5 km of it is gravel",
+  "%%   maybe water at km 3",
   "%% Reversed route: 5 km, 0 water stops.",
   "%% Longest gaps without water:",
   "%%   5 km, from the start at km 0 to the finish at km 5",

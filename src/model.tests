@@ -195,6 +195,7 @@ fn Rider.fill_up(self, spots: [Spot], all: [Ground], i: Int, covered: Int, carry
   step = if @is_eastbound { 1 } else { -1 }
   if spots.get(i - step) is not none and not spots[i].has_sure_water() { return "" }
   var at = i, posts = 0, kinds = List<Text>()  // a kind is listed once for each post
+  var doubtful = Set<Int>()
   while spots.get(at + step) is some(next) {
     leg = min(at, at + step)
     for _ in 0..spots[leg].posts {
@@ -204,6 +205,7 @@ fn Rider.fill_up(self, spots: [Spot], all: [Ground], i: Int, covered: Int, carry
 
     at += step
     if next.has_sure_water() { break }
+    if next.is_doubtful() { doubtful.add(posts) }
   }
 
   if posts <= carry { return "" }
@@ -216,6 +218,10 @@ fn Rider.fill_up(self, spots: [Spot], all: [Ground], i: Int, covered: Int, carry
         said.add("\n%%   {km(size)} km of it is {name}")
       }
     }
+  }
+
+  for post in 1..posts {
+    if doubtful.has(post) { said.add("\n%%   maybe water at km {km(covered + post)}") }
   }
 
   said

@@ -21,3 +21,26 @@ grep -qxF '%% Check, may be about this sand: the words at km 150007' back
 [ "$(grep -c '^%% Check, may be about' back)" = 50000 ]
 
 "$PROGRAM" < back | grep -v '^%%' | cmp - there
+
+# Here every gap is announced, and those lines are skipped in turn.
+"$PROGRAM" --carry 0 there > back
+grep -qxF '%% Gaps longer than 0 km: 50,001' back
+[ "$(grep -c '^%% Fill up: 3 km to ' back)" = 50000 ]
+[ "$(grep -cxF '%%   0.5 km of it is sand' back)" = 50000 ]
+"$PROGRAM" < back | grep -v '^%%' | cmp - there
+
+# One gap of 100,000 doubtful places, with 50,000 kinds of stretch that lie one within another.
+awk 'BEGIN {
+  print "[km 0] [start]"
+  for (i = 1; i <= 50000; i++) printf "[km %d] [maybe water] [kind%d begins]\n", i, i
+  for (i = 50000; i >= 1; i--) printf "[km %d] [maybe water] [kind%d ends]\n", 100001 - i, i
+  print "[km 100001] [finish]"
+}' > dry
+
+"$PROGRAM" --carry 60 dry > back
+grep -qxF '%% Reversed route: 100001 km, 0 water stops, 100,000 doubtful.' back
+[ "$(sed -n 3p back)" = '%%   99999 km of it is kind1' ]
+[ "$(grep -c '^%%   [0-9]* km of it is kind' back)" = 50000 ]
+[ "$(grep -c '^%%   maybe water at km' back)" = 100000 ]
+"$PROGRAM" back > again
+grep -qxF '[km 1] [maybe water] [kind1 begins]' again

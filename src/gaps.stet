@@ -17,7 +17,7 @@ spec fn is_dry_between(route: Route, first: Int, last: Int) -> Bool {
   0 <= first < last <= route.last() and every i in first + 1..last { not is_stop(route, i) }
 }
 
-spec fn is_gap_of(route: Route, gap: Gap) -> Bool {
+pub spec fn is_gap_of(route: Route, gap: Gap) -> Bool {
   is_dry_between(route, gap.first, gap.last)
     and gap.length == route.places[gap.last].km - route.places[gap.first].km
     and (gap.first == 0 or is_stop(route, gap.first))
@@ -28,7 +28,7 @@ spec fn is_listed_before(gap: Gap, other: Gap) -> Bool {
   gap.length > other.length or (gap.length == other.length and gap.last <= other.first)
 }
 
-spec fn are_in_riding_order(gaps: [Gap]) -> Bool {
+pub spec fn are_in_riding_order(gaps: [Gap]) -> Bool {
   every j in 0..gaps.size {
     every i in 0..j { gaps[i].last <= gaps[j].first }
   }
@@ -85,8 +85,12 @@ pub fn longest(route: Route, count: GapCount) -> List<Gap> {
   gaps
 }
 
-// They're in the order that they're ridden.
 pub fn longer_than(route: Route, carry: Km) -> List<Gap> {
+  claim are_in_riding_order(result)
+  claim every gap: Gap {
+    result.has(gap) == (is_gap_of(route, gap) and gap.length > carry)
+  }
+
   all_gaps(route).filter(gap => gap.length > carry)
 }
 

@@ -119,6 +119,12 @@ pub fn Route.finish_km(self) -> Km { @places[@last()].km }
 
 pub fn Route.length(self) -> Km { @finish_km() - @start_km() }
 
+pub proof fn distances_never_go_down(route: Route) {
+  claim every j in 0..route.places.size {
+    every i in 0..j { route.places[i].km <= route.places[j].km }
+  }
+}
+
 fn reversed_km(km: Km, extent: Extent) -> Km {
   require extent.has(km)
 

@@ -1,6 +1,6 @@
 // The gaps between water stops. The start and the finish end a gap too, with or without water.
 import ./marks { Km }
-import ./route { Route }
+import ./route { Route, distances_never_go_down }
 
 pub type GapCount = Int where it >= 1
 
@@ -104,11 +104,30 @@ pub proof fn no_dry_run_is_longer(route: Route, count: GapCount, first: Size, la
   // The run lies within the gap that has its first leg.
   if all_gaps(route).first_where(gap => gap.first <= first < gap.last) is some(gap) {
     prove is_gap_of(route, gap) and last <= gap.last
-    prove every j in 0..route.places.size {
-      every i in 0..j { route.places[i].km <= route.places[j].km }
-    }
-
+    distances_never_go_down(route)
     prove route.places[last].km - route.places[first].km <= gap.length
     prove gap.length <= (longest(route, count).first()?.length else 0)
+  }
+}
+
+pub proof fn a_dry_run_begins_a_gap(route: Route, first: Size, last: Size) {
+  require is_dry_between(route, first, last), first == 0 or is_stop(route, first)
+  decreases route.last() - last
+
+  claim any gap: Gap {
+    is_gap_of(route, gap)
+      and gap.first == first
+      and gap.length >= route.places[last].km - route.places[first].km
+  }
+
+  distances_never_go_down(route)
+  if last == route.last() or is_stop(route, last) {
+    prove is_gap_of(route, Gap {
+      first,
+      last,
+      length: route.places[last].km - route.places[first].km,
+    })
+  } else {
+    a_dry_run_begins_a_gap(route, first, last + 1)
   }
 }

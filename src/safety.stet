@@ -4,13 +4,15 @@
 // `written` and `printed` are the writer's places and the rider's, without the remarks.
 part proofs/safety
 
+import ./announcing
+import ./fill_ups
 import ./gaps { GapCount }
-import ./marks { Kind, Part }
+import ./marks { Kind, Km, Part }
 import ./mirror
 import ./outline { is_beginning, metres_at, places_in, road_from, warning_from }
 import ./reading
 import ./reversal
-import ./route { Route }
+import ./route { Route, distances_never_go_down }
 
 spec fn has_water(parts: [Part]) -> Bool {
   any part in parts { part is :water(:sure, _, _) }
@@ -82,8 +84,75 @@ pub proof fn no_dry_run_is_hidden(
     <= (gaps.longest(back, count).first()?.length.units else 0)
 
   prove every i in route.last() - last + 1..route.last() - first { not gaps.is_stop(back, i) } by {
-    water_is_not_made_up(written, route, back, route.last() - i)
+    stops_are_the_same(written, route, back, route.last() - i)
   }
 
   gaps.no_dry_run_is_longer(back, count, route.last() - last, route.last() - first)
+}
+
+// Wherever the writer went further than `carry` without sure water, the rider is told of at least
+// that far. They're told at the last place to fill up, which is where the writer next found water,
+// or else finished.
+pub proof fn no_dry_run_is_unannounced(
+  notes: [List<Part>],
+  route: Route,
+  carry: Km,
+  first: Size,
+  last: Size,
+) {
+  spec written = places_in(notes)
+  spec metres = metres_at(written, last) - metres_at(written, first)
+
+  require reading.describes(notes, route), first < last < written.size, metres > carry.units
+  require every i in first + 1..last { not has_water(written[i]) }
+  require has_water(written[last]) or last == route.last()
+
+  spec back = route.reversed()
+  claim fill_ups.by_place(back, carry).get(route.last() - last) is some(lines)
+    and lines.first() is some(:fill_up(_, length, _))
+    and length.units >= metres
+
+  prove every i in 0..written.size {
+    gaps.is_stop(back, i) == has_water(written[route.last() - i])
+  } by {
+    stops_are_the_same(written, route, back, route.last() - i)
+  }
+
+  gaps.a_dry_run_begins_a_gap(back, route.last() - last, route.last() - first)
+}
+
+// How far the writer rode on a kind of stretch between two places, a leg at a time.
+spec fn metres_ridden_on(written: [List<Part>], kind: Kind, first: Int, last: Int) -> Int {
+  decreases last - first
+
+  if last <= first { return 0 }
+  leg = metres_at(written, last) - metres_at(written, last - 1)
+  is_on_it = warning_from(written, last - 1, kind) is not none
+  metres_ridden_on(written, kind, first, last - 1) + if is_on_it { leg } else { 0 }
+}
+
+// The total that's announced for a kind is the ground that the writer rode on its opposite, so none
+// is missed or counted twice.
+pub proof fn totals_are_the_ground_ridden(
+  notes: [List<Part>],
+  route: Route,
+  kind: Kind,
+  first: Size,
+  last: Size,
+) {
+  spec written = places_in(notes)
+
+  require reading.describes(notes, route), first <= last < written.size
+
+  spec back = route.reversed()
+  claim metres_ridden_on(written, kind, first, last) == announcing.metres_of(
+    back,
+    back.stretches,
+    opposite_of(kind),
+    route.last() - last,
+    route.last() - first,
+  )
+
+  legs_add_up(written, route, kind, first, last)
+  totals_are_mirrored(route, back, kind, first, last, route.stretches.size)
 }

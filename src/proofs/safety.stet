@@ -66,10 +66,78 @@ pub proof fn a_reversal_is_safe(notes: [List<Part>], route: Route, told: [List<P
   }
 }
 
-proof fn water_is_not_made_up(written: [List<Part>], route: Route, back: Route, place: Int) {
+proof fn stops_are_the_same(written: [List<Part>], route: Route, back: Route, place: Int) {
   require reading.has_places(route, written),
     mirror.is_mirrored_route(route, back),
     0 <= place < written.size
 
-  claim if gaps.is_stop(back, route.last() - place) { has_water(written[place]) }
+  claim gaps.is_stop(back, route.last() - place) == has_water(written[place])
+}
+
+// Of the first `count` stretches, at most one of a kind has this leg, since they follow each other.
+proof fn a_leg_counts_once(
+  written: [List<Part>],
+  route: Route,
+  kind: Kind,
+  first: Size,
+  leg: Size,
+  count: Size,
+) {
+  require reading.has_stretches(route, written), first <= leg < route.last()
+  require count <= route.stretches.size
+  decreases count
+
+  spec stretches = route.stretches[..count]
+  spec is_on_it = any stretch in stretches {
+    stretch.kind == kind and stretch.first <= leg < stretch.last
+  }
+
+  claim announcing.metres_of(route, stretches, kind, first, leg + 1)
+    == announcing.metres_of(route, stretches, kind, first, leg)
+      + if is_on_it { route.places[leg + 1].km.units - route.places[leg].km.units } else { 0 }
+
+  distances_never_go_down(route)
+  if count > 0 {
+    a_leg_counts_once(written, route, kind, first, leg, count - 1)
+  }
+}
+
+proof fn legs_add_up(written: [List<Part>], route: Route, kind: Kind, first: Size, last: Size) {
+  require reading.has_stretches(route, written), first <= last <= route.last()
+  decreases last
+
+  claim metres_ridden_on(written, kind, first, last)
+    == announcing.metres_of(route, route.stretches, kind, first, last)
+
+  if first < last {
+    legs_add_up(written, route, kind, first, last - 1)
+    a_leg_counts_once(written, route, kind, first, last - 1, route.stretches.size)
+    reversal.warnings_follow_stretches(written, route, last - 1, kind)
+  }
+}
+
+proof fn totals_are_mirrored(
+  route: Route,
+  back: Route,
+  kind: Kind,
+  first: Size,
+  last: Size,
+  count: Size,
+) {
+  require mirror.is_mirrored_route(route, back), first <= last <= route.last()
+  require count <= route.stretches.size
+  decreases count
+
+  claim announcing.metres_of(route, route.stretches[..count], kind, first, last)
+    == announcing.metres_of(
+      back,
+      back.stretches[..count],
+      opposite_of(kind),
+      route.last() - last,
+      route.last() - first,
+    )
+
+  if count > 0 {
+    totals_are_mirrored(route, back, kind, first, last, count - 1)
+  }
 }

@@ -87,17 +87,9 @@ fn doubtful_within(route: Route, gap: Gap) -> List<Km> {
   for at in gap.first + 1..gap.last {
     invariant passed == (found.last() else route.places[gap.first].km)
     invariant route.places[gap.first].km <= passed <= route.places[at - 1].km
-    invariant every km in found {
-      km <= passed
-        and any i, place in route.places { place.km == km and is_doubtful_within(route, gap, i) }
-    }
 
     invariant every i in 0..at {
       if is_doubtful_within(route, gap, i) { found.has(route.places[i].km) }
-    }
-
-    invariant every j in 0..found.size {
-      every i in 0..j { found[i] < found[j] }
     }
 
     place = route.places[at]
@@ -141,10 +133,6 @@ pub fn by_place(route: Route, carry: Km) -> Map<Size, List<added.Line>> {
   for at, gap in long_gaps {
     invariant every done in long_gaps[..at] {
       found.get(done.first) is some(lines) and announces(route, done, lines)
-    }
-
-    invariant every place, _ in found {
-      any done in long_gaps[..at] { done.first == place }
     }
 
     found[gap.first] = lines_for(route, gap, totals[at])

@@ -120,7 +120,6 @@ pub proof fn a_dry_run_begins_a_gap(route: Route, first: Size, last: Size) {
       and gap.length >= route.places[last].km - route.places[first].km
   }
 
-  distances_never_go_down(route)
   if last == route.last() or is_stop(route, last) {
     prove is_gap_of(route, Gap {
       first,

@@ -3,7 +3,7 @@
 Someone who rode the other way gave you their route notes. This command rewrites them for your
 direction: distances count from your start, left and right swap, each turn names the road that you
 enter, climbs become descents, and a stretch's warning comes where you meet it. It also lists the
-longest gaps between water stops.
+longest gaps between water stops, and can tell you where to fill up for them.
 
     stet build
     tmp/main examples/osh-to-sary-tash.txt
@@ -115,7 +115,8 @@ The summary then ends with a count, even if it's 0:
 ## What's proved, and what's tested
 
 The proofs begin once the text has been split into paragraphs of words and marks, and end with the
-reversed paragraphs and the list of gaps, before those are spelled out as text.
+reversed paragraphs, the list of gaps and the lines for `--carry`, before those are spelled out as
+text.
 
 **Proved,** for all notes that are accepted:
 - Every place and every remark is told once, with each of its words and marks in the same position.
@@ -123,7 +124,8 @@ reversed paragraphs and the list of gaps, before those are spelled out as text.
   two places, and keep their order.
 - The length is the same in both directions, and each place is as far from your start as it was from
   the writer's finish, whether they gave it as `[km N]` or as `[+N km]`.
-- Every water stop remains, at the same spot, and none is added.
+- Every water stop remains, at the same spot, and none is added. The same goes for doubtful water,
+  and neither turns into the other.
 - In every paragraph, warning and water remark, the writer's words are unchanged, and marked sides
   swap. So do the ends of a from-to mark, and a distance there names the same spot as it did.
 - The start and the finish change places, and the start names the road on which the writer finished.
@@ -134,21 +136,31 @@ reversed paragraphs and the list of gaps, before those are spelled out as text.
   and have had the warnings that are in their marks.
 - Each gap in the list is a real one, and is there once. The longest comes first, and equal ones are
   in riding order. Unless it's 0 km, a gap is left out only if the list is full and it would come
-  after them all. No run between the writer's water marks is longer than the first.
+  after them all. No run between the writer's `[water]` marks is longer than the first, whatever
+  doubtful water lies along it.
+- With `--carry`, each gap that's longer has its lines, which belong to the last place where you can
+  fill up, and no other place has any. They give its true length and end, and say rightly whether
+  each end has water. Each kind's total is the ground that the writer rode on it within the gap,
+  with climbs and descents swapped, and each doubtful distance is a real one. No kind or distance is
+  missing, repeated or out of order.
 
 It's also proved that building a route from the paragraphs, and reversing it, can't crash, and that
 notes are refused if their distances go down, a from-to distance is off the route, a start, turn or
 finish is out of place, or a stretch's marks don't pair up.
 
-These claims are on `retold` in src/notes.stet, `longest` in src/gaps.stet and `route_in` in
-src/survey.stet. What they mean is in src/reversal.stet, mark by mark, and in src/safety.stet, for
-the ground that's ridden. Both rest on src/outline.stet, which says how a reader follows notes.
+These claims are on `retold` in src/notes.stet, `longest` in src/gaps.stet, `by_place` in
+src/fill_ups.stet and `route_in` in src/survey.stet. What they mean is in src/reversal.stet, mark by
+mark, and in src/safety.stet, for the ground that's ridden. Both rest on src/outline.stet, which
+says how a reader follows notes. What the lines for `--carry` must say is in src/announcing.stet.
 
 **Only tested:**
 - Splitting text into paragraphs, words and marks, which includes reading a number and telling a
   distance from a name in a from-to mark, and spelling out the paragraphs and the summary, with its
-  count of water stops. Two simulated riders describe a random landscape from opposite ends, with
-  every kind of mark, and each one's notes must reverse into the other's (src/model.tests).
+  counts of water stops, doubtful places and longer gaps. Two simulated riders describe a random
+  landscape from opposite ends, with every kind of mark, and each one's notes must reverse into the
+  other's (src/model.tests).
+- That the lines for `--carry` are printed under the right paragraph, after its "Check" lines. Those
+  two riders work them out by looking ahead, and src/fill_ups.tests has the odd cases.
 - That you're pointed to the words after a begin mark. Those two riders write such words too.
 - Where a paragraph begins, and when a wrapped line is refused. Lines that begin and end in each way
   are compared with a plain model of the rule, and the command's own lines are put anywhere among
@@ -161,7 +173,7 @@ the ground that's ridden. Both rest on src/outline.stet, which says how a reader
   that the output can be reversed again (src/own_words.tests, src/model.tests and src/notes.tests).
 - That sound notes are accepted, and that a mistake is reported at the right line. Small
   arrangements of marks are compared with a plain model of the rules (src/refusals.tests).
-- The options, the exit codes, and a route of 100,000 places (src/main.tests and test/).
+- The options, the exit codes, and routes of 100,000 places (src/main.tests and test/).
 
 Flags come from a list of English words (src/directions.stet), so they can't catch everything that
 depends on the direction, such as "the road to Osh" or "the upper ford". L, R, N, S, E, W, NE, NW,

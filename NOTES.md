@@ -51,8 +51,8 @@ None is open. SPEC.md is a brief, so these were decided here, and the owner has 
 - Several water marks at one place count as one stop, and several `[maybe water]` marks as one
   doubtful place. Two places at one distance count as two, so one can be doubtful beside a stop.
 - Every count in the summary has commas from 1,000 on. Distances have none.
-- Under a "Fill up" line, kinds of equal length go by name, in the order of character codes. Doubtful
-  water has one line for each distance, and none at the distance of either end of the gap.
+- Under a "Fill up" line, kinds of equal length go by name, in the order of character codes.
+  Doubtful water has one line for each distance, and none at the distance of either end of the gap.
 - A gap that ends at water at the finish's distance runs "to water", even if the finish has none.
   Likewise, water at the start's distance gets "Fill up", and the start then gets no "Start full".
 - Three gaps are listed by default. Equal ones are in riding order, and one of 0 km is left out.

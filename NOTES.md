@@ -1,7 +1,14 @@
 # Notes
 
 ## Open questions about the spec
-None is open. SPEC.md is a brief, so these were decided here, and the owner has settled them.
+One is open.
+- **Should `--width` break a line where the notes would then be misread?** Its rule for a break
+  would sometimes put a distance or the writer's `%%` at the start of a line, or leave a line with
+  only a tab or a no-break space. Such notes would be refused when they're reversed again, or their
+  words would be lost or parted from their place. Rules 6 and 8 were kept, so those spaces aren't
+  places to break. The line is broken at another, and can be longer than N if it has none.
+
+SPEC.md is a brief, so these were decided here, and the owner has settled them.
 - **Should a `%%` line be held against the notes?** No, it's judged by its form alone, and README.md
   gives the limit of that.
 - **What does a mark look like?** It's a few words in square brackets, inside a sentence, as in
@@ -33,6 +40,8 @@ None is open. SPEC.md is a brief, so these were decided here, and the owner has 
 8. Whatever the command prints, it can read and reverse again.
 9. With `--carry`, every gap that's longer is announced at the last place where I can fill up, no
    other gap is, and every figure in those lines is true of the route as I ride it.
+10. With `--width`, wrapping only turns spaces into line breaks. Every word and mark is still there,
+    whole and in the same order.
 
 ## Other rules that a user would notice
 - A distance has at most three decimals, and is never rounded. It's digits and a point, so a comma,
@@ -65,6 +74,8 @@ None is open. SPEC.md is a brief, so these were decided here, and the owner has 
 - Marks are read in either case, and their keywords and the name of a stretch are written in lower
   case. Paragraphs are separated by one blank line, lines end in LF and lose trailing spaces, and
   doubled brackets stay doubled.
+- `--width` is read as `--gaps` is, so `+32` and `032` are 32, and a number beyond 64 bits is a
+  wrong option. A tab counts as one character.
 - For the rule on wrapped lines, spaces at either end of a line don't count. A line that ends in
   `.)` or `.]` doesn't end in a full stop, and a from-to mark isn't a distance.
 - A `%%` line is the command's own only if it's spelled just as the command spells it, apart from

@@ -4,12 +4,14 @@ import system
 import ./gaps { GapCount }
 import ./marks { Km }
 import ./notes
+import ./wrapping { Width }
 
 // Rewrites a cyclist's marked route notes for someone who is riding the other way.
 data Options {
   file: cli.FileOrDash?,  // the notes, which come from standard input if this is left out
   gaps: GapCount = 3,     // list the N longest gaps between water stops
   carry: Carry?,          // say where to fill up for each gap that's longer than KM
+  width: Width?,          // wrap the notes to lines of N characters
 }
 
 Options is cli.Cli { file as "FILE", carry as "--carry KM" }
@@ -37,7 +39,7 @@ fn main() -> u8 {
   options = cli.read<Options>("reverse-route") catch e { return cli.report(e) }
   input = read_input(options.file) catch e { return report(2, "{e}") }
   text = input.utf8() else return report(2, "the notes aren't UTF-8 text")
-  output = notes.reversed(text, options.gaps, options.carry?.km) catch mistake {
+  output = notes.reversed(text, options.gaps, options.carry?.km, options.width) catch mistake {
     return report(1, "line {mistake.line}: {mistake.message}")
   }
 

@@ -61,6 +61,39 @@ test "anything else after --carry is a wrong option" with scenarios {
   })
 }
 
+test "--width wraps the notes, along with the other options" with scenarios {
+  input = "[km 0] [start]\n[km 2] [water]\n[km 5] [finish] by the old depot"
+  stdout = """
+    [km 0] [start] by
+    the old depot
+    %% Start full: 3 km to water at km 3
+
+    [km 3] [water]
+
+    [km 5] [finish]
+
+    %% Reversed route: 5 km, 1 water stop.
+    %% Longest gaps without water:
+    %%   3 km, from the start at km 0 to water at km 3
+    %% Gaps longer than 2 km: 1
+
+    """
+  with_tool(() => {
+    expect run_command("--width 20 --gaps 1 --carry 2", input: input) == CommandResult { stdout }
+    expect run_command("--width 9223372036854775807", input: input) == run_command("", input: input)
+  })
+}
+
+test "anything but a whole number from 20 on after --width is a wrong option" with scenarios {
+  given = each("", "19", "0", "-32", "32.5", "32.0", "2e1", "32cm", "wide")
+  with_tool(() => {
+    for command in ["in --width {given}", "in --width={given}"] {
+      result = run_command(command)
+      expect result.exit_code == 2 and result.stdout == "" and result.stderr.contains("--width")
+    }
+  })
+}
+
 test "a mistake is reported with its line, and no notes are printed" with scenarios {
   with_tool(() => {
     expect run_command("", input: there + "[km 4]")

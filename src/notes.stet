@@ -12,12 +12,13 @@ import ./route { Route }
 import ./safety
 import ./summary
 import ./survey
+import ./wrapping { Width }
 
 // The flag goes just below its paragraph, where the rider will see it on the road.
-fn flagged(parts: [Part]) -> Text {
+fn flagged(parts: [Part], width: Width?) -> Text {
   var words = Set<Text>()
   for part in parts { words.extend(part.words_to_check()) }
-  paragraph = prose.written(parts)
+  paragraph = if width is some(most) { wrapping.wrapped(parts, most) } else { prose.written(parts) }
   if words.is_empty() { paragraph } else { "{paragraph}\n{added.Line.flag(words).written()}" }
 }
 
@@ -43,13 +44,13 @@ fn retold(text: Str) -> (Route, List<List<Part>>) {
 }
 
 // `carry` is how far the rider goes on their usual bottles, if they've said.
-pub fn reversed(text: Str, gap_count: GapCount, carry: Km? = none) -> Text {
+pub fn reversed(text: Str, gap_count: GapCount, carry: Km? = none, width: Width? = none) -> Text {
   (route, told) = retold(text)
   pointers_at = pointers.by_place(route)
   fill_ups_at = if carry is some(km) { fill_ups.by_place(route, km) } else { Map() }
   var paragraphs = List<Text>(), place = 0
   for parts in take told {
-    var paragraph = flagged(parts)
+    var paragraph = flagged(parts, width)
     if parts.any(part => part is :at(_)) {
       for pointer in pointers_at[place] { paragraph.add("\n{pointer.written()}") }
       if fill_ups_at.get(place) is some(lines) {

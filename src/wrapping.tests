@@ -1,0 +1,165 @@
+import ./notes
+
+// The reversed notes, without the summary.
+fn told(text: Str, width: Width) -> Text {
+  notes.reversed(text, 3, width: width).cut_last_text("\n\n").0
+}
+
+test "a mark is kept on one line, apart from what follows its colon" {
+  text = """
+    [km 0] [start on Lenin Avenue] in Osh.
+    [km 4] At the mosque, [turn left onto M41]. There's [water on the right: a tap by the gate].
+    [km 61] [finish]
+    """
+  expect told(text, 32) == """
+    [km 0] [start on M41]
+
+    [km 57] At the mosque,
+    [turn right onto Lenin Avenue].
+    There's [water on the left: a
+    tap by the gate].
+
+    [km 61] [finish] in Osh.
+    """
+}
+
+test "a line may be just as long as the width, in code points" {
+  text = """
+    [km 0] [start]
+    [km 5] Tea and bread here
+
+    [km 6] Tea and breads here
+
+    [km 7] Shop by a dam
+
+    [km 8] Shop by a gate.
+    [km 9] Ош базар, чай бар.
+    [km 10] [finish]
+    """
+  expect told(text, 20) == """
+    [km 0] [start]
+
+    [km 1] Ош базар, чай
+    бар.
+
+    [km 2] Shop by a
+    gate.
+
+    [km 3] Shop by a dam
+
+    [km 4] Tea and
+    breads here
+
+    [km 5] Tea and bread
+    here
+
+    [km 10] [finish]
+    """
+}
+
+test "a word or a mark that's too long is never cut" {
+  text = """
+    [km 0] [start on the old Pamir Highway] by the depot.
+    [km 12] See example.org/pamir/homestays-and-shops for beds.
+    [km 30] [finish]
+    """
+  expect told(text, 24) == """
+    [km 0]
+    [start on the old Pamir Highway]
+
+    [km 18] See
+    example.org/pamir/homestays-and-shops
+    for beds.
+
+    [km 30] [finish] by the
+    depot.
+    """
+}
+
+test "a mark within a warning is kept on one line" {
+  text = """
+    [km 0] [start]
+    [km 10] The [gravel begins: deep ruts [from km 12 to km 15], and a ditch on the [left] all the way].
+    [km 20] The [gravel ends].
+    [km 40] [finish]
+    """
+  expect told(text, 28) == """
+    [km 0] [start]
+
+    [km 20] The [gravel begins:
+    deep ruts
+    [from km 25 to km 28], and a
+    ditch on the [right] all the
+    way].
+
+    [km 30] The [gravel ends].
+
+    [km 40] [finish]
+    """
+}
+
+test "remarks are wrapped too, and keep their line breaks and their other spaces" {
+  text = """
+    Notes from a wet spring, by a slow rider.
+    Short.
+    Also short.
+
+    [km 0] [start]
+
+       Shepherds sell kumis here.  Their dogs  are all bark [[so they say]].
+
+    [km 9] [finish]
+    """
+  expect told(text, 25) == """
+    Notes from a wet spring,
+    by a slow rider.
+    Short.
+    Also short.
+
+    [km 0] [start]
+
+       Shepherds sell kumis
+    here.  Their dogs  are
+    all bark [[so they say]].
+
+    [km 9] [finish]
+    """
+}
+
+test "the command's own lines are printed whole, below all of their paragraph" {
+  text = """
+    [km 0] [start] [water]
+    [km 20] The [climb begins: no shade at all until the pass].
+    [km 45] The [climb ends]. [maybe water: a spring, dry by August]
+    [km 70] There's [water on the left: a pump] just after the bridge, north of the school.
+    [km 80] [finish]
+    """
+  expect notes.reversed(text, 1, carry: 40, width: 30) == """
+    [km 0] [start]
+
+    [km 10] There's
+    [water on the right: a pump]
+    just after the bridge, north
+    of the school.
+    %% Check, not reversed: "after", "north"
+    %% Fill up: 70 km to water at km 80
+    %%   25 km of it is descent
+    %%   maybe water at km 35
+
+    [km 35] The [descent begins:
+    no shade at all until the
+    pass]. [maybe water: a spring,
+    dry by August]
+    %% Check, not reversed: "until"
+
+    [km 60] The [descent ends].
+
+    [km 80] [finish] [water]
+
+    %% Reversed route: 80 km, 2 water stops, 1 doubtful.
+    %% Longest gaps without water:
+    %%   70 km, from water at km 10 to water at km 80
+    %% Gaps longer than 40 km: 1
+
+    """
+}

@@ -5,7 +5,7 @@ import ./marks { Part }
 pub type Width = Int where it >= 20
 
 // A warning and a water remark are words too, though they stand within a mark.
-type Role = words | mark
+type Role = words | distance | mark
 
 data Letter { char: Char, role: Role }
 
@@ -23,32 +23,56 @@ fn letters_of(part: Part) -> List<Letter> {
       closing = whole.size - 1  // the remark comes just before this bracket
       whole[..closing - inner.size] + inner + whole[closing..]
     }
-    :phrase(_) | :at(_) | :further(_) | :start(_) | :junction(_, _) | :finish | :ends(_) =>
-      spelled(part.written(), :mark)
+    :at(_) | :further(_) => spelled(part.written(), :distance)
+    :phrase(_) | :start(_) | :junction(_, _) | :finish | :ends(_) => spelled(part.written(), :mark)
   }
+}
+
+// What can indent a distance. That's white space, and also characters that have no width.
+fn is_blank(char: Char) -> Bool { Text.from_chars([char]).is_blank() }
+
+// The notes have to be read again as they're meant. A blank line would end the paragraph, one that
+// began with a distance would begin another, and one that began with %% would pass for the
+// program's own. So this says, for each position, whether a new line can begin there.
+fn line_starts(line: [Letter]) -> List<Bool> {
+  var can_begin = List.filled(line.size, false), has_text = false, is_at_distance = false
+  for at, letter in reverse line {
+    if not letter.char.is_space() { has_text = true }
+    if not is_blank(letter.char) { is_at_distance = letter.role is :distance }
+    is_at_prefix = letter.char == '%' and line.get(at + 1)?.char == '%'
+    can_begin[at] = has_text and not is_at_distance and not is_at_prefix
+  }
+
+  can_begin
 }
 
 // Returns the runs of spaces at which the line could be broken, in order.
 fn places_to_break(line: [Letter]) -> List<Span> {
+  can_begin = line_starts(line)
   var found = List<Span>(), from = 0
   for at, letter in line {
     if letter.char == ' ' and letter.role is :words { continue }
-    if 0 < from < at { found.push(Span { from, to: at }) }
+    if from < at and can_begin[at] { found.push(Span { from, to: at }) }
     from = at + 1
   }
 
   found
 }
 
+fn end_of_indent(line: [Letter], from: Size) -> Int {
+  from + (line[from..].find_where(letter => not letter.char.is_space()) else line.size - from)
+}
+
 // Returns the lines that one of the writer's is broken into.
 fn broken(line: [Letter], width: Width) -> List<Span> {
   places = places_to_break(line)
-  var lines = List<Span>(), from = 0
+  var lines = List<Span>(), from = 0, indent_end = end_of_indent(line, 0)
   for i, spaces in places {
     next_end = places.get(i + 1)?.from else line.size
-    if next_end - from > width {
+    if next_end - from > width and spaces.from > indent_end {
       lines.push(Span { from, to: spaces.from })
       from = spaces.to
+      indent_end = end_of_indent(line, from)
     }
   }
 

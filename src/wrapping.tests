@@ -1,3 +1,4 @@
+import unicode
 import ./notes
 
 // The reversed notes, without the summary.
@@ -162,4 +163,62 @@ test "the command's own lines are printed whole, below all of their paragraph" {
     %% Gaps longer than 40 km: 1
 
     """
+}
+
+// A place is put between a start and a finish, where it's reversed into itself.
+fn expect_wrapped(place: Str, lines: [Text]) {
+  text = "[km 0] [start]\n\n{place}\n\n[km 10] [finish]"
+  expect told(text, 20) == "[km 0] [start]\n\n{lines.join("\n")}\n\n[km 10] [finish]"
+
+  // The next rider gets the same words and marks, in the same paragraphs.
+  again = notes.reversed(notes.reversed(text, 3, width: 20), 3)
+  expect words_by_paragraph(again) == words_by_paragraph(notes.reversed(text, 3))
+}
+
+fn words_by_paragraph(text: Str) -> List<Text> {
+  text.split_text("\n\n").map(paragraph => unicode.words(paragraph).join(" "))
+}
+
+test "no new line begins with a distance, which would be refused or begin another paragraph" {
+  expect_wrapped("The blue mosque at [km 5] has tea", ["The blue mosque", "at [km 5] has tea"])
+  expect_wrapped("Tea and fresh bread. [km 5]", ["Tea and fresh", "bread. [km 5]"])
+  expect_wrapped("Kyzyl-Korgon-bridge. [km 5] Tea", ["Kyzyl-Korgon-bridge. [km 5]", "Tea"])
+  blank = each("\t", "\u{a0}", "\u{200b}", "\u{feff}", "\t \u{2060} ")
+  expect_wrapped("Tea and fresh bread. {blank}[km 5]", ["Tea and fresh", "bread. {blank}[km 5]"])
+}
+
+test "a new line may have a distance further on, or begin with what only looks like one" {
+  expect_wrapped("Tea and fresh bread. ([km 5])", ["Tea and fresh bread.", "([km 5])"])
+  expect_wrapped("[km 5] Tea and bread [[km 5]]", [
+    "[km 5] Tea and bread",
+    "[[km 5]]",
+    "%% Check, not reversed: \"km\"",
+  ])
+  expect_wrapped("Tea and fresh bread. [water] [km 5]", ["Tea and fresh bread.", "[water] [km 5]"])
+}
+
+test "no new line begins with the writer's %%, which would be refused or dropped" {
+  expect_wrapped("[km 5] Tea and bread %% good", ["[km 5] Tea and", "bread %% good"])
+  expect_wrapped("[km 5] [water: a tap %%]", ["[km 5] [water: a", "tap %%]"])
+  expect_wrapped("[km 5] Tea and bread %% Longest gaps without water:", [
+    "[km 5] Tea and",
+    "bread %% Longest",
+    "gaps without water:",
+  ])
+  harmless = each("%", "% %", "\t%%", "5%%")
+  expect_wrapped("[km 5] Tea and bread {harmless}", ["[km 5] Tea and bread", harmless])
+}
+
+test "no line is left blank, which would end the paragraph" {
+  (blank, long) = (each("\t", "\u{a0}", "\u{3000}"), "Kyzyl-Korgon-bridge.")
+  expect_wrapped("[km 5] Tea and bread {blank} {long}", ["[km 5] Tea and bread", "{blank} {long}"])
+  expect_wrapped("[km 5]\n{blank} {long} Tea", ["[km 5]", "{blank} {long}", "Tea"])
+  expect_wrapped("[km 5] Tea and bread \u{a0}\nTea", ["[km 5] Tea and", "bread \u{a0}", "Tea"])
+}
+
+test "other white space is no place to break, and may begin or end a line that has words" {
+  blank = each("\t", "\u{a0}", "\u{3000}")
+  expect_wrapped("[km 5] Tea and bread{blank}here", ["[km 5] Tea and", "bread{blank}here"])
+  expect_wrapped("[km 5] Tea and bread {blank} here", ["[km 5] Tea and bread", "{blank} here"])
+  expect_wrapped("[km 5] Tea and jam {blank} here", ["[km 5] Tea and jam {blank}", "here"])
 }

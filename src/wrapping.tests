@@ -1,5 +1,5 @@
-import unicode
 import ./notes
+import ./strips { words_by_paragraph }
 
 // The reversed notes, without the summary.
 fn told(text: Str, width: Width) -> Text {
@@ -173,10 +173,6 @@ fn expect_wrapped(place: Str, lines: [Text]) {
   // The next rider gets the same words and marks, in the same paragraphs.
   again = notes.reversed(notes.reversed(text, 3, width: 20), 3)
   expect words_by_paragraph(again) == words_by_paragraph(notes.reversed(text, 3))
-}
-
-fn words_by_paragraph(text: Str) -> List<Text> {
-  text.split_text("\n\n").map(paragraph => unicode.words(paragraph).join(" "))
 }
 
 test "no new line begins with a distance, which would be refused or begin another paragraph" {

@@ -44,3 +44,22 @@ grep -qxF '%% Reversed route: 100001 km, 0 water stops, 100,000 doubtful.' back
 [ "$(grep -c '^%%   maybe water at km' back)" = 100000 ]
 "$PROGRAM" back > again
 grep -qxF '[km 1] [maybe water] [kind1 begins]' again
+
+# Wrapped, the first route has no long line, and is reversed again into the same words.
+"$PROGRAM" --width 32 there > back
+[ "$(grep -v '^%%' back | grep -c '.\{33\}')" = 0 ]
+[ "$(grep -cx '\[turn right onto road [0-9]*\].*' back)" = 50000 ]
+tr -s '\n' ' ' < there > words
+"$PROGRAM" back | grep -v '^%%' | tr -s '\n' ' ' | cmp - words
+
+# One line of 500,000 words, and then as many spaces that are no place to break.
+awk 'BEGIN {
+  print "[km 0] [start]\n"
+  for (i = 1; i <= 500000; i++) printf "tea "
+  for (i = 1; i <= 500000; i++) printf "\t "
+  print "[km 1]\n\n[km 2] [finish]"
+}' > long
+
+"$PROGRAM" --width 20 long > back
+[ "$(grep -cxF 'tea tea tea tea tea' back)" = 99999 ]
+[ "$(grep -c '^tea[[:space:]]*\[km 1\]$' back)" = 1 ]

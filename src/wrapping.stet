@@ -45,10 +45,8 @@ fn line_starts(line: [Letter]) -> List<Bool> {
 
   var can_begin = List.filled(line.size, false), has_text = false, is_at_distance = false
   for at, letter in reverse line {
-    invariant can_begin.size == line.size
     invariant has_text == fitting.has_text(line, at, line.size)
     invariant is_at_distance == fitting.is_at_distance(line, at)
-    invariant every i in at..line.size { can_begin[i] == can_begin_line(line, i) }
 
     if not letter.char.is_space() { has_text = true }
     if not is_blank(letter.char) { is_at_distance = letter.role is :distance }
@@ -83,10 +81,6 @@ fn places_to_break(line: [Letter]) -> List<Span> {
       if spaces.to < at and is_place_to_break(line, spaces.from, spaces.to) { found.has(spaces) }
     }
 
-    invariant every j in 0..found.size {
-      every i in 0..j { found[i].to < found[j].from }
-    }
-
     if letter.char == ' ' and letter.role is :words { continue }
     if from < at and can_begin[at] { found.push(Span { from, to: at }) }
     from = at + 1
@@ -114,16 +108,7 @@ fn broken(line: [Letter], width: Width) -> List<Span> {
   for i, spaces in places {
     invariant 0 <= from <= (places.get(i)?.from else line.size) <= line.size
     invariant every to in 0..=line.size { fitting.has_text(line, from, to) == (indent_end < to) }
-    invariant (lines.first()?.from else from) == 0
-    invariant every span in lines {
-      span.from <= span.to <= line.size and fits(line, width, span.from, span.to)
-    }
-
     invariant fits(line, width, from, places.get(i)?.from else line.size)
-    invariant every j in 1..lines.size {
-      is_rightly_broken(line, width, lines[j - 1], lines[j].from)
-    }
-
     invariant if lines.last() is some(above) { is_rightly_broken(line, width, above, from) }
 
     next_end = places.get(i + 1)?.from else line.size

@@ -3,11 +3,12 @@
 Someone who rode the other way gave you their route notes. This command rewrites them for your
 direction: distances count from your start, left and right swap, each turn names the road that you
 enter, climbs become descents, and a stretch's warning comes where you meet it. It also lists the
-longest gaps between water stops, and can tell you where to fill up for them.
+longest gaps between water stops, can tell you where to fill up for them, and can wrap the notes to
+fit a map holder.
 
     stet build
     tmp/main examples/osh-to-sary-tash.txt
-    tmp/main --gaps 10 --carry 60 < examples/osh-to-sary-tash.txt > tmp/mine.txt
+    tmp/main --gaps 10 --carry 60 --width 32 < examples/osh-to-sary-tash.txt > tmp/mine.txt
 
 Only the marks in square brackets are rewritten. These notes:
 
@@ -112,11 +113,33 @@ The summary then ends with a count, even if it's 0:
 
     %% Gaps longer than 60 km: 1
 
+## Fitting a map holder
+
+`--width N` wraps the reversed notes to N characters, where N is a whole number, 20 or more. A
+character is a Unicode code point. With `--width 32`:
+
+    [km 57] At the mosque,
+    [turn right onto Lenin Avenue].
+    There's [water on the left: a
+    tap by the gate].
+
+A longer line is broken at the last place that leaves at most N on it, or else at its first, so a
+long word or mark is never cut. The spaces at a break are dropped. The writer's own line breaks
+stay, and the `%%` lines are printed whole, below their paragraph.
+
+Any ordinary space is a place to break, except:
+- Those that indent a line.
+- Those inside a mark. In a warning or a water remark, the spaces after the colon do count, unless
+  they're inside a mark within it.
+- Those where the notes couldn't then be reversed again: the new line would begin with a place's
+  distance or with `%%`, or a line would have only white space, such as a tab. So in
+  `mosque at [km 5]`, "at" stays with the distance, even if the two are longer than N.
+
 ## What's proved, and what's tested
 
 The proofs begin once the text has been split into paragraphs of words and marks, and end with the
 reversed paragraphs, the list of gaps and the lines for `--carry`, before those are spelled out as
-text.
+text. Choosing where to break a line is proved apart from those.
 
 **Proved,** for all notes that are accepted:
 - Every place and every remark is told once, with each of its words and marks in the same position.
@@ -143,15 +166,20 @@ text.
   each end has water. Each kind's total is the ground that the writer rode on it within the gap,
   with climbs and descents swapped, and each doubtful distance is a real one. No kind or distance is
   missing, repeated or out of order.
+- With `--width`, given a line and which of its characters are in a mark: every character is kept,
+  in order, but for the spaces at a break. It's broken only if it's too long, and at the last place
+  to break that fits, or else the first. A line stays too long only if it has no such place. No
+  break leaves a blank line, or a new one that begins with a distance or `%%`.
 
 It's also proved that building a route from the paragraphs, and reversing it, can't crash, and that
 notes are refused if their distances go down, a from-to distance is off the route, a start, turn or
 finish is out of place, or a stretch's marks don't pair up.
 
 These claims are on `retold` in src/notes.stet, `longest` in src/gaps.stet, `by_place` in
-src/fill_ups.stet and `route_in` in src/survey.stet. What they mean is in src/reversal.stet, mark by
-mark, and in src/safety.stet, for the ground that's ridden. Both rest on src/outline.stet, which
-says how a reader follows notes. What the lines for `--carry` must say is in src/announcing.stet.
+src/fill_ups.stet, `broken` in src/wrapping.stet and `route_in` in src/survey.stet. What they mean
+is in src/reversal.stet, mark by mark, and in src/safety.stet, for the ground that's ridden. Both
+rest on src/outline.stet, which says how a reader follows notes. What the lines for `--carry` must
+say is in src/announcing.stet, and where a line must be broken is in src/fitting.stet.
 
 **Only tested:**
 - Splitting text into paragraphs, words and marks, which includes reading a number and telling a
@@ -161,6 +189,9 @@ says how a reader follows notes. What the lines for `--carry` must say is in src
   other's (src/model.tests).
 - That the lines for `--carry` are printed under the right paragraph, after its "Check" lines. Those
   two riders work them out by looking ahead, and src/fill_ups.tests has the odd cases.
+- For `--width`, telling which characters are in a mark, and putting the wrapped lines together,
+  above their `%%` lines. Arbitrary notes are compared with a plain model and with the same notes
+  unwrapped, and are reversed again (src/strips.tests). src/wrapping.tests has the odd cases.
 - That you're pointed to the words after a begin mark. Those two riders write such words too.
 - Where a paragraph begins, and when a wrapped line is refused. Lines that begin and end in each way
   are compared with a plain model of the rule, and the command's own lines are put anywhere among

@@ -137,14 +137,15 @@ Any ordinary space is a place to break, except:
 
 ## What's proved, and what's tested
 
-The proofs begin once the text has been split into paragraphs of words and marks, and end with the
-reversed paragraphs, the list of gaps and the lines for `--carry`, before those are spelled out as
-text. Choosing where to break a line is proved apart from those.
+Reversing the route, finding its gaps and choosing where to break a line are proved. Reading your
+text into paragraphs, words and marks is only tested, and so is printing the result. So each rule
+below holds for the notes as they were read: it can't help if a wrapped sentence has put a turn or a
+water stop at the wrong place.
 
 **Proved,** for all notes that are accepted:
-- Every place and every remark is told once, with each of its words and marks in the same position.
-  The places come in the opposite order. Remarks stay at the top, at the bottom or between the same
-  two places, and keep their order.
+- Every place and every remark appears once, with its words and marks in the same order. The places
+  come in the opposite order. Remarks stay at the top, at the bottom or between the same two places,
+  and keep their order.
 - The length is the same in both directions, and each place is as far from your start as it was from
   the writer's finish, whether they gave it as `[km N]` or as `[+N km]`.
 - Every water stop remains, at the same spot, and none is added. The same goes for doubtful water,
@@ -157,23 +158,22 @@ text. Choosing where to break a line is proved apart from those.
 - A stretch begins, with its warning, where it used to end, and ends where it used to begin. Climbs
   and descents swap. So between any two places, you're on just the stretches that the writer was on,
   and have had the warnings that are in their marks.
-- Each gap in the list is a real one, and is there once. The longest comes first, and equal ones are
-  in riding order. Unless it's 0 km, a gap is left out only if the list is full and it would come
-  after them all. No run between the writer's `[water]` marks is longer than the first, whatever
-  doubtful water lies along it.
-- With `--carry`, each gap that's longer has its lines, which belong to the last place where you can
-  fill up, and no other place has any. They give its true length and end, and say rightly whether
-  each end has water. Each kind's total is the ground that the writer rode on it within the gap,
-  with climbs and descents swapped, and each doubtful distance is a real one. No kind or distance is
+- The list of gaps has the longest ones, each once and with its true length. The longest comes
+  first, equal ones are in riding order, and none is 0 km. You never ride further without a
+  `[water]` mark than the first gap in the list, whatever doubtful water lies along the way.
+- With `--carry KM`, every gap longer than KM is announced, at the last place where you can fill up,
+  and no other gap is. You're told its true length, where it ends, and whether each end has water.
+- Below that, each kind of stretch in the gap has its true total, with climbs and descents swapped,
+  and each distance between the gap's ends that has a doubtful place is listed. None is made up,
   missing, repeated or out of order.
-- With `--width`, given a line and which of its characters are in a mark: every character is kept,
-  in order, but for the spaces at a break. It's broken only if it's too long, and at the last place
-  to break that fits, or else the first. A line stays too long only if it has no such place. No
-  break leaves a blank line, or a new one that begins with a distance or `%%`.
+- With `--width`, a line loses only the spaces at its breaks. It's broken only if it's too long, at
+  the last place to break that fits, or else at the first. It stays too long only if it has no place
+  to break, as "Fitting a map holder" defines one. No break leaves a blank line, or a new line that
+  begins with a place's distance or `%%`.
 
-It's also proved that building a route from the paragraphs, and reversing it, can't crash, and that
-notes are refused if their distances go down, a from-to distance is off the route, a start, turn or
-finish is out of place, or a stretch's marks don't pair up.
+It's also proved that notes are refused if their distances go down, a from-to distance is off the
+route, a start, turn or finish is out of place, or a stretch's marks don't pair up. Building the
+route and reversing it are proved never to crash. The rest of the command is only tested for that.
 
 These claims are on `retold` in src/notes.stet, `longest` in src/gaps.stet, `by_place` in
 src/fill_ups.stet, `broken` in src/wrapping.stet and `route_in` in src/survey.stet. What they mean
@@ -183,15 +183,16 @@ say is in src/announcing.stet, and where a line must be broken is in src/fitting
 
 **Only tested:**
 - Splitting text into paragraphs, words and marks, which includes reading a number and telling a
-  distance from a name in a from-to mark, and spelling out the paragraphs and the summary, with its
-  counts of water stops, doubtful places and longer gaps. Two simulated riders describe a random
-  landscape from opposite ends, with every kind of mark, and each one's notes must reverse into the
-  other's (src/model.tests).
+  distance from a name in a from-to mark. Also printing the paragraphs and the summary, which
+  includes its counts and where it says that each listed gap begins and ends. Two simulated riders
+  describe a random landscape from opposite ends, with every kind of mark, and each one's notes must
+  reverse into the other's (src/model.tests).
 - That the lines for `--carry` are printed under the right paragraph, after its "Check" lines. Those
   two riders work them out by looking ahead, and src/fill_ups.tests has the odd cases.
-- For `--width`, telling which characters are in a mark, and putting the wrapped lines together,
-  above their `%%` lines. Arbitrary notes are compared with a plain model and with the same notes
-  unwrapped, and are reversed again (src/strips.tests). src/wrapping.tests has the odd cases.
+- For `--width`, telling which characters belong to a mark or a distance, which is what keeps a mark
+  whole. Also putting the wrapped lines together, above their `%%` lines. Arbitrary notes are
+  compared with a plain model and with the same notes unwrapped, and are reversed again
+  (src/strips.tests). src/wrapping.tests has the odd cases.
 - That you're pointed to the words after a begin mark. Those two riders write such words too.
 - Where a paragraph begins, and when a wrapped line is refused. Lines that begin and end in each way
   are compared with a plain model of the rule, and the command's own lines are put anywhere among

@@ -588,3 +588,23 @@ test "a stretch's name is in lower case, so it's never shorthand" {
   expect told("[km 0] [start] [S-bends begins]\n[km 1] [S-bends ends] [finish]")
     == ["[km 0] [s-bends begins] [start]", "[km 1] [finish] [s-bends ends]"]
 }
+
+test "the writer's finish is my start, in a from-to mark too" {
+  expect told("[km 0] [start]\n[km 80] Landmines [from km 80 to the finish].\n[km 100] [finish]")[1]
+    == "[km 20] Landmines [from the start to km 20]."
+}
+
+test "any other end that speaks of a start or a finish is kept and flagged, though prose isn't" {
+  text = """
+    [km 0] [start]
+    [km 20] Mud [from the start of the lake to the End]. We finish at the end of the day.
+    [km 100] [finish] Dogs [from the beginning to Finish Hill].
+    """
+  expect told(text) == [
+    "[km 0] [start] Dogs [from Finish Hill to the beginning].\n"
+      + "%% Check, not reversed: \"Finish\", \"beginning\"",
+    "[km 80] Mud [from the End to the start of the lake]. We finish at the end of the day.\n"
+      + "%% Check, not reversed: \"End\", \"start\"",
+    "[km 100] [finish]",
+  ]
+}

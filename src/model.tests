@@ -30,8 +30,17 @@ table Aside   | text: Str            | has_words: Bool {
   mark        | " [from Osh to Osh]" | false
 }
 
-// A named village, or a point anywhere on the road, which needn't be near a spot.
-type Landmark = village(u8) | point(u8) | western_end | eastern_end
+// How a writer may speak of their start or their finish.
+table Wording | start: Str   | finish: Str {
+  plain       | "the start"  | "the finish"
+  bare        | "start"      | "finish"
+  capitalized | "Start"      | "Finish"
+  shouted     | "THE  START" | "THE  FINISH"
+}
+
+// A named village, or a point anywhere on the road, which needn't be near a spot. An end of the
+// road that has no wording is given by its distance.
+type Landmark = village(u8) | point(u8) | western_end(Wording?) | eastern_end(Wording?)
 
 // An eastbound rider names the first landmark first, though it may lie to the east of the second.
 type Span = (Landmark, Landmark)?
@@ -94,14 +103,21 @@ fn km(posts: Int) -> Text {
 }
 
 // The odometer is what it shows at the rider's start. It and the length are in posts.
-data Rider { is_eastbound: Bool, odometer: Int, length: Int }
+data Rider { is_eastbound: Bool, is_writer: Bool, odometer: Int, length: Int }
+
+fn Rider.terminus(self, is_western: Bool, wording: Wording) -> Str {
+  used: Wording = if @is_writer { wording } else { :plain }
+  if is_western == @is_eastbound { used.start } else { used.finish }
+}
 
 fn Rider.name_for(self, landmark: Landmark) -> Text {
   from_west = match landmark {
     :village(id) => return "village V{id}"
     :point(n) => Int(n) % (@length + 1)
-    :western_end => 0
-    :eastern_end => @length
+    :western_end(some(wording)) => return @terminus(true, wording)
+    :eastern_end(some(wording)) => return @terminus(false, wording)
+    :western_end(none) => 0
+    :eastern_end(none) => @length
   }
 
   "km {km(@odometer + if @is_eastbound { from_west } else { @length - from_west })}"
@@ -260,7 +276,7 @@ fn ridden(spots: [Spot], is_eastbound: Bool, style: Style, gap_count: Int, carry
   odometer = if style is :written(reading) { reading } else { 0 }
   all = grounds(spots)
   length = spots[..spots.size - 1].sum(spot => Int(spot.posts))
-  rider = Rider { is_eastbound, odometer, length }
+  rider = Rider { is_eastbound, is_writer: style is :written(_), odometer, length }
   var said = rider.remarks(spots[0], "Title"), stops = List<(Int, Str)>()
   var covered = 0, latest_leg = 0
   for step in 0..spots.size {

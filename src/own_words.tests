@@ -31,6 +31,9 @@ const units_text = """
 // These mislead only in capitals, and where no letter or digit touches them.
 const shorthand: List<Text> = ["L", "R", "N", "S", "E", "W", "NE", "NW", "SE", "SW"]
 
+// These mislead only in an end of a from-to mark.
+const end_words: List<Text> = ["start", "finish", "beginning", "end"]
+
 // Any of the stems can take any of the endings, or stand alone.
 table Family | stems: Str                                | endings: Str {
   sides      | "left right"                              | "s most ward wards hand hander handers"
@@ -93,7 +96,13 @@ table Joint | text: Str {
   mark      | "[km 1]"
 }
 
-type Piece = anything(Text) | character(Char) | misleading(u16, Case) | shorthand(u8, Case)
+type Piece =
+  | anything(Text)
+  | character(Char)
+  | misleading(u16, Case)
+  | shorthand(u8, Case)
+  | end_word(u8, Case)
+
 type Prose = List<(Piece, Joint)>
 
 fn text_of(prose: Prose) -> Text {
@@ -105,6 +114,7 @@ fn text_of(prose: Prose) -> Text {
       :misleading(n, case) => said.add(case.spelling(misleading[Int(n) % misleading.size]))
       :shorthand(n, case) =>
         said.add(case.spelling(shorthand[Int(n) % shorthand.size].lower_ascii()))
+      :end_word(n, case) => said.add(case.spelling(end_words[Int(n) % end_words.size]))
     }
 
     said.add(joint.text)
@@ -114,7 +124,8 @@ fn text_of(prose: Prose) -> Text {
   said.replace("\n%%", "\n %%")
 }
 
-fn misleading_in(own_words: Str) -> List<Text> {
+// `also` has the words that mislead just where these stand.
+fn misleading_in(own_words: Str, also: [Text] = []) -> List<Text> {
   var found = List<Text>(), word = "", is_after_number = false, is_after_digit = false
   for char in "{own_words} ".chars {
     if unicode.is_letter(char) {
@@ -124,7 +135,8 @@ fn misleading_in(own_words: Str) -> List<Text> {
 
     is_unit_letter = word.lower_ascii() is "m" | "k" and is_after_number and not char.is_digit()
     is_shorthand = shorthand.has(word) and not is_after_digit and not unicode.is_digit(char)
-    if misleading.has(word.lower_ascii()) or is_unit_letter or is_shorthand { found.push(word) }
+    is_listed = misleading.has(word.lower_ascii()) or also.has(word.lower_ascii())
+    if is_listed or is_unit_letter or is_shorthand { found.push(word) }
     is_after_digit = unicode.is_digit(char)
     is_after_number =
       char.is_digit() or (is_after_number and word.is_empty() and (char.is_space() or char == '-'))
@@ -137,10 +149,10 @@ fn misleading_in(own_words: Str) -> List<Text> {
 // In an end of a from-to mark, a number misleads too, unless there's a unit to flag.
 fn misleading_in_end(name: Str) -> List<Text> {
   has_unit = misleading_in(name).any(word => "m k {units_text}".words().has(word.lower_ascii()))
-  if has_unit { return misleading_in(name) }
+  if has_unit { return misleading_in(name, end_words) }
   var found = List<Text>()
   for word in name.split(' ') {
-    found.append(misleading_in(word))
+    found.append(misleading_in(word, end_words))
     chars = " {word}".char_list()
     has_number = any i in 1..chars.size {
       chars[i].is_digit() and not chars[i - 1].is_digit() and not unicode.is_letter(chars[i - 1])
@@ -390,4 +402,23 @@ test "shorthand is flagged beside anything but a letter or a digit" {
       ])
     }
   }
+}
+
+test "a word for an end of the route is flagged in an end of a from-to mark, and nowhere else" {
+  word = each(Case.all).spelling(each(end_words))
+  slot = each("*", "[water: *]")
+  for name in ["{word} line", "a {word}", "the the {word}", "the {word}.", "dead-{word}"] {
+    (there, back) =
+      (slot.replace("*", "[from Osh to {name}]"), slot.replace("*", "[from {name} to Osh]"))
+    expect_told("[km 0] [start]\n[km 1] [finish] {there}", [
+      with_flag("[km 0] [start] {back}", [word]),
+      "[km 1] [finish]",
+    ])
+  }
+
+  elsewhere = slot.replace("*", "The {word} [from {word}s to re{word}].")
+  expect_told("[km 0] [start on the {word}]\n[km 1] [finish] {elsewhere}", [
+    "[km 0] [start on the {word}] {slot.replace("*", "The {word} [from re{word} to {word}s].")}",
+    "[km 1] [finish]",
+  ])
 }

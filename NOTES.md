@@ -25,8 +25,8 @@ SPEC.md is a brief, so these were decided here, and the owner has settled them.
 
 ## Rules that must always hold
 1. The route is just as long in both directions, and every place is as far from my start as it was
-   from the writer's finish. Every marked distance, including one in a from-to mark, names the same
-   spot on the road as it did.
+   from the writer's finish. Every marked distance, and each distance, start or finish in a from-to
+   mark, names the same spot on the road as it did.
 2. Every marked water stop is still there, at the same spot. So is doubtful water, which never makes
    a gap look shorter.
 3. Left and right swap, and each turn names the road that I'm about to enter.

@@ -56,6 +56,7 @@ abbreviation, such as "approx.", is taken to end a sentence too.
 | `[climb begins]`, `[climb begins: WARNING]`, `[climb ends]` | A stretch. The same goes for `descent`, `gravel` or another single word, such as `tunnel`. Different kinds can overlap |
 | `[left]`, `[right]`, `[from A to B]` | These swap, in any paragraph or after the colon in a mark |
 | `[from km 30 to km 42]`, `[from the ford to km 42]` | An end that's just `km` and one more word is a distance, and is recalculated |
+| `[from the start to km 30]`, `[from km 80 to finish]` | An end that's just `start` or `finish`, with or without `the`, is that end of the route. The writer's start becomes `the finish`, and their finish `the start` |
 | `[[`, `]]` | Plain brackets, outside a mark |
 
 `[water: dry by August]` is still a stop, so write `[maybe water: dry by August]`. A place that has
@@ -67,7 +68,8 @@ count such places apart, if there are any:
 A distance in a from-to mark is counted as the places are, and has to lie on the route, which
 includes the start and the finish. It doesn't make its paragraph a place, and needn't be near it or
 in order. Any other end, such as `the 30 km post`, is the writer's own words, and is kept and
-flagged like any others. If it has a number and no unit, the number is flagged.
+flagged like any others. If it has a number and no unit, the number is flagged. So are the words
+"start", "finish", "beginning" and "end", as in `the finish line`, though they aren't in prose.
 
 Only what follows the colon is a stretch's warning. In `[gravel begins] Deep ruts.`, the words stay
 at their place, which is where you leave the gravel. So where you enter it, you're told:

@@ -25,6 +25,9 @@ const units = """
 // These are units in "500 m" and "5k", but not in "I'm" or "M41".
 const unit_letters = "m k"
 
+// In an end of a from-to mark, these may stand for the writer's start or finish.
+const end_words = "start finish beginning end"
+
 fn listed_words() -> Set<Text> {
   var words = Set<Text>()
   for word in "{sides} {slopes} {order} {compass} {units}".words() {
@@ -49,7 +52,9 @@ const direction_words: Set<Text> = listed_words()
 
 fn is_direction_word(word: Str) -> Bool { direction_words.has(word.lower_ascii()) }
 
-fn is_among(words: Str, word: Str) -> Bool { words.words().has(word.lower_ascii()) }
+fn is_among(words: Str, word: Str) -> Bool {
+  words.words().any(listed => listed.equals_no_case_ascii(word))
+}
 
 fn is_unit(word: Str) -> Bool { is_among(units, word) or is_among(unit_letters, word) }
 
@@ -68,18 +73,16 @@ fn is_shorthand(before: Str, word: Str, after: Str) -> Bool {
 }
 
 // Returns them as they were written. Anything but a letter ends a word, as in "left-hand" or
-// "40km".
-pub fn words_in(text: Str) -> List<Text> {
+// "40km". `also` lists any that mislead just where this text stands.
+pub fn words_in(text: Str, also: Str = "") -> List<Text> {
   var found = List<Text>(), rest = text
   while not rest.is_empty() {
     (before, from_word) = unicode.split_prefix_where(rest, c => not unicode.is_letter(c))
     (word, after) = unicode.split_prefix_where(from_word, c => unicode.is_letter(c))
     is_unit_letter =
       ends_with_number(before) and is_among(unit_letters, word) and not starts_with_digit(after)
-    if is_direction_word(word) or is_unit_letter or is_shorthand(before, word, after) {
-      found.push(word)
-    }
-
+    is_listed = is_direction_word(word) or is_among(also, word)
+    if is_listed or is_unit_letter or is_shorthand(before, word, after) { found.push(word) }
     rest = after
   }
 
@@ -95,19 +98,20 @@ fn has_number(word: Str) -> Bool {
 
 // This is for a name that stands where a distance could, as the 42 does in [from km 30 to 42]. If
 // the name has a unit, that's flagged in place of its numbers.
-pub fn words_and_numbers_in(name: Str) -> List<Text> {
-  found = words_in(name)
+pub fn words_in_end(name: Str) -> List<Text> {
+  found = words_in(name, end_words)
   if found.any(word => is_unit(word)) { return found }
-  unicode.words(name).flat_map(word => words_in(word) + if has_number(word) { [word] } else { [] })
+  unicode.words(name)
+    .flat_map(word => words_in(word, end_words) + if has_number(word) { [word] } else { [] })
 }
 
 // Whether the two functions above find this word in any text.
 pub fn can_be_flagged(word: Str) -> Bool {
-  is_direction_word(word) or is_among(unit_letters, word) or words_and_numbers_in(word).has(word)
+  is_direction_word(word) or is_among(unit_letters, word) or words_in_end(word).has(word)
 }
 
 expect words_in("Left-hand bend, then 40km NORTHWARDS") == ["Left", "then", "km", "NORTHWARDS"]
 expect words_in("Bright, upright, cleft, leftovers, éleft").is_empty()
 expect words_in("I'm on route 5 M41, by plan K").is_empty()
-expect words_and_numbers_in("about 42.5 up the M41") == ["42.5", "up"]
-expect words_and_numbers_in("the 30 km post") == ["km"]
+expect words_in_end("about 42.5 up the M41") == ["42.5", "up"]
+expect words_in_end("the 30 km post") == ["km"]

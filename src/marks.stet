@@ -22,8 +22,9 @@ pub type Turn = straight | bend(Bend, Side)
 // A road's name, or none if the notes don't give it.
 pub type Road = Text?
 
-// One end of a journey. A distance here is counted as a place's is, but doesn't make a place.
-pub type End = named(Text) | at(Km)
+// One end of a journey. A distance here is counted as a place's is, but doesn't make a place. The
+// start and the finish are those of the route.
+pub type End = named(Text) | at(Km) | start | finish
 
 // Words, or a mark that needs no place on the route and so can stand anywhere.
 pub type Phrase =
@@ -77,7 +78,12 @@ fn read_end(words: [Str], line: Int) -> End {
     return :at(read_km(number, line))
   }
 
-  :named(words.join(" "))
+  name = words.join(" ")
+  match name.lower_ascii() {
+    "start" | "the start" => :start
+    "finish" | "the finish" => :finish
+    else => :named(name)
+  }
 }
 
 // Reads the words after "from". With a second "to", there'd be no telling where a name ends.
@@ -170,6 +176,8 @@ fn End.written(self) -> Text {
   match self {
     :named(name) => name
     :at(km) => "km {km_text(km)}"
+    :start => "the start"
+    :finish => "the finish"
   }
 }
 
@@ -239,7 +247,7 @@ fn Phrase.words_to_check(self) -> List<Text> {
 
 fn End.words_to_check(self) -> List<Text> {
   match self {
-    :named(name) => directions.words_and_numbers_in(name)
-    :at(_) => []
+    :named(name) => directions.words_in_end(name)
+    :at(_) | :start | :finish => []
   }
 }

@@ -14,6 +14,8 @@ spec fn is_mirrored_end(finish: Int, end: End, mirrored: End) -> Bool {
   match end {
     :named(_) => mirrored == end
     :at(km) => mirrored is :at(other) and is_same_spot(finish, km, other)
+    :start => mirrored is :finish
+    :finish => mirrored is :start
   }
 }
 

@@ -80,7 +80,7 @@ fn Extent.has(self, km: Km) -> Bool { @start <= km <= @finish }
 
 fn Extent.has_end(self, end: End) -> Bool {
   match end {
-    :named(_) => true
+    :named(_) | :start | :finish => true
     :at(km) => @has(km)
   }
 }
@@ -135,6 +135,8 @@ fn reversed_end(end: End, extent: Extent) -> End {
   match end {
     :named(name) => :named(name)
     :at(km) => :at(reversed_km(km, extent))
+    :start => :finish
+    :finish => :start
   }
 }
 

@@ -110,17 +110,26 @@ fn Rider.terminus(self, is_western: Bool, wording: Wording) -> Str {
   if is_western == @is_eastbound { used.start } else { used.finish }
 }
 
-fn Rider.name_for(self, landmark: Landmark) -> Text {
+// From the rider's start. Nobody knows where a village is.
+fn Rider.posts_to(self, landmark: Landmark) -> Int? {
   from_west = match landmark {
-    :village(id) => return "village V{id}"
+    :village(_) => return none
     :point(n) => Int(n) % (@length + 1)
-    :western_end(some(wording)) => return @terminus(true, wording)
-    :eastern_end(some(wording)) => return @terminus(false, wording)
-    :western_end(none) => 0
-    :eastern_end(none) => @length
+    :western_end(_) => 0
+    :eastern_end(_) => @length
   }
 
-  "km {km(@odometer + if @is_eastbound { from_west } else { @length - from_west })}"
+  if @is_eastbound { from_west } else { @length - from_west }
+}
+
+fn Rider.name_for(self, landmark: Landmark) -> Text {
+  match landmark {
+    :village(id) => "village V{id}"
+    :western_end(some(wording)) => @terminus(true, wording)
+    :eastern_end(some(wording)) => @terminus(false, wording)
+    else =>
+      "km {km(@odometer + (@posts_to(landmark) else panic("only a village has no distance")))}"
+  }
 }
 
 fn Rider.mention(self, span: Span) -> Text {
@@ -204,6 +213,36 @@ fn Rider.pointers(self, spots: [Spot], all: [Ground], i: Int) -> Text {
   }
 
   said
+}
+
+// The rider is about to ride `leg` posts from this spot. They read on through their notes for any
+// span that they'd come to on the way, and wouldn't read of until later.
+fn Rider.late_marks(self, spots: [Spot], all: [Ground], i: Int, covered: Int, leg: Int) -> Text {
+  step = if @is_eastbound { 1 } else { -1 }
+  var lines = List<Text>(), at = i, posts = covered
+  while spots.get(at + step) is some(next) {
+    posts += spots[min(at, at + step)].posts
+    at += step
+    var spans: List<(Span, Str)> = [(next.span, "at")]
+    for stretch in stretches_at(all, at) {
+      west = spots[stretch.west]
+      if @enters(stretch, at) and west.has_warnings { spans.push((west.span, "at")) }
+    }
+
+    below = spots[if spots.get(at + step) is none { spots.size - 1 } else { min(at, at + step) }]
+    if below.remarks > 0 { spans.push((below.span, "below")) }
+    for (span, word) in spans {
+      (one, other) = span else continue
+      first = [one, other].filter_map(landmark => @posts_to(landmark)).min() else continue
+      if covered <= first < covered + leg {
+        lines.push_unique(
+          "\n%% Check, may apply from km {km(first)}: the words {word} km {km(posts)}"
+        )
+      }
+    }
+  }
+
+  lines.join("")
 }
 
 // The rider looks ahead from this spot, a leg at a time, as far as the next water or the finish.
@@ -309,12 +348,18 @@ fn ridden(spots: [Spot], is_eastbound: Bool, style: Style, gap_count: Int, carry
     }
 
     said.add(rider.stretch_marks(spots, all, i))
-    if style is :printed { said.add(rider.pointers(spots, all, i)) }
+    leg = if is_eastbound { i } else { i - 1 }
+    if style is :printed {
+      said.add(rider.pointers(spots, all, i))
+      if ahead is not none {
+        said.add(rider.late_marks(spots, all, i, covered, spots[leg].posts))
+      }
+    }
+
     if carry is some(posts) { said.add(rider.fill_up(spots, all, i, covered, posts)) }
     said.add("\n\n")
     if ahead is none { break }
 
-    leg = if is_eastbound { i } else { i - 1 }
     said.add(rider.remarks(spots[leg], "Lake {leg}"))
     latest_leg = spots[leg].posts
     covered += latest_leg

@@ -42,6 +42,8 @@ SPEC.md is a brief, so these were decided here, and the owner has settled them.
    other gap is, and every figure in those lines is true of the route as I ride it.
 10. With `--width`, wrapping only turns spaces into line breaks. Every word and mark is still there,
     whole and in the same order.
+11. By the time I reach a distance, start or finish that a from-to mark names, I've come to the mark
+    or been pointed to it.
 
 ## Other rules that a user would notice
 - A distance has at most three decimals, and is never rounded. It's digits and a point, so a comma,

@@ -71,6 +71,17 @@ in order. Any other end, such as `the 30 km post`, is the writer's own words, an
 flagged like any others. If it has a number and no unit, the number is flagged. So are the words
 "start", "finish", "beginning" and "end", as in `the finish line`, though they aren't in prose.
 
+A from-to mark stays with its paragraph, so it can come after the ground that it names. You're then
+pointed to it, under the last place at or before the lowest distance that it names:
+
+    %% Check, may apply from km 58: the words at km 70
+
+For a paragraph with no distance, that's "the words below km 70", after the last place above it. At
+the top of the notes, nothing is late. The lines follow a place's other "Check" lines, in the order
+of their marks, and none is repeated. Only a marked distance, the start and the finish count. So
+`[from the ford to km 42]` is pointed to by its km 42 alone, though you may reach the ford first.
+You're never pointed to `[from the ford to the bridge]`, or to "for the next 12 km" in prose.
+
 Only what follows the colon is a stretch's warning. In `[gravel begins] Deep ruts.`, the words stay
 at their place, which is where you leave the gravel. So where you enter it, you're told:
 

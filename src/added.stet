@@ -8,9 +8,13 @@ pub const prefix = "%%"
 // A gap that doesn't begin at water begins at the start, and likewise ends at the finish.
 pub data GapEnd { km: Km, has_water: Bool }
 
+// A from-to mark that names an earlier distance than that of the place which it's at, or below.
+pub data LateMark { from: Km, words_at: Km, is_below: Bool }
+
 pub type Line =
   | flag(Set<Text>)
   | pointer(Kind, words_at: Km)
+  | late_mark(LateMark)
   | fill_up(is_at_water: Bool, length: Km, to: GapEnd)
   | cover(length: Km, Kind)
   | maybe_water(Km)
@@ -28,6 +32,10 @@ pub fn Line.written(self) -> Text {
     :flag(words) => "Check, not reversed: {words.map(word => "\"{word}\"").join(", ")}"
     :pointer(kind, words_at) =>
       "Check, may be about this {kind.written()}: the words at km {km_text(words_at)}"
+    :late_mark(mark) => {
+      words = "the words {if mark.is_below { "below" } else { "at" }} km {km_text(mark.words_at)}"
+      "Check, may apply from km {km_text(mark.from)}: {words}"
+    }
     :fill_up(is_at_water, length, to) => {
       advice = if is_at_water { "Fill up" } else { "Start full" }
       "{advice}: {km_text(length)} km to {to.written("the finish")}"
@@ -81,6 +89,13 @@ fn read(line: Str) -> Line? {
     [_, "Check,", "not", ..] => read_flag(try line.cut_text(": ").1)
     [_, "Check,", "may", "be", "about", "this", name, .., words_at] =>
       :pointer(try read_kind(try name.strip_suffix(":")), try parse_km(words_at))
+    [_, "Check,", "may", "apply", "from", "km", from, .., position, "km", words_at] => :late_mark(
+      LateMark {
+        from: try parse_km(try from.strip_suffix(":")),
+        words_at: try parse_km(words_at),
+        is_below: position == "below",
+      }
+    )
     [_, verb, _, length, "km", "to", ..] =>
       :fill_up(verb == "Fill", try parse_km(length), try read_gap_end(try line.cut_text(" to ").1))
     [_, length, "km", "of", "it", "is", name] => :cover(try parse_km(length), try read_kind(name))

@@ -7,7 +7,9 @@ const sample = """
   [km 0] [start]
   [km 2.5] [water] A tap 50 m after the Left bend [from 1,200", to (7)].
   [km 9] [water] [climb begins] [Песок begins] Hut.
-  [km 12] [maybe water]
+  [km 12] [maybe water] Dogs [from km 12 to the finish].
+
+  Sand [from the ford to km 19.5].
   [km 20] [finish] [climb ends] [песок ends]
   """
 
@@ -72,6 +74,11 @@ test "a line that's only like the command's is refused" {
     "%% Check, may be about this hut[1]: the words at km 4",
     "%% Check, may be about this uphill: the words at km 4",
     "%% Check, may be about this gravel: the words at km forty",
+    "%% Check, may apply from km 4: the words above km 5",
+    "%% Check, may apply from km 4: the mines at km 5",
+    "%% Check, may apply from km 4.0: the words at km 5",
+    "%% Check, may apply from km 4 the words at km 5",
+    "%% Check, may apply from the start: the words at km 5",
     "%% Reversed route: 5 km",
     "%% Reversed route: 5 km, no water stops.",
     "%% Reversed route: 5 km, -1 water stops.",

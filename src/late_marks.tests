@@ -70,3 +70,58 @@ test "the start and the finish count as distances, and at the top nothing is lat
 
     """
 }
+
+// The paragraphs that have a line of the command's below them.
+fn pointing(text: Str) -> List<Text> {
+  notes.reversed(text, 1)
+    .split_text("\n\n")
+    .filter(paragraph => paragraph.contains("\n%% Check"))
+    .map(paragraph => Text(paragraph))
+}
+
+test "a mark within another counts where that's printed, and its line follows the last place in time" {
+  text = """
+    [km 0] [start]
+    [km 10] [gravel begins: soft [from km 40 to km 70]] [sand begins: [from km 10 to km 20]]
+    [km 20] [sand ends]
+    [km 60] [gravel ends]
+    [km 70] Hut.
+    [km 70] Well.
+    [km 100] [finish]
+    """
+  expect pointing(text) == ["[km 30] Hut.\n%% Check, may apply from km 30: the words at km 40"]
+}
+
+test "the lines are in the order of their marks, and none is repeated" {
+  text = """
+    [km 0] [start]
+    [km 30] [from km 35 to km 50]
+
+    [from km 60 to Osh] [from km 60 to km 31]
+
+    [km 30] [from km 50 to km 40] [from Osh to km 80] [water: [from km 45 to km 50]]
+    [km 100] [finish]
+    """
+  expect pointing(text) == [
+    """
+      [km 0] [start]
+      %% Check, may apply from km 50: the words at km 70
+      %% Check, may apply from km 20: the words at km 70
+      %% Check, may apply from km 40: the words below km 70
+      """,
+  ]
+}
+
+test "a mark is late by a metre, but not at its own distance or by a name" {
+  (mark, from) = each(
+    ("[from km 10 to km 30.001]", "69.999"),
+    ("[from km 10 to km 30]", none),
+    ("[from Osh to Mady]", none),
+    ("[from the start to Osh]", none),
+    ("[from Osh to the finish]", "0"),
+  )
+  (joint, word) = each((" ", "at"), ("\n\n", "below"))
+  text = "[km 0] [start]\n\n{mark}{joint}[km 30]\n\n[km 100] [finish]"
+  line = from.map(km => "[km 0] [start]\n%% Check, may apply from km {km}: the words {word} km 70")
+  expect pointing(text).first() == line
+}

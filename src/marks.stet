@@ -214,17 +214,21 @@ pub fn Part.written(self) -> Text {
   }
 }
 
-// The ends of every journey in a part, in the order that they're written.
-pub fn Part.journey_ends(self) -> List<End> {
+// The two ends of every journey in a part, in the order that they're written.
+pub fn Part.journeys(self) -> List<(End, End)> {
   match self {
-    :phrase(phrase) => phrase.journey_ends()
-    :begins(_, remark) | :water(_, _, remark) => remark.flat_map(phrase => phrase.journey_ends())
+    :phrase(phrase) => phrase.journeys()
+    :begins(_, remark) | :water(_, _, remark) => remark.flat_map(phrase => phrase.journeys())
     :at(_) | :further(_) | :start(_) | :junction(_, _) | :finish | :ends(_) => []
   }
 }
 
-fn Phrase.journey_ends(self) -> List<End> {
-  if self is :journey(origin, goal) { [origin, goal] } else { [] }
+pub fn Part.journey_ends(self) -> List<End> {
+  @journeys().flat_map(((origin, goal)) => [origin, goal])
+}
+
+fn Phrase.journeys(self) -> List<(End, End)> {
+  if self is :journey(origin, goal) { [(origin, goal)] } else { [] }
 }
 
 // The writer's own words are never rewritten. These are the ones in a part that may now mislead.

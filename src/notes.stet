@@ -2,6 +2,7 @@
 import ./added
 import ./fill_ups
 import ./gaps { GapCount }
+import ./late_marks
 import ./marks { Km, Part }
 import ./narrate
 import ./pointers
@@ -47,12 +48,17 @@ fn retold(text: Str) -> (Route, List<List<Part>>) {
 pub fn reversed(text: Str, gap_count: GapCount, carry: Km? = none, width: Width? = none) -> Text {
   (route, told) = retold(text)
   pointers_at = pointers.by_place(route)
+  late_marks_at = late_marks.by_place(route, told)
   fill_ups_at = if carry is some(km) { fill_ups.by_place(route, km) } else { Map() }
   var paragraphs = List<Text>(), place = 0
   for parts in take told {
     var paragraph = flagged(parts, width)
     if parts.any(part => part is :at(_)) {
       for pointer in pointers_at[place] { paragraph.add("\n{pointer.written()}") }
+      if late_marks_at.get(place) is some(late) {
+        for mark in late { paragraph.add("\n{added.Line.late_mark(mark).written()}") }
+      }
+
       if fill_ups_at.get(place) is some(lines) {
         for line in lines { paragraph.add("\n{line.written()}") }
       }

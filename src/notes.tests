@@ -70,7 +70,7 @@ test "a journey's distances are counted as the places are, and one end may be a 
     [km 250] [finish] Mady
     """
   expect told(text) == [
-    "[km 0] [start] Mady",
+    "[km 0] [start] Mady\n%% Check, may apply from km 19.875: the words at km 30",
     "[km 30] [gravel begins: sand [from km 35 to km 37.5]] Dogs [from km 19.875 to the ford].",
     "[km 40] [gravel ends]",
     "[km 50] [finish] Osh",
@@ -87,7 +87,7 @@ test "a journey may reach the start and the finish" {
     """
   expect told(text) == [
     "Notes [from km 0 to km 60].",
-    "[km 0] [start]",
+    "[km 0] [start]\n%% Check, may apply from km 0: the words at km 40",
     "[km 40] [water: carry enough [from km 0 to km 40]]",
     "[km 60] [finish]",
   ]

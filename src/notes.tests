@@ -608,3 +608,13 @@ test "any other end that speaks of a start or a finish is kept and flagged, thou
     "[km 100] [finish]",
   ]
 }
+
+test "a season in brackets is refused" {
+  expect mistake_in("""
+    [km 0] [start]
+    [km 20] Shop.
+    [km 50] [water: only [from mid-May to Oct]]
+    [km 100] [finish]
+    """)
+    == "3: [from mid-May to Oct] looks like a season, and its ends would swap. Leave out the brackets"
+}

@@ -34,6 +34,13 @@ const shorthand: List<Text> = ["L", "R", "N", "S", "E", "W", "NE", "NW", "SE", "
 // These mislead only in an end of a from-to mark.
 const end_words: List<Text> = ["start", "finish", "beginning", "end"]
 
+const month_names = """
+  january february march april may june july august september october november december
+  """
+
+const months: List<Text> =
+  month_names.words().list().flat_map(name => [Text(name), Text(name[..3])]) + ["sept"]
+
 // Any of the stems can take any of the endings, or stand alone.
 table Family | stems: Str                                | endings: Str {
   sides      | "left right"                              | "s most ward wards hand hander handers"
@@ -102,6 +109,7 @@ type Piece =
   | misleading(u16, Case)
   | shorthand(u8, Case)
   | end_word(u8, Case)
+  | month(u8, Case)
 
 type Prose = List<(Piece, Joint)>
 
@@ -115,6 +123,7 @@ fn text_of(prose: Prose) -> Text {
       :shorthand(n, case) =>
         said.add(case.spelling(shorthand[Int(n) % shorthand.size].lower_ascii()))
       :end_word(n, case) => said.add(case.spelling(end_words[Int(n) % end_words.size]))
+      :month(n, case) => said.add(case.spelling(months[Int(n) % months.size]))
     }
 
     said.add(joint.text)
@@ -279,6 +288,11 @@ fn name_from(prose: Prose) -> Text {
   unicode.words("the {text} one").filter(word => word.lower_ascii() != "to").join(" ")
 }
 
+fn has_month(name: Str) -> Bool {
+  spaced = name.chars.map(char => if unicode.is_letter(char) { char.lower_ascii() } else { ' ' })
+  Text.from_chars(spaced).words().any(word => months.has(word))
+}
+
 test "any name of a road or a place is kept, and flagged where it's printed" (
   first_road: Prose,
   second_road: Prose,
@@ -289,6 +303,11 @@ test "any name of a road or a place is kept, and flagged where it's printed" (
   (from, to) = (name_from(origin), name_from(goal))
   text = "[km 0] [start on {one}]\n[km 2] [turn left onto {two}]\n"
     + "[km 9] [finish] [from {from} to {to}]"
+  if has_month(from) and has_month(to) {
+    expect refused_at(text) == 3
+    return
+  }
+
   expect_told(text, [
     with_flag(
       "[km 0] [start on {two}] [from {to} to {from}]",
@@ -421,4 +440,64 @@ test "a word for an end of the route is flagged in an end of a from-to mark, and
     "[km 0] [start on the {word}] {slot.replace("*", "The {word} [from re{word} to {word}s].")}",
     "[km 1] [finish]",
   ])
+}
+
+test "a from-to mark is refused between any two months, however they're spelled" {
+  case = each(Case.all)
+  for one in months {
+    for other in months {
+      season = "[from {case.spelling(one)} to {case.spelling(other)}]"
+      expect (season, refused_at("[km 0] [start]\n[km 1] [finish] {season}")) == (season, 2)
+    }
+  }
+}
+
+test "a month is a word of its own, and one in just one end makes no season" {
+  (form, is_month) = each(
+    ("mid-*", true),
+    ("late * or so", true),
+    ("1*2027", true),
+    ("(*.)", true),
+    ("*’s", true),
+    ("*o", false),
+    ("a*", false),
+    ("*é", false),
+    ("Ж*", false),
+  )
+  for month in months {
+    name = form.replace("*", month)
+    for (from, to) in [(name[..], "May"), ("May", name[..])] {
+      text = "[km 0] [start] [from {from} to {to}]\n[km 1] [finish]"
+      expect (text, refused_at(text)) == (text, if is_month { 1 } else { none })
+    }
+
+    for other in ["Ely", "km 1", "the start", "Janu", "Octo"] {
+      text = "[km 0] [start] [from {name} to {other}] [from {other} to {name}]\n[km 1] [finish]"
+      expect (text, refused_at(text)) == (text, none)
+    }
+  }
+}
+
+test "a season is refused at its own line wherever it stands, and is kept once its brackets go" {
+  // Each * is somewhere for a season, on a line of its own.
+  slots = """
+    Title *.
+    [km 0] [start] *
+    [water: *] [gravel begins: soft
+    *] and
+    *
+
+    Lake *.
+    [km 5] [gravel ends] [finish] [maybe water: [left],
+    only *]
+
+    Good luck *
+    """.split_text("*")
+    .list()
+  slot = each(1..slots.size)
+  (above, below) = (slots[..slot].join("*"), slots[slot..].join("*"))
+  for season in ["from May to October", "from May\nto October"] {
+    expect refused_at("{above}[{season}]{below}") == above.count("\n") + 1
+    expect notes.reversed("{above}{season}{below}", 1).contains(season)
+  }
 }

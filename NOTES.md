@@ -83,6 +83,7 @@ SPEC.md is a brief, so these were decided here, and the owner has settled them.
 - A `%%` line is the command's own only if it's spelled just as the command spells it, apart from
   spaces at its end, and a flag quotes only words that could be flagged. It needn't be true of the
   notes, or stand where it was printed. An indented `%%` is ordinary text.
-- Only the first mistake is reported. Misspelled marks, wrapped lines and `%%` lines are looked for
-  first. A mistake that concerns the route gives the line where its paragraph begins. A from-to
-  distance is held against the start and the finish last, once the rest of the route is sound.
+- Only the first mistake is reported. Misspelled marks, seasons, wrapped lines and `%%` lines are
+  looked for first. A season gives the line of its own `[`, even within a mark that began above. A
+  mistake that concerns the route gives the line where its paragraph begins. A from-to distance is
+  held against the start and the finish last, once the rest of the route is sound.

@@ -71,6 +71,12 @@ in order. Any other end, such as `the 30 km post`, is the writer's own words, an
 flagged like any others. If it has a number and no unit, the number is flagged. So are the words
 "start", "finish", "beginning" and "end", as in `the finish line`, though they aren't in prose.
 
+A season doesn't swap, so write `only from May to October` with no brackets. A from-to mark is refused
+if each end has a month among its words: its English name, its first three letters or "Sept", in
+either case. Anything but a letter ends a word, as in "mid-May". That's all that it goes by. So
+`[from spring to autumn]`, `[from May to the first snow]`, `[from dawn to dusk]` and months in another
+language are swapped with no flag, and `[from Jan's farm to May Street]` is refused.
+
 A from-to mark stays with its paragraph, so it can come after the ground that it names. You're then
 pointed to it, under the last place at or before the lowest distance that it names:
 

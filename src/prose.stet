@@ -3,6 +3,7 @@ import scan
 import unicode
 import ./added
 import ./marks { Mistake, Part, Remark, label_ends }
+import ./seasons
 
 pub data Paragraph { line: Int, parts: List<Part> }
 
@@ -91,10 +92,12 @@ fn Reader.read_remark(edit self, line: Int) -> Remark {
 
     if not @scanner.eat("[") { return remark }
 
+    inner_line = @line()
     label = @read_until(label_ends)
     @close_mark(line)
     :phrase(phrase) = marks.read_mark(label, line)
       else fail Mistake { line, message: "a [ has no ] before the next mark" }
+    seasons.check(:phrase(phrase), inner_line)
     remark.push(phrase)
   }
 }
@@ -108,6 +111,7 @@ fn Reader.read_mark(edit self) -> Part {
   @close_mark(line)
 
   mark = marks.read_mark(label, line)
+  seasons.check(mark, line)
   if not has_remark { return mark }
   mark.with_remark(remark)
     else fail Mistake { line, message: "{mark.written()} can't have a remark after a colon" }

@@ -618,3 +618,23 @@ test "a season in brackets is refused" {
     """)
     == "3: [from mid-May to Oct] looks like a season, and its ends would swap. Leave out the brackets"
 }
+
+test "\"to\" and \"at\" are flagged in a road's name, where it's printed, and not in prose" {
+  text = """
+    Notes [from March to Ely].
+
+    [km 0] [start on Toktogul Street]
+    [km 10] [turn left onto M41 at the mosque]
+    [km 60] Stop at the shop to eat, and [turn right onto the road To Murghab].
+    [km 100] [finish] Open from May to October.
+    """
+  expect told(text) == [
+    "Notes [from Ely to March].",
+    "[km 0] [start on the road To Murghab] Open from May to October.\n"
+      + "%% Check, not reversed: \"To\"",
+    "[km 40] Stop at the shop to eat, and [turn left onto M41 at the mosque].\n"
+      + "%% Check, not reversed: \"at\"",
+    "[km 90] [turn right onto Toktogul Street]",
+    "[km 100] [finish]",
+  ]
+}

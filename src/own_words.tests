@@ -34,6 +34,9 @@ const shorthand: List<Text> = ["L", "R", "N", "S", "E", "W", "NE", "NW", "SE", "
 // These mislead only in an end of a from-to mark.
 const end_words: List<Text> = ["start", "finish", "beginning", "end"]
 
+// And these only in a road's name.
+const road_words: List<Text> = ["to", "at"]
+
 const month_names = """
   january february march april may june july august september october november december
   """
@@ -109,6 +112,7 @@ type Piece =
   | misleading(u16, Case)
   | shorthand(u8, Case)
   | end_word(u8, Case)
+  | road_word(u8, Case)
   | month(u8, Case)
 
 type Prose = List<(Piece, Joint)>
@@ -123,6 +127,7 @@ fn text_of(prose: Prose) -> Text {
       :shorthand(n, case) =>
         said.add(case.spelling(shorthand[Int(n) % shorthand.size].lower_ascii()))
       :end_word(n, case) => said.add(case.spelling(end_words[Int(n) % end_words.size]))
+      :road_word(n, case) => said.add(case.spelling(road_words[Int(n) % road_words.size]))
       :month(n, case) => said.add(case.spelling(months[Int(n) % months.size]))
     }
 
@@ -282,10 +287,15 @@ test "any warning moves with its stretch, and any water remark stays, and both a
   ])
 }
 
-// A name is words with single spaces between them. It has no bracket, no colon and no "to".
+// A name is words with single spaces between them. It has no bracket and no colon.
 fn name_from(prose: Prose) -> Text {
   text = text_of(prose).replace("[", "(").replace("]", ")").replace(":", ";")
-  unicode.words("the {text} one").filter(word => word.lower_ascii() != "to").join(" ")
+  unicode.words("the {text} one").join(" ")
+}
+
+// The name in an end of a from-to mark has no "to" either.
+fn end_from(prose: Prose) -> Text {
+  name_from(prose).split(' ').filter(word => word.lower_ascii() != "to").join(" ")
 }
 
 fn has_month(name: Str) -> Bool {
@@ -300,7 +310,7 @@ test "any name of a road or a place is kept, and flagged where it's printed" (
   goal: Prose,
 ) {
   (one, two) = (name_from(first_road), name_from(second_road))
-  (from, to) = (name_from(origin), name_from(goal))
+  (from, to) = (end_from(origin), end_from(goal))
   text = "[km 0] [start on {one}]\n[km 2] [turn left onto {two}]\n"
     + "[km 9] [finish] [from {from} to {to}]"
   if has_month(from) and has_month(to) {
@@ -311,9 +321,9 @@ test "any name of a road or a place is kept, and flagged where it's printed" (
   expect_told(text, [
     with_flag(
       "[km 0] [start on {two}] [from {to} to {from}]",
-      misleading_in(two) + misleading_in_end(to) + misleading_in_end(from),
+      misleading_in(two, road_words) + misleading_in_end(to) + misleading_in_end(from),
     ),
-    flagged("[km 7] [turn right onto {one}]", one),
+    with_flag("[km 7] [turn right onto {one}]", misleading_in(one, road_words)),
     "[km 9] [finish]",
   ])
 }
@@ -499,5 +509,25 @@ test "a season is refused at its own line wherever it stands, and is kept once i
   for season in ["from May to October", "from May\nto October"] {
     expect refused_at("{above}[{season}]{below}") == above.count("\n") + 1
     expect notes.reversed("{above}{season}{below}", 1).contains(season)
+  }
+}
+
+test "a word that ties a road to a place is flagged in any mark that names the road" {
+  word = each(Case.all).spelling(each(road_words))
+  (turn, back) =
+    each(("turn left", "turn right"), ("bear right", "bear left"), ("go straight", "go straight"))
+  for (form, is_flagged) in [
+    ("*", true),
+    ("M41 * Osh", true),
+    ("*-Bashy", true),
+    ("*m x*", false),
+  ] {
+    road = form.replace("*", word)
+    flags: List<Text> = if is_flagged { [word] } else { [] }
+    expect_told("[km 0] [start on {road}]\n[km 1] [{turn} onto {road}]\n[km 3] [finish] {road}", [
+      with_flag("[km 0] [start on {road}] {road}", flags),
+      with_flag("[km 2] [{back} onto {road}]", flags),
+      "[km 3] [finish]",
+    ])
   }
 }

@@ -97,6 +97,10 @@ You get that line if the writer's begin mark has no warning, and a letter or a d
 its paragraph, outside any mark. You get none for words before the mark, as in `Deep ruts where the
 [gravel begins].`, for words in another paragraph, or for words beside a mark that has a warning.
 
+A road's name is kept as it's written, though it moves to the junction at the road's other end. So
+the words "to" and "at" are flagged in it, as in `onto the road to Murghab` or `onto M41 at the
+mosque`. Put a landmark outside the brackets, and it stays at its junction.
+
 Only `climb` and `descent` swap. A slope under another name, such as `hill`, isn't reversed.
 
 The command's own lines begin with `%%`. It skips them as if they weren't there, though they count
@@ -227,6 +231,6 @@ say is in src/announcing.stet, and where a line must be broken is in src/fitting
 - The options, the exit codes, and routes of 100,000 places (src/main.tests and test/).
 
 Flags come from a list of English words (src/directions.stet), so they can't catch everything that
-depends on the direction, such as "the road to Osh" or "the upper ford". L, R, N, S, E, W, NE, NW,
-SE and SW are flagged when they're in capitals and no letter or digit touches them, so not in "E40"
-or "5L". The S in "P.S." gets a needless flag.
+depends on the direction, such as "the road to Osh" in prose, or "the upper ford". L, R, N, S, E, W,
+NE, NW, SE and SW are flagged when they're in capitals and no letter or digit touches them, so not
+in "E40" or "5L". The S in "P.S." gets a needless flag, and so does the "At" in `onto At-Bashy Road`.

@@ -28,6 +28,10 @@ const unit_letters = "m k"
 // In an end of a from-to mark, these may stand for the writer's start or finish.
 const end_words = "start finish beginning end"
 
+// A road's name moves to the junction at its other end, where "the road to Osh" leads from Osh, and
+// "M41 at the mosque" has no mosque.
+const road_words = "to at"
+
 fn listed_words() -> Set<Text> {
   var words = Set<Text>()
   for word in "{sides} {slopes} {order} {compass} {units}".words() {
@@ -89,6 +93,8 @@ pub fn words_in(text: Str, also: Str = "") -> List<Text> {
   found
 }
 
+pub fn words_in_road(name: Str) -> List<Text> { words_in(name, road_words) }
+
 // Digits that are joined to a letter before them are part of a name, as in "M41".
 fn has_number(word: Str) -> Bool {
   unicode
@@ -105,9 +111,12 @@ pub fn words_in_end(name: Str) -> List<Text> {
     .flat_map(word => words_in(word, end_words) + if has_number(word) { [word] } else { [] })
 }
 
-// Whether the two functions above find this word in any text.
+// Whether the functions above find this word in any text.
 pub fn can_be_flagged(word: Str) -> Bool {
-  is_direction_word(word) or is_among(unit_letters, word) or words_in_end(word).has(word)
+  is_direction_word(word)
+    or is_among(unit_letters, word)
+    or is_among(road_words, word)
+    or words_in_end(word).has(word)
 }
 
 expect words_in("Left-hand bend, then 40km NORTHWARDS") == ["Left", "then", "km", "NORTHWARDS"]

@@ -235,7 +235,7 @@ fn Phrase.journeys(self) -> List<(End, End)> {
 pub fn Part.words_to_check(self) -> List<Text> {
   match self {
     :phrase(phrase) => phrase.words_to_check()
-    :start(road) | :junction(_, road) => directions.words_in(road else "")
+    :start(road) | :junction(_, road) => directions.words_in_road(road else "")
     :begins(_, remark) | :water(_, _, remark) => remark.flat_map(phrase => phrase.words_to_check())
     :at(_) | :further(_) | :finish | :ends(_) => []
   }

@@ -638,3 +638,38 @@ test "\"to\" and \"at\" are flagged in a road's name, where it's printed, and no
     "[km 100] [finish]",
   ]
 }
+
+test "a climb and a descent on the same ground are refused, where the later one begins" {
+  expect mistake_in("""
+    [km 0] [start]
+    [km 10] [climb begins]
+    [km 20] [descent begins]
+    [km 50] [descent ends]
+    [km 60] [climb ends]
+    [km 100] [finish]
+    """)
+    == "3: this descent shares 30 km with the climb that began on line 2. End one before the other begins"
+}
+
+test "a descent may begin before a climb ends at the same distance, and other kinds may overlap" {
+  text = """
+    [km 0] [start]
+    [km 10] [climb begins] [gravel begins: soft [from km 40 to km 70]]
+    [km 50] [descent begins]
+    [km 50] [climb ends]
+    [km 60] [gravel ends]
+    [km 70] Hut.
+    [km 70] [descent ends]
+    [km 100] [finish]
+    """
+  expect told(text) == [
+    "[km 0] [start]",
+    "[km 30] [climb begins]",
+    "[km 30] Hut.\n%% Check, may apply from km 30: the words at km 40",
+    "[km 40] [gravel begins: soft [from km 30 to km 60]]",
+    "[km 50] [descent begins]",
+    "[km 50] [climb ends]",
+    "[km 90] [descent ends] [gravel ends]",
+    "[km 100] [finish]",
+  ]
+}

@@ -2,21 +2,23 @@
 // tries every small arrangement of marks against a plain reading of the rules in NOTES.md.
 import ./notes
 
-table Mark      | text: Str {
-  km_1          | "[km 1]"
-  km_2          | "[km 2]"
-  plus_0        | "[+0 km]"
-  plus_1        | "[+1 km]"
-  start         | "[start]"
-  turn          | "[turn left]"
-  finish        | "[finish]"
-  gravel_begins | "[gravel begins]"
-  gravel_ends   | "[gravel ends]"
-  climb_begins  | "[climb begins]"
-  climb_ends    | "[climb ends]"
-  water         | "[water]"
-  maybe_water   | "[maybe water]"
-  journey       | "[from km 1 to km 3]"
+table Mark       | text: Str {
+  km_1           | "[km 1]"
+  km_2           | "[km 2]"
+  plus_0         | "[+0 km]"
+  plus_1         | "[+1 km]"
+  start          | "[start]"
+  turn           | "[turn left]"
+  finish         | "[finish]"
+  gravel_begins  | "[gravel begins]"
+  gravel_ends    | "[gravel ends]"
+  climb_begins   | "[climb begins]"
+  climb_ends     | "[climb ends]"
+  descent_begins | "[descent begins]"
+  descent_ends   | "[descent ends]"
+  water          | "[water]"
+  maybe_water    | "[maybe water]"
+  journey        | "[from km 1 to km 3]"
 }
 
 type Marks = List<Mark>
@@ -24,6 +26,7 @@ type Marks = List<Mark>
 const stretch_marks: List<(Mark, Mark)> = [
   (:gravel_begins, :gravel_ends),
   (:climb_begins, :climb_ends),
+  (:descent_begins, :descent_ends),
 ]
 
 fn count_in(paragraphs: [Marks], mark: Mark) -> Int {
@@ -75,6 +78,16 @@ fn first_mistake(paragraphs: [Marks]) -> Int? {
   beginnings =
     unended.filter_map(((begins, _)) => paragraphs.find_last_where(marks => marks.has(begins)))
   if not unended.is_empty() { return beginnings.min() }
+
+  // The writer can't ride on from anywhere both uphill and downhill.
+  for i in 1..paragraphs.size {
+    above = paragraphs[..i]
+    if km_reached(paragraphs[..i + 1]) > km_reached(above)
+        and count_in(above, :climb_begins) > count_in(above, :climb_ends)
+        and count_in(above, :descent_begins) > count_in(above, :descent_ends) {
+      return above.find_last_where(marks => marks.has(:climb_begins) or marks.has(:descent_begins))
+    }
+  }
 
   if paragraphs.filter(is_place)[0].has(:km_1) and km_reached(paragraphs) >= 3 { return none }
   paragraphs.find_where(marks => marks.has(:journey))
@@ -139,6 +152,46 @@ test "stretches are accepted just when their marks pair up" {
     [:climb_ends],
   ]
   expect check_all(places, choices) > 0
+}
+
+// Each leg has three bits: whether it has any length, is a climb, and is a descent.
+test "a climb and a descent are accepted together just where they share no ground" {
+  leg_count = 4
+  var sound = 0
+  for way in 0..8.pow(leg_count) {
+    var paragraphs: List<Marks> = [[:km_1, :start]], was_on = [false, false]
+    for leg in 0..=leg_count {
+      bits = way / 8.pow(leg) % 8
+      is_on = [bits / 2 % 2 == 1, bits / 4 == 1]
+      for i, (begins, ends) in stretch_marks[1..] {
+        if is_on[i] != was_on[i] {
+          paragraphs[leg].push(if is_on[i] { begins } else { ends })
+        }
+      }
+
+      was_on = is_on
+      if leg < leg_count {
+        paragraphs.push([if bits % 2 == 1 { :plus_1 } else { :plus_0 }])
+      }
+    }
+
+    paragraphs[leg_count].push(:finish)
+    if check(paragraphs) { sound += 1 }
+  }
+
+  expect sound == 7.pow(leg_count)
+}
+
+test "a climb and a descent are compared after the other marks, and before a from-to distance" {
+  slopes: List<Marks> = [
+    [:km_2, :start, :climb_begins],
+    [:plus_1, :descent_begins],
+    [:plus_1, :climb_ends],
+    [:plus_1, :descent_ends, :finish],
+  ]
+  var paragraphs = copy slopes
+  paragraphs[each(0..4)].push(each(Mark.all))
+  expect not check(paragraphs)
 }
 
 test "of several mistakes, the first is reported" (added: List<(u8, Mark)>, dropped: u8?) {

@@ -31,7 +31,7 @@ SPEC.md is a brief, so these were decided here, and the owner has settled them.
    a gap look shorter.
 3. Left and right swap, and each turn names the road that I'm about to enter.
 4. A stretch covers the same ground, its warning comes where I enter it, and a climb becomes a
-   descent.
+   descent. No ground is both.
 5. No gap between water stops is longer than the list says.
 6. The writer's own words are never lost or changed, they stay with their place or stretch, and the
    direction words and units among them are flagged, wherever they stand. That goes for words on a
@@ -85,5 +85,6 @@ SPEC.md is a brief, so these were decided here, and the owner has settled them.
   notes, or stand where it was printed. An indented `%%` is ordinary text.
 - Only the first mistake is reported. Misspelled marks, seasons, wrapped lines and `%%` lines are
   looked for first. A season gives the line of its own `[`, even within a mark that began above. A
-  mistake that concerns the route gives the line where its paragraph begins. A from-to distance is
-  held against the start and the finish last, once the rest of the route is sound.
+  mistake that concerns the route gives the line where its paragraph begins. Climbs are held against
+  descents once every stretch has ended. A from-to distance is held against the start and the finish
+  last, once the rest of the route is sound.

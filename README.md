@@ -53,7 +53,7 @@ abbreviation, such as "approx.", is taken to end a sentence too.
 | `[turn left]`, `[bear left]`, `[turn sharp left]`, `[go straight]` | A junction. Each can end in `onto ROAD`, and can say `right` |
 | `[water]`, `[water on the left]`, `[water: REMARK]` | A water stop, whatever its remark says. It can have both a side and a remark |
 | `[maybe water]` | Water that you can't count on. It can have a side and a remark too |
-| `[climb begins]`, `[climb begins: WARNING]`, `[climb ends]` | A stretch. The same goes for `descent`, `gravel` or another single word, such as `tunnel`. Different kinds can overlap |
+| `[climb begins]`, `[climb begins: WARNING]`, `[climb ends]` | A stretch. The same goes for `descent`, `gravel` or another single word, such as `tunnel`. Different kinds can overlap, apart from a climb and a descent |
 | `[left]`, `[right]`, `[from A to B]` | These swap, in any paragraph or after the colon in a mark |
 | `[from km 30 to km 42]`, `[from the ford to km 42]` | An end that's just `km` and one more word is a distance, and is recalculated |
 | `[from the start to km 30]`, `[from km 80 to finish]` | An end that's just `start` or `finish`, with or without `the`, is that end of the route. The writer's start becomes `the finish`, and their finish `the start` |
@@ -101,7 +101,8 @@ A road's name is kept as it's written, though it moves to the junction at the ro
 the words "to" and "at" are flagged in it, as in `onto the road to Murghab` or `onto M41 at the
 mosque`. Put a landmark outside the brackets, and it stays at its junction.
 
-Only `climb` and `descent` swap. A slope under another name, such as `hill`, isn't reversed.
+Only `climb` and `descent` swap. A slope under another name, such as `hill`, isn't reversed. Notes
+in which a climb and a descent share more than 0 km are refused, where the later one begins.
 
 The command's own lines begin with `%%`. It skips them as if they weren't there, though they count
 in line numbers. So its output can be reversed again for the next rider, and a line that you add

@@ -68,10 +68,13 @@ test "each kind has its total within the gap, named as I meet it" {
 }
 
 test "equal kinds go by the character codes of the names that I'm told" {
-  written = "𝔞 ｚ песок éboulis zigzag descent dam climb 4x4".words().list()
+  written = "𝔞 ｚ песок éboulis zigzag descent dam 4x4".words().list()
   marks = written.map(name => "[{name} *]").join(" ")
-  text =
-    "[km 0] [start] {marks.replace("*", "begins")}\n[km 1] [finish] {marks.replace("*", "ends")}"
+  text = """
+    [km 0] [start] {marks.replace("*", "begins")}
+    [km 1] {marks.replace("*", "ends")} [climb begins]
+    [km 2] [finish] [climb ends]
+    """
   names = advice(text, 0)[0].lines().filter_map(line => line.strip_prefix("%%   1 km of it is "))
   expect names.join(" ") == "4x4 climb dam descent zigzag éboulis песок ｚ 𝔞"
 }

@@ -161,6 +161,38 @@ fn Begun.ended(self) -> Stretch {
   Stretch { kind: @kind, first: @first, last, warning: @warning }
 }
 
+// No ground is both uphill and downhill. These are the survey's stretches, once all have ended.
+// Those of one kind follow each other, so the latest to begin is the one that reaches furthest.
+fn Survey.check_slopes(self, stretches: [Stretch]) {
+  var latest_climb: Size? = none, latest_descent: Size? = none
+  for at, stretch in stretches {
+    match stretch.kind {
+      :climb => {
+        if latest_descent is some(earlier) { @check_apart(stretches, earlier, at) }
+        latest_climb = at
+      }
+      :descent => {
+        if latest_climb is some(earlier) { @check_apart(stretches, earlier, at) }
+        latest_descent = at
+      }
+      :other(_) => {}
+    }
+  }
+}
+
+fn Survey.check_apart(self, stretches: [Stretch], earlier: Size, later: Size) {
+  from = @places[stretches[later].first].km
+  to = @places[min(stretches[earlier].last, stretches[later].last)].km
+  if from < to {
+    (one, other) = (@stretches[later], @stretches[earlier])
+    fail Mistake {
+      line: one.line,
+      message: "this {one.kind.written()} shares {km_text(to - from)} km with the "
+        + "{other.kind.written()} that began on line {other.line}. End one before the other begins",
+    }
+  }
+}
+
 // Takes note of what a part says about the way ahead, and returns what stays at its place.
 fn Survey.follow(edit self, part: Part, line: Int) -> Item {
   proved require @has_stretches() and @comes_upon(part)
@@ -299,6 +331,7 @@ pub fn route_in(paragraphs: [Paragraph]) -> Route {
 
   stretches = survey.stretches.map(begun => begun.ended())
   prove every i, stretch in stretches { survey.stretches[i].is_ended_as(stretch) }
+  survey.check_slopes(stretches)
   for paragraph in paragraphs {
     check_journeys(paragraph, survey.places[0].km, survey.reached)
   }

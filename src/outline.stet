@@ -1,6 +1,6 @@
 // How a reader finds the way around notes, whether a rider wrote them or the program did. Claims
 // use these terms and the code doesn't, so that one slip can't change both.
-import ./marks { Kind, Part, Remark, Road }
+import ./marks { End, Kind, Part, Remark, Road }
 
 pub spec fn is_distance(part: Part) -> Bool { part is :at(_) | :further(_) }
 
@@ -33,6 +33,16 @@ pub spec fn metres_at(places: [List<Part>], place: Int) -> Int {
     :at(km) => km.units
     :further(step) => metres_at(places, place - 1) + step.units
     else => 0
+  }
+}
+
+// How far along an end of a from-to mark is, as the notes count it. It's none for a name.
+pub spec fn metres_to(places: [List<Part>], end: End) -> Int? {
+  match end {
+    :named(_) => none
+    :at(km) => km.units
+    :start => metres_at(places, 0)
+    :finish => metres_at(places, places.size - 1)
   }
 }
 

@@ -83,6 +83,22 @@ pub spec fn has_stretches(route: Route, written: [List<Part>]) -> Bool {
     }
 }
 
+// Whether the two stretches are a climb and a descent that share more than 0 km.
+pub spec fn are_at_odds(places: [Place], one: Stretch, other: Stretch) -> Bool {
+  ((one.kind is :climb and other.kind is :descent)
+      or (one.kind is :descent and other.kind is :climb))
+    and one.last < places.size
+    and other.last < places.size
+    and max(places[one.first].km, places[other.first].km)
+      < min(places[one.last].km, places[other.last].km)
+}
+
+pub spec fn has_sound_slopes(places: [Place], stretches: [Stretch]) -> Bool {
+  every j, later in stretches {
+    every i in 0..j { not are_at_odds(places, stretches[i], later) }
+  }
+}
+
 spec fn is_end_within(end: End, start: Km, finish: Km) -> Bool {
   if end is :at(km) { start <= km <= finish }
 }
@@ -117,4 +133,5 @@ pub spec fn describes(notes: [List<Part>], route: Route) -> Bool {
     and has_remarks(route, notes)
     and has_roads(route, places_in(notes))
     and has_stretches(route, places_in(notes))
+    and has_sound_slopes(route.places, route.stretches)
 }

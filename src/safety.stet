@@ -7,9 +7,9 @@ part proofs/safety
 import ./announcing
 import ./fill_ups
 import ./gaps { GapCount }
-import ./marks { Kind, Km, Part }
+import ./marks { End, Kind, Km, Part, Phrase }
 import ./mirror
-import ./outline { is_beginning, metres_at, places_in, road_from, warning_from }
+import ./outline { is_beginning, metres_at, metres_to, places_in, road_from, warning_from }
 import ./reading
 import ./reversal
 import ./route { Route, distances_never_go_down }
@@ -58,11 +58,46 @@ spec fn has_same_stretches(written: [List<Part>], printed: [List<Part>]) -> Bool
   }
 }
 
+// The rider is never told that the same ground is both uphill and downhill.
+spec fn has_one_slope(printed: [List<Part>], leg: Int) -> Bool {
+  metres_at(printed, leg) == metres_at(printed, leg + 1)
+    or warning_from(printed, leg, :climb) is none
+    or warning_from(printed, leg, :descent) is none
+}
+
 pub spec fn is_safe(notes: [List<Part>], told: [List<Part>]) -> Bool {
   (written, printed) = (places_in(notes), places_in(told))
   has_same_places(written, printed)
     and has_same_roads(written, printed)
     and has_same_stretches(written, printed)
+    and every leg in 0..printed.size - 1 { has_one_slope(printed, leg) }
+}
+
+spec fn is_same_spot(written: [List<Part>], printed: [List<Part>], end: End, told: End) -> Bool {
+  metres = metres_to(written, end) else return told == end
+  metres_to(printed, told) is some(ridden)
+    and metres + ridden == metres_at(written, written.size - 1)
+}
+
+// A from-to mark never moves to other ground, whether its ends are distances, the start or the
+// finish.
+pub proof fn no_journey_is_moved(
+  notes: [List<Part>],
+  told: [List<Part>],
+  journey: Phrase,
+  retold: Phrase,
+) {
+  spec written = places_in(notes)
+  spec printed = places_in(told)
+
+  require is_safe(notes, told), written.size > 0
+  require mirror.is_mirrored_phrase(metres_at(written, written.size - 1), journey, retold)
+
+  claim if journey is :journey(origin, goal) {
+    retold is :journey(from, to)
+      and is_same_spot(written, printed, goal, from)
+      and is_same_spot(written, printed, origin, to)
+  }
 }
 
 // Wherever the writer went without water, or with only doubtful water, the list for the other

@@ -164,8 +164,15 @@ fn Begun.ended(self) -> Stretch {
 // No ground is both uphill and downhill. These are the survey's stretches, once all have ended.
 // Those of one kind follow each other, so the latest to begin is the one that reaches furthest.
 fn Survey.check_slopes(self, stretches: [Stretch]) {
+  proved require @is_sound() and @places.size == @written.size and @are_ended_as(stretches)
+  claim if succeeds { reading.has_sound_slopes(@places, stretches) }
+
   var latest_climb: Size? = none, latest_descent: Size? = none
   for at, stretch in stretches {
+    invariant is_latest(stretches[..at], :climb, latest_climb)
+    invariant is_latest(stretches[..at], :descent, latest_descent)
+    invariant reading.has_sound_slopes(@places, stretches[..at])
+
     match stretch.kind {
       :climb => {
         if latest_descent is some(earlier) { @check_apart(stretches, earlier, at) }
@@ -330,7 +337,7 @@ pub fn route_in(paragraphs: [Paragraph]) -> Route {
   }
 
   stretches = survey.stretches.map(begun => begun.ended())
-  prove every i, stretch in stretches { survey.stretches[i].is_ended_as(stretch) }
+  prove survey.are_ended_as(stretches)
   survey.check_slopes(stretches)
   for paragraph in paragraphs {
     check_journeys(paragraph, survey.places[0].km, survey.reached)

@@ -39,6 +39,17 @@ proof fn stretch_is_the_same(
   }
 }
 
+proof fn a_leg_has_one_slope(written: [List<Part>], route: Route, leg: Int) {
+  require reading.has_stretches(route, written), 0 <= leg < written.size - 1
+  require reading.has_sound_slopes(route.places, route.stretches)
+
+  claim has_one_slope(written, leg)
+
+  distances_never_go_down(route)
+  reversal.warnings_follow_stretches(written, route, leg, :climb)
+  reversal.warnings_follow_stretches(written, route, leg, :descent)
+}
+
 pub proof fn a_reversal_is_safe(notes: [List<Part>], route: Route, told: [List<Part>]) {
   require reading.describes(notes, route), reversal.is_reversal(notes, told)
 
@@ -63,6 +74,12 @@ pub proof fn a_reversal_is_safe(notes: [List<Part>], route: Route, told: [List<P
     every kind: Kind { is_as_warned(written, printed, leg, kind) }
   } by {
     stretch_is_the_same(written, printed, route, leg, kind)
+  }
+
+  prove every leg in 0..last { has_one_slope(printed, leg) } by {
+    a_leg_has_one_slope(written, route, last - 1 - leg)
+    stretch_is_the_same(written, printed, route, last - 1 - leg, :climb)
+    stretch_is_the_same(written, printed, route, last - 1 - leg, :descent)
   }
 }
 

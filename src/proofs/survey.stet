@@ -107,6 +107,19 @@ spec fn Begun.is_ended_as(self, stretch: Stretch) -> Bool {
     and @warning == stretch.warning
 }
 
+spec fn Survey.are_ended_as(self, stretches: [Stretch]) -> Bool {
+  stretches.size == @stretches.size
+    and every i, stretch in stretches { @stretches[i].is_ended_as(stretch) }
+}
+
+// Whether this is the index of the last stretch of the kind, or none if there's none of it.
+spec fn is_latest(stretches: [Stretch], kind: Kind, latest: Size?) -> Bool {
+  (if latest is some(at) { at < stretches.size and stretches[at].kind == kind })
+    and every i, stretch in stretches {
+      if stretch.kind == kind { latest is some(at) and i <= at }
+    }
+}
+
 proof fn journey_ends_are_all_found(part: Part, start: Km, finish: Km) {
   claim reading.is_within(part, start, finish) == every end in part.journey_ends() {
     if end is :at(km) { start <= km <= finish }
@@ -124,8 +137,7 @@ proof fn remarks_are_within(notes: [List<Part>], n: Int, remarks: [Remark], star
 proof fn all_is_on_the_route(survey: Survey, notes: [List<Part>], stretches: [Stretch]) {
   require survey.is_sound(), survey.is_finished, survey.legs.size > 0, survey.has_remarks(notes)
   require survey.written == outline.places_in(notes), survey.places.size == survey.written.size
-  require stretches.size == survey.stretches.size,
-    every i, stretch in stretches { survey.stretches[i].is_ended_as(stretch) }
+  require survey.are_ended_as(stretches)
 
   spec start = survey.places[0].km
   spec finish = survey.reached

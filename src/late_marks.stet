@@ -1,8 +1,13 @@
 // A from-to mark stays with its paragraph, which may now come after the ground that it names. So
 // the rider is pointed to it from the last place before that ground.
+part proofs/late_marks
+
 import ./added { LateMark }
-import ./marks { End, Km, Part }
-import ./route { Route }
+import ./marks { End, Km, Part, Phrase }
+import ./narrate
+import ./outline { metres_at, places_in }
+import ./pointing
+import ./route { Route, distances_never_go_down }
 
 fn km_of(end: End, route: Route) -> Km? {
   match end {
@@ -13,32 +18,66 @@ fn km_of(end: End, route: Route) -> Km? {
   }
 }
 
+fn lowest_km(origin: End, goal: End, route: Route) -> Km? {
+  (one, other) = (km_of(origin, route), km_of(goal, route))
+  if one is some(a) and other is some(b) { min(a, b) } else { one else other }
+}
+
 // The lowest distance that each from-to mark names, in the order that they're printed.
 fn lowest_distances(parts: [Part], route: Route) -> List<Km> {
   parts
     .flat_map(part => part.journeys())
-    .filter_map(((origin, goal)) => [origin, goal].filter_map(end => km_of(end, route)).min())
+    .filter_map(((origin, goal)) => lowest_km(origin, goal, route))
 }
 
 // `told` is the paragraphs that tell this route. Returns what to point to from each place that has
 // anything, by the place's index.
 pub fn by_place(route: Route, told: [List<Part>]) -> Map<Size, Set<LateMark>> {
+  proved require narrate.tells(told, route) and route.start_km() == 0
+  claim pointing.points_out(told, told.size, result)
+  claim pointing.is_all_in_time(told, result)
+
+  proof distances_are_told(route, told)
   var found = Map<Size, Set<LateMark>>()
   var reached = route.start_km()  // so nothing at the top is late
-  for parts in told {
-    var is_below = true
-    for part in parts {
-      :at(km) = part else continue
-      reached = km
-      is_below = false
-    }
+  for at, parts in told {
+    invariant reached.units == pointing.metres_reached(told, at)
+    invariant pointing.points_out(told, at, found)
 
-    for from in lowest_distances(parts, route) {
+    proof outline.next_paragraph(told, at)
+    distance = parts.first_where(part => part is :at(_))
+    if distance is some(:at(km)) { reached = km }
+    spec before = found
+    lowest = lowest_distances(parts, route)
+    proof lowest_are_all_found(route, places_in(told), parts)
+    for i, from in lowest {
+      invariant every place: Size {
+        every mark: LateMark {
+          pointing.is_under(found, place, mark)
+            == (pointing.is_under(before, place, mark)
+              or (pointing.is_last_place_by(places_in(told), place, mark.from.units)
+                and lowest[..i].has(mark.from)
+                and mark.from < reached
+                and mark.words_at == reached
+                and mark.is_below == (distance is none)))
+        }
+      }
+
       if from >= reached { continue }
-      place = route.places.partition_point(place => place.km <= from) - 1
-      found.get_or_insert(place, Set()).add(LateMark { from, words_at: reached, is_below })
+      mark = LateMark { from, words_at: reached, is_below: distance is none }
+      found.get_or_insert(last_place_by(route, from), Set()).add(mark)
     }
   }
 
+  proof all_is_in_time(route, told, found)
   found
+}
+
+fn last_place_by(route: Route, km: Km) -> Size {
+  proved require route.start_km() <= km
+  claim result < route.places.size
+  claim every i, place in route.places { (place.km <= km) == (i <= result) }
+
+  proof distances_never_go_down(route)
+  route.places.partition_point(place => place.km <= km) - 1
 }

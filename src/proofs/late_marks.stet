@@ -1,0 +1,129 @@
+// Why what's worked out from the route is true of the paragraphs that tell it.
+part of late_marks
+
+spec fn has_distances(route: Route, printed: [List<Part>]) -> Bool {
+  printed.size == route.places.size
+    and every i, place in route.places { metres_at(printed, i) == place.km.units }
+}
+
+proof fn distances_are_told(route: Route, told: [List<Part>]) {
+  require narrate.tells(told, route)
+
+  claim has_distances(route, places_in(told))
+  claim every i, parts in places_in(told) {
+    parts.first_where(part => part is :at(_)) is some(:at(km)) and km == route.places[i].km
+  }
+}
+
+proof fn journeys_are_all_found(part: Part) {
+  claim every (origin, goal) in part.journeys() { pointing.holds(part, :journey(origin, goal)) }
+  claim every phrase: Phrase {
+    if pointing.holds(part, phrase) and phrase is :journey(origin, goal) {
+      part.journeys().has((origin, goal))
+    }
+  }
+}
+
+proof fn lowest_is_right(route: Route, printed: [List<Part>], origin: End, goal: End, km: Km) {
+  require has_distances(route, printed)
+
+  claim (lowest_km(origin, goal, route) == km)
+    == pointing.is_lowest(printed, :journey(origin, goal), km.units)
+}
+
+proof fn lowest_are_all_found(route: Route, printed: [List<Part>], parts: [Part]) {
+  require has_distances(route, printed)
+
+  spec journeys = parts.flat_map(part => part.journeys())
+  claim every km in lowest_distances(parts, route) {
+    pointing.has_mark_from(printed, parts, km.units)
+  } by {
+    prove every (origin, goal) in journeys {
+      any part in parts { pointing.holds(part, :journey(origin, goal)) }
+    } by {
+      prove every part in parts {
+        every (one, other) in part.journeys() { pointing.holds(part, :journey(one, other)) }
+      } by {
+        journeys_are_all_found(part)
+      }
+    }
+
+    prove every (origin, goal) in journeys {
+      if lowest_km(origin, goal, route) == km { pointing.has_mark_from(printed, parts, km.units) }
+    } by {
+      lowest_is_right(route, printed, origin, goal, km)
+    }
+  }
+
+  claim every km: Km {
+    if pointing.has_mark_from(printed, parts, km.units) { lowest_distances(parts, route).has(km) }
+  } by {
+    prove every part in parts {
+      every phrase: Phrase {
+        if pointing.holds(part, phrase) and pointing.is_lowest(printed, phrase, km.units) {
+          lowest_distances(parts, route).has(km)
+        }
+      }
+    } by {
+      journeys_are_all_found(part)
+      if phrase is :journey(origin, goal) {
+        lowest_is_right(route, printed, origin, goal, km)
+        prove if pointing.holds(part, phrase) { journeys.has((origin, goal)) }
+      }
+    }
+  }
+}
+
+proof fn spot_is_known(
+  route: Route,
+  told: [List<Part>],
+  pointers: Map<Size, Set<LateMark>>,
+  paragraph: Size,
+  part: Part,
+  phrase: Phrase,
+  metres: Int,
+) {
+  require has_distances(route, places_in(told)), route.start_km() == 0
+  require pointing.points_out(told, told.size, pointers)
+  require paragraph < told.size, told[paragraph].has(part)
+  require pointing.holds(part, phrase), pointing.names(places_in(told), phrase, metres)
+
+  claim pointing.is_known_by(told, pointers, paragraph, metres)
+
+  outline.next_paragraph(told, paragraph)
+  spec above = places_in(told[..paragraph + 1]).size
+  if above > 0
+      and route.places[above - 1].km.units > metres
+      and phrase is :journey(origin, goal)
+      and lowest_km(origin, goal, route) is some(from) {
+    spec mark = LateMark {
+      from,
+      words_at: route.places[above - 1].km,
+      is_below: not outline.is_place(told[paragraph]),
+    }
+
+    lowest_is_right(route, places_in(told), origin, goal, from)
+    prove pointing.is_late(told, paragraph, mark)
+    prove pointing.is_last_place_by(places_in(told), last_place_by(route, from), from.units)
+    prove pointing.is_under(pointers, last_place_by(route, from), mark)
+  }
+}
+
+proof fn all_is_in_time(route: Route, told: [List<Part>], pointers: Map<Size, Set<LateMark>>) {
+  require has_distances(route, places_in(told)), route.start_km() == 0
+  require pointing.points_out(told, told.size, pointers)
+
+  claim every paragraph, parts in told {
+    every part in parts {
+      every phrase: Phrase {
+        every metres: Int {
+          if pointing.holds(part, phrase) and pointing.names(places_in(told), phrase, metres) {
+            pointing.is_known_by(told, pointers, paragraph, metres)
+          }
+        }
+      }
+    }
+  } by {
+    spot_is_known(route, told, pointers, paragraph, part, phrase, metres)
+  }
+}

@@ -63,3 +63,20 @@ awk 'BEGIN {
 "$PROGRAM" --width 20 long > back
 [ "$(grep -cxF 'tea tea tea tea tea' back)" = 99999 ]
 [ "$(grep -c '^tea[[:space:]]*\[km 1\]$' back)" = 1 ]
+
+# 100,000 places whose marks are all late and point from the start, among 50,000 slopes.
+awk 'BEGIN {
+  print "[km 0] [start]"
+  for (i = 1; i <= 100000; i++) {
+    slope = (i % 4 == 1 || i % 4 == 2) ? "climb" : "descent"
+    printf "[km %d] [%s %s] ", i, slope, i % 2 ? "begins" : "ends"
+    print "Dogs [from May Street to the finish] [turn left onto the road to Osh]."
+  }
+  print "[km 100001] [finish]"
+}' > late
+
+"$PROGRAM" late > back
+[ "$(sed -n 100002p back)" = '%% Check, may apply from km 0: the words at km 100000' ]
+[ "$(grep -c '^%% Check, may apply from' back)" = 100000 ]
+[ "$(grep -cxF '%% Check, not reversed: "to"' back)" = 100000 ]
+"$PROGRAM" back | grep -v -e '^%%' -e '^$' | cmp - late

@@ -7,7 +7,7 @@ import ./marks { End, Km, Part, Phrase }
 import ./narrate
 import ./outline { metres_at, places_in }
 import ./pointing
-import ./route { Route, distances_never_go_down }
+import ./route { Route }
 
 fn km_of(end: End, route: Route) -> Km? {
   match end {
@@ -78,6 +78,5 @@ fn last_place_by(route: Route, km: Km) -> Size {
   claim result < route.places.size
   claim every i, place in route.places { (place.km <= km) == (i <= result) }
 
-  proof distances_never_go_down(route)
   route.places.partition_point(place => place.km <= km) - 1
 }

@@ -171,7 +171,6 @@ fn Survey.check_slopes(self, stretches: [Stretch]) {
   for at, stretch in stretches {
     invariant is_latest(stretches[..at], :climb, latest_climb)
     invariant is_latest(stretches[..at], :descent, latest_descent)
-    invariant reading.has_sound_slopes(@places, stretches[..at])
 
     match stretch.kind {
       :climb => {

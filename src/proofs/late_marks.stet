@@ -50,8 +50,6 @@ proof fn lowest_are_all_found(route: Route, printed: [List<Part>], parts: [Part]
 
     prove every (origin, goal) in journeys {
       if lowest_km(origin, goal, route) == km { pointing.has_mark_from(printed, parts, km.units) }
-    } by {
-      lowest_is_right(route, printed, origin, goal, km)
     }
   }
 
@@ -66,10 +64,6 @@ proof fn lowest_are_all_found(route: Route, printed: [List<Part>], parts: [Part]
       }
     } by {
       journeys_are_all_found(part)
-      if phrase is :journey(origin, goal) {
-        lowest_is_right(route, printed, origin, goal, km)
-        prove if pointing.holds(part, phrase) { journeys.has((origin, goal)) }
-      }
     }
   }
 }

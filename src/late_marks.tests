@@ -125,3 +125,35 @@ test "a mark is late by a metre, but not at its own distance or by a name" {
   line = from.map(km => "[km 0] [start]\n%% Check, may apply from km {km}: the words {word} km 70")
   expect pointing(text).first() == line
 }
+
+test "the new lines and flags are skipped when they're read again" {
+  text = """
+    [km 0] [start]
+    %% Check, may apply from km 0: the words at km 20
+    %% Check, may apply from km 5: the words below km 20
+
+    [km 20] [turn left onto the road to Osh] Landmines [from the start to km 20].
+    %% Check, not reversed: "to"
+
+    Sand [from km 5 to the end].
+    %% Check, not reversed: "end"
+
+    [km 100] [finish]
+    """
+  expect notes.reversed(text, 3) == """
+    [km 0] [start on the road to Osh]
+    %% Check, not reversed: "to"
+
+    Sand [from the end to km 95].
+    %% Check, not reversed: "end"
+
+    [km 80] [turn right] Landmines [from km 80 to the finish].
+
+    [km 100] [finish]
+
+    %% Reversed route: 100 km, 0 water stops.
+    %% Longest gaps without water:
+    %%   100 km, from the start at km 0 to the finish at km 100
+
+    """
+}

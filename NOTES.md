@@ -1,12 +1,7 @@
 # Notes
 
 ## Open questions about the spec
-One is open.
-- **Should `--width` break a line where the notes would then be misread?** Its rule for a break
-  would sometimes put a distance or the writer's `%%` at the start of a line, or leave a line with
-  only a tab or a no-break space. Such notes would be refused when they're reversed again, or their
-  words would be lost or parted from their place. Rules 6 and 8 were kept, so those spaces aren't
-  places to break. The line is broken at another, and can be longer than N if it has none.
+None is open.
 
 SPEC.md is a brief, so these were decided here, and the owner has settled them.
 - **Should a `%%` line be held against the notes?** No, it's judged by its form alone, and README.md
@@ -21,7 +16,10 @@ SPEC.md is a brief, so these were decided here, and the owner has settled them.
 - **Can any word name a stretch?** Any can that isn't a direction word. Only `climb` and `descent`
   swap, and `[water begins]` isn't a water stop.
 - **How far do flags go?** As far as "then", "second", "third" and cue-sheet shorthand. "upper",
-  "above" and a bare number in prose have none.
+  "above" and a bare number in prose have none. "start", "finish", "beginning" and "end" have one
+  only in an end of a from-to mark, and "to" and "at" only in a road's name.
+- **Should `--width` break a line where the notes would then be misread?** No, even if the line runs
+  long. README.md lists those spaces.
 
 ## Rules that must always hold
 1. The route is just as long in both directions, and every place is as far from my start as it was
@@ -57,6 +55,8 @@ SPEC.md is a brief, so these were decided here, and the owner has settled them.
 - A stretch can't be named by a direction word, such as `uphill` or `second`, apart from `climb` and
   `descent`. Its name is read in lower case, so shorthand in it, as in `[S-bends begins]`, is
   neither refused nor flagged.
+- Where several climbs and descents share ground, the pair that's reported is the one whose later
+  stretch begins first. Of two that begin at one distance, the later is the one written lower down.
 - A colon with only spaces after it is no warning, so words after that mark are pointed to. Letters
   and digits of any alphabet count as words.
 - Several water marks at one place count as one stop, and several `[maybe water]` marks as one

@@ -71,11 +71,11 @@ in order. Any other end, such as `the 30 km post`, is the writer's own words, an
 flagged like any others. If it has a number and no unit, the number is flagged. So are the words
 "start", "finish", "beginning" and "end", as in `the finish line`, though they aren't in prose.
 
-A season doesn't swap, so write `only from May to October` with no brackets. A from-to mark is refused
-if each end has a month among its words: its English name, its first three letters or "Sept", in
-either case. Anything but a letter ends a word, as in "mid-May". That's all that it goes by. So
-`[from spring to autumn]`, `[from May to the first snow]`, `[from dawn to dusk]` and months in another
-language are swapped with no flag, and `[from Jan's farm to May Street]` is refused.
+A season mustn't swap, so write `only from May to October` with no brackets. A from-to mark is
+refused if each end has a month among its words: its English name, its first three letters or
+"Sept", in either case. Anything but a letter ends a word, as in "mid-May". That's all that it goes
+by. So `[from spring to autumn]`, `[from May to the snows]`, `[from dawn to dusk]` and months in
+another language are swapped with no flag, and `[from Jan's farm to May Street]` is refused.
 
 A from-to mark stays with its paragraph, so it can come after the ground that it names. You're then
 pointed to it, under the last place at or before the lowest distance that it names:
@@ -161,10 +161,10 @@ Any ordinary space is a place to break, except:
 
 ## What's proved, and what's tested
 
-Reversing the route, finding its gaps and choosing where to break a line are proved. Reading your
-text into paragraphs, words and marks is only tested, and so is printing the result. So each rule
-below holds for the notes as they were read: it can't help if a wrapped sentence has put a turn or a
-water stop at the wrong place.
+Reversing the route, finding its gaps and its late marks, and choosing where to break a line are
+proved. Reading your text into paragraphs, words and marks is only tested, and so is printing the
+result. So each rule below holds for the notes as they were read: it can't help if a wrapped
+sentence has put a turn or a water stop at the wrong place.
 
 **Proved,** for all notes that are accepted:
 - Every place and every remark appears once, with its words and marks in the same order. The places
@@ -175,13 +175,17 @@ water stop at the wrong place.
 - Every water stop remains, at the same spot, and none is added. The same goes for doubtful water,
   and neither turns into the other.
 - In every paragraph, warning and water remark, the writer's words are unchanged, and marked sides
-  swap. So do the ends of a from-to mark, and a distance there names the same spot as it did.
+  swap. So do the ends of a from-to mark, and a distance, a start or a finish there names the same
+  spot as it did.
+- By the time you reach such a spot, you've come to the mark or been pointed to it. A remark counts
+  as read at the place above it. Just the late marks are pointed to, each from the last place at or
+  before its lowest distance, and you're told that distance and where its words are.
 - The start and the finish change places, and the start names the road on which the writer finished.
   Each turn changes side, and names the road by which the writer arrived. So between any two places,
   you're on the road that the writer was on.
 - A stretch begins, with its warning, where it used to end, and ends where it used to begin. Climbs
   and descents swap. So between any two places, you're on just the stretches that the writer was on,
-  and have had the warnings that are in their marks.
+  and have had the warnings that are in their marks. No ground is both a climb and a descent.
 - The list of gaps has the longest ones, each once and with its true length. The longest comes
   first, equal ones are in riding order, and none is 0 km. You never ride further without a
   `[water]` mark than the first gap in the list, whatever doubtful water lies along the way.
@@ -196,21 +200,25 @@ water stop at the wrong place.
   begins with a place's distance or `%%`.
 
 It's also proved that notes are refused if their distances go down, a from-to distance is off the
-route, a start, turn or finish is out of place, or a stretch's marks don't pair up. Building the
-route and reversing it are proved never to crash. The rest of the command is only tested for that.
+route, a start, turn or finish is out of place, a stretch's marks don't pair up, or a climb and a
+descent share ground. Building the route and reversing it are proved never to crash. The rest of the
+command is only tested for that.
 
 These claims are on `retold` in src/notes.stet, `longest` in src/gaps.stet, `by_place` in
-src/fill_ups.stet, `broken` in src/wrapping.stet and `route_in` in src/survey.stet. What they mean
-is in src/reversal.stet, mark by mark, and in src/safety.stet, for the ground that's ridden. Both
-rest on src/outline.stet, which says how a reader follows notes. What the lines for `--carry` must
-say is in src/announcing.stet, and where a line must be broken is in src/fitting.stet.
+src/fill_ups.stet and in src/late_marks.stet, `broken` in src/wrapping.stet and `route_in` in
+src/survey.stet. What they mean is in src/reversal.stet, mark by mark, and in src/safety.stet, for
+the ground that's ridden. Both rest on src/outline.stet, which says how a reader follows notes. What
+the lines for `--carry` must say is in src/announcing.stet, when a mark is late is in
+src/pointing.stet, and where a line must be broken is in src/fitting.stet.
 
 **Only tested:**
 - Splitting text into paragraphs, words and marks, which includes reading a number and telling a
-  distance from a name in a from-to mark. Also printing the paragraphs and the summary, which
-  includes its counts and where it says that each listed gap begins and ends. Two simulated riders
-  describe a random landscape from opposite ends, with every kind of mark, and each one's notes must
-  reverse into the other's (src/model.tests).
+  distance, the start or the finish from a name in a from-to mark. Also printing the paragraphs and
+  the summary, which includes its counts and where it says that each listed gap begins and ends. Two
+  simulated riders describe a random landscape from opposite ends, with every kind of mark, and each
+  one's notes must reverse into the other's (src/model.tests).
+- That the lines for late marks are printed under the right paragraph, in the order of their marks.
+  Those two riders find them by reading ahead, and src/late_marks.tests has the odd cases.
 - That the lines for `--carry` are printed under the right paragraph, after its "Check" lines. Those
   two riders work them out by looking ahead, and src/fill_ups.tests has the odd cases.
 - For `--width`, telling which characters belong to a mark or a distance, which is what keeps a mark
@@ -224,7 +232,9 @@ say is in src/announcing.stet, and where a line must be broken is in src/fitting
 - That the writer's words survive reading and spelling out, and that direction words are flagged.
   Arbitrary prose is put in paragraphs, warnings, water remarks and names. Each word on the list is
   tried in its forms, each unit after a number, shorthand beside each kind of character, and loose
-  distances in a from-to mark (src/own_words.tests).
+  distances in a from-to mark. So are the words that are flagged only in an end or in a road's name
+  (src/own_words.tests).
+- That a season is refused, at its line. Each pair of months is tried (src/own_words.tests).
 - That words which are added to a `%%` line are refused, wherever they're put (src/added.tests), and
   that the output can be reversed again (src/own_words.tests, src/model.tests and src/notes.tests).
 - That sound notes are accepted, and that a mistake is reported at the right line. Small
@@ -234,4 +244,8 @@ say is in src/announcing.stet, and where a line must be broken is in src/fitting
 Flags come from a list of English words (src/directions.stet), so they can't catch everything that
 depends on the direction, such as "the road to Osh" in prose, or "the upper ford". L, R, N, S, E, W,
 NE, NW, SE and SW are flagged when they're in capitals and no letter or digit touches them, so not
-in "E40" or "5L". The S in "P.S." gets a needless flag, and so does the "At" in `onto At-Bashy Road`.
+in "E40" or "5L". The S in "P.S." gets a needless flag, and so does the "At" in "At-Bashy Road".
+
+A ligature or a soft hyphen hides a word from the flags. Text that's copied from a PDF can have
+them, as in "ﬁrst" with one character for the "fi". They also keep a month, or the start or the
+finish in a from-to mark, from being recognized.

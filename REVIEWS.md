@@ -88,3 +88,8 @@ from km 0 to km 100, and gives exit code 0 and no flag.
 12. **Text that's copied from a PDF can hide a direction word.** `Take the ﬁrst track.`, with the
     ligature U+FB01, has no flag, though it looks just like the sentence that has one. Nor has
     "before" with a soft hyphen in it. Should those be read as the plain words?
+
+## What the owner decided
+
+Gaps 7 to 10 have been mended, within the limits that README.md gives. Gap 6 is settled as the
+program has it. The others stand as they are, and README.md now names gap 12.

@@ -51,6 +51,7 @@ pub fn by_place(route: Route, told: [List<Part>]) -> Map<Size, Set<LateMark>> {
     lowest = lowest_distances(parts, route)
     proof lowest_are_all_found(route, places_in(told), parts)
     for i, from in lowest {
+      // All that has been added for this paragraph is its late marks so far.
       invariant every place: Size {
         every mark: LateMark {
           pointing.is_under(found, place, mark)

@@ -31,10 +31,10 @@ fn retold(text: Str) -> (Route, List<List<Part>>) {
 
   claim if succeeds { safety.is_safe(reading.notes_in(prose.read(text)), result.1) }
 
-  // The gaps are worked out from this route, so it has to be the one that the rider is told.
-  claim if succeeds {
-    narrate.tells(result.1, result.0) and result.0.start_km() == 0
-  }
+  // The gaps and the late marks are worked out from this route, so it has to be the one that the
+  // rider is told.
+  claim if succeeds { narrate.tells(result.1, result.0) }
+  claim if succeeds { result.0.start_km() == 0 }
 
   // Only the proof names the earlier stages, so their memory is freed before the next is built.
   back = survey.route_in(prose.read(text)).reversed()

@@ -1,5 +1,6 @@
 // The command's own lines, tried on what it really prints. Little here knows their forms.
 import unicode
+import ./helpers { refused_at }
 import ./notes
 
 // Reversing these prints every form of line, and flags every kind of word.
@@ -19,11 +20,6 @@ fn printed_lines() -> List<Text> {
   notes.reversed(text, 3, 0).lines().map(line => Text(line))
 }
 
-fn refused_at(lines: [Text]) -> Int? {
-  _ = notes.reversed(lines.join("\n"), 3) catch mistake { return mistake.line }
-  none
-}
-
 // Puts the addition at each position in each of the command's lines.
 fn expect_refused_everywhere(addition: Str) {
   lines = printed_lines()
@@ -37,7 +33,7 @@ fn expect_refused_everywhere(addition: Str) {
       // A word that's joined to a name at the line's end makes the name of another stretch.
       is_renamed = addition == "dry " and at == line.size and line.contains(" km of it is ")
       wanted: Int? = if is_renamed { none } else { index + 1 }
-      expect (changed[index], refused_at(changed)) == (changed[index], wanted)
+      expect (changed[index], refused_at(changed.join("\n"))) == (changed[index], wanted)
     }
   }
 }
@@ -55,13 +51,13 @@ test "any words on a %% line are refused, alone or after one of the command's" (
   for index, line in lines {
     var changed = copy lines
     changed[index] = if line.starts_with("%%") { "{line} {addition}" } else { "%% {addition}!" }
-    expect refused_at(changed) == index + 1
+    expect refused_at(changed.join("\n")) == index + 1
   }
 }
 
 test "the command's lines are accepted, even with spaces or a CR at the end" {
   ending = each("", " \t", "\r")
-  expect refused_at(printed_lines().map(line => line + ending)) is none
+  expect refused_at(printed_lines().map(line => line + ending).join("\n")) is none
 }
 
 test "a line that's only like the command's is refused" {
@@ -102,7 +98,7 @@ test "a line that's only like the command's is refused" {
     "%%   5 km, from Osh at km 0 to the finish at km 5",
     "%%   5 km, from the finish at km 0 to the start at km 5",
   )
-  expect refused_at([line] + printed_lines()) == 1
+  expect refused_at("{line}\n" + printed_lines().join("\n")) == 1
 }
 
 test "a stretch of any name is pointed to and measured by lines that can be read again" (

@@ -1,3 +1,4 @@
+import ./helpers { told }
 import ./notes
 
 test "I'm pointed to a mark that's printed past its ground, between a place's other lines" {
@@ -71,12 +72,9 @@ test "the start and the finish count as distances, and at the top nothing is lat
     """
 }
 
-// The paragraphs that have a line of the command's below them.
-fn pointing(text: Str) -> List<Text> {
-  notes.reversed(text, 1)
-    .split_text("\n\n")
-    .filter(paragraph => paragraph.contains("\n%% Check"))
-    .map(paragraph => Text(paragraph))
+// The paragraphs that have a "Check" line below them.
+fn with_checks(text: Str) -> List<Text> {
+  told(text).filter(paragraph => paragraph.contains("\n%% Check"))
 }
 
 test "a mark within another counts where that's printed, and its line follows the last place in time" {
@@ -89,7 +87,7 @@ test "a mark within another counts where that's printed, and its line follows th
     [km 70] Well.
     [km 100] [finish]
     """
-  expect pointing(text) == ["[km 30] Hut.\n%% Check, may apply from km 30: the words at km 40"]
+  expect with_checks(text) == ["[km 30] Hut.\n%% Check, may apply from km 30: the words at km 40"]
 }
 
 test "the lines are in the order of their marks, and none is repeated" {
@@ -102,7 +100,7 @@ test "the lines are in the order of their marks, and none is repeated" {
     [km 30] [from km 50 to km 40] [from Osh to km 80] [water: [from km 45 to km 50]]
     [km 100] [finish]
     """
-  expect pointing(text) == [
+  expect with_checks(text) == [
     """
       [km 0] [start]
       %% Check, may apply from km 50: the words at km 70
@@ -123,10 +121,10 @@ test "a mark is late by a metre, but not at its own distance or by a name" {
   (joint, word) = each((" ", "at"), ("\n\n", "below"))
   text = "[km 0] [start]\n\n{mark}{joint}[km 30]\n\n[km 100] [finish]"
   line = from.map(km => "[km 0] [start]\n%% Check, may apply from km {km}: the words {word} km 70")
-  expect pointing(text).first() == line
+  expect with_checks(text).first() == line
 }
 
-test "the new lines and flags are skipped when they're read again" {
+test "the lines for late marks are skipped when they're read again, and so are the flags" {
   text = """
     [km 0] [start]
     %% Check, may apply from km 0: the words at km 20

@@ -1,18 +1,4 @@
-// The reversed notes, a paragraph at a time, without the summary.
-fn told(text: Str) -> List<Text> {
-  paragraphs = reversed(text, 3).split_text("\n\n").map(paragraph => Text(paragraph))
-  copy paragraphs[..paragraphs.size - 1]
-}
-
-fn summary_of(text: Str, gap_count: GapCount) -> List<Text> {
-  output = reversed(text, gap_count)
-  (output.cut_last_text("\n\n").1 else panic("there's no summary")).lines().map(line => Text(line))
-}
-
-fn mistake_in(text: Str) -> Text {
-  _ = reversed(text, 3) catch mistake { return "{mistake.line}: {mistake.message}" }
-  "none"
-}
+import ./helpers { mistake_in, summary_of, told }
 
 test "distances are counted from the other end, exactly" {
   expect told(

@@ -1,6 +1,7 @@
 // Rule 6, on arbitrary prose: the writer's words are kept with their place, and the direction words
 // among them are flagged. Nothing here is taken from the program, not even its list of words.
 import unicode
+import ./helpers { expect_told, refused_at }
 import ./notes
 
 const misleading_text = """
@@ -188,20 +189,6 @@ fn with_flag(paragraph: Str, words: [Text]) -> Text {
 // A paragraph as it should be printed, given all of the writer's words that are in it.
 fn flagged(paragraph: Str, own_words: Str) -> Text {
   with_flag(paragraph, misleading_in(own_words))
-}
-
-fn expect_told(text: Str, paragraphs: [Text]) {
-  output = notes.reversed(text, 1)
-  (printed, _) = output.cut_last_text("\n\n%% Reversed route")
-  expect printed == paragraphs.join("\n\n")
-
-  // Whatever was flagged, the next rider can reverse it.
-  expect notes.reversed(notes.reversed(output, 1), 1) == output
-}
-
-fn refused_at(text: Str) -> Int? {
-  _ = notes.reversed(text, 1) catch mistake { return mistake.line }
-  none
 }
 
 fn is_break(line: Str) -> Bool { line.char_list().all(c => c.is_space()) }

@@ -1,11 +1,8 @@
+import ./helpers { mistake_in }
+
 fn words(text: Str) -> Part { :phrase(:words(text)) }
 
 fn rewritten(text: Str) -> List<Text> { read(text).map(paragraph => written(paragraph.parts)) }
-
-fn mistake_in(text: Str) -> Text {
-  _ = read(text) catch mistake { return "{mistake.line}: {mistake.message}" }
-  "none"
-}
 
 test "marks are found among the words" {
   expect read("At [km 12.5], tea.")
@@ -114,7 +111,7 @@ test "wherever plain brackets are refused, the message says what will be accepte
     if message.ends_with("( and )") { text = slot.replace("*", "(old)") }
   }
 
-  expect mistake_in(text) == "none"
+  expect read(text) succeeds
 }
 
 test "of a rider's %% line and a broken mark, the earlier is reported" {

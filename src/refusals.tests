@@ -1,6 +1,6 @@
 // Rule 7, and its converse: the proofs would all hold of a program that refused everything. This
 // tries every small arrangement of marks against a plain reading of the rules in NOTES.md.
-import ./notes
+import ./helpers { refused_at }
 
 table Mark       | text: Str {
   km_1           | "[km 1]"
@@ -91,11 +91,6 @@ fn first_mistake(paragraphs: [Marks]) -> Int? {
 
   if paragraphs.filter(is_place)[0].has(:km_1) and km_reached(paragraphs) >= 3 { return none }
   paragraphs.find_where(marks => marks.has(:journey))
-}
-
-fn refused_at(text: Str) -> Int? {
-  _ = notes.reversed(text, 3) catch mistake { return mistake.line }
-  none
 }
 
 // Returns whether the notes are sound.

@@ -2,6 +2,7 @@
 // from src/wrapping.stet: marks are found by their brackets, and the reader says what it would
 // misread.
 import unicode
+import ./helpers { words_by_paragraph }
 import ./notes
 import ./prose
 
@@ -138,10 +139,6 @@ test "wrapping only turns spaces into line breaks" (sample: Sample, width: Strip
   }
 
   expect rest == ""
-}
-
-pub fn words_by_paragraph(text: Str) -> List<Text> {
-  text.split_text("\n\n").map(paragraph => unicode.words(paragraph).join(" "))
 }
 
 test "wrapped notes are reversed again as if they hadn't been wrapped" (

@@ -1,10 +1,5 @@
+import ./helpers { told, words_by_paragraph }
 import ./notes
-import ./strips { words_by_paragraph }
-
-// The reversed notes, without the summary.
-fn told(text: Str, width: Width) -> Text {
-  notes.reversed(text, 3, width: width).cut_last_text("\n\n").0
-}
 
 test "a mark is kept on one line, apart from what follows its colon" {
   text = """
@@ -12,7 +7,7 @@ test "a mark is kept on one line, apart from what follows its colon" {
     [km 4] At the mosque, [turn left onto M41]. There's [water on the right: a tap by the gate].
     [km 61] [finish]
     """
-  expect told(text, 32) == """
+  expect told(text, 32).join("\n\n") == """
     [km 0] [start on M41]
 
     [km 57] At the mosque,
@@ -37,7 +32,7 @@ test "a line may be just as long as the width, in code points" {
     [km 9] Ош базар, чай бар.
     [km 10] [finish]
     """
-  expect told(text, 20) == """
+  expect told(text, 20).join("\n\n") == """
     [km 0] [start]
 
     [km 1] Ош базар, чай
@@ -64,7 +59,7 @@ test "a word or a mark that's too long is never cut" {
     [km 12] See example.org/pamir/homestays-and-shops for beds.
     [km 30] [finish]
     """
-  expect told(text, 24) == """
+  expect told(text, 24).join("\n\n") == """
     [km 0]
     [start on the old Pamir Highway]
 
@@ -84,7 +79,7 @@ test "a mark within a warning is kept on one line" {
     [km 20] The [gravel ends].
     [km 40] [finish]
     """
-  expect told(text, 28) == """
+  expect told(text, 28).join("\n\n") == """
     [km 0] [start]
 
     [km 20] The [gravel begins:
@@ -111,7 +106,7 @@ test "remarks are wrapped too, and keep their line breaks and their other spaces
 
     [km 9] [finish]
     """
-  expect told(text, 25) == """
+  expect told(text, 25).join("\n\n") == """
     Notes from a wet spring,
     by a slow rider.
     Short.
@@ -168,7 +163,7 @@ test "the command's own lines are printed whole, below all of their paragraph" {
 // A place is put between a start and a finish, where it's reversed into itself.
 fn expect_wrapped(place: Str, lines: [Text]) {
   text = "[km 0] [start]\n\n{place}\n\n[km 10] [finish]"
-  expect told(text, 20) == "[km 0] [start]\n\n{lines.join("\n")}\n\n[km 10] [finish]"
+  expect told(text, 20) == ["[km 0] [start]", lines.join("\n"), "[km 10] [finish]"]
 
   // The next rider gets the same words and marks, in the same paragraphs.
   again = notes.reversed(notes.reversed(text, 3, width: 20), 3)

@@ -26,7 +26,7 @@ fn lowest_km(origin: End, goal: End, route: Route) -> Km? {
 // The lowest distance that each from-to mark names, in the order that they're printed.
 fn lowest_distances(parts: [Part], route: Route) -> List<Km> {
   parts
-    .flat_map(part => part.journeys())
+    .flat_map(part => part.from_to_marks())
     .filter_map(((origin, goal)) => lowest_km(origin, goal, route))
 }
 

@@ -9,7 +9,7 @@ table Opening | text: Str             | is_distance: Bool {
   indented    | " \u{a0}\t[ KM 20 ]"  | true
   later       | "At [km 20]"          | false
   second_mark | "[water] [km 20]"     | false
-  journey     | "[from km 1 to km 2]" | false
+  from_to     | "[from km 1 to km 2]" | false
   doubled     | "[[km 20]]"           | false
 }
 

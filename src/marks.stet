@@ -22,15 +22,12 @@ pub type Turn = straight | bend(Bend, Side)
 // A road's name, or none if the notes don't give it.
 pub type Road = Text?
 
-// One end of a journey. A distance here is counted as a place's is, but doesn't make a place. The
-// start and the finish are those of the route.
+// One end of a from-to mark. A distance here is counted as a place's is, but doesn't make a place.
+// The start and the finish are those of the route.
 pub type End = named(Text) | at(Km) | start | finish
 
 // Words, or a mark that needs no place on the route and so can stand anywhere.
-pub type Phrase =
-  | words(Text)
-  | side(Side)
-  | journey(End, End)  // from one to the other
+pub type Phrase = words(Text) | side(Side) | from_to(End, End)
 
 // Free text: a paragraph with no distance in it, or what follows the colon in a mark.
 pub type Remark = List<Phrase>
@@ -87,10 +84,10 @@ fn read_end(words: [Str], line: Int) -> End {
 }
 
 // Reads the words after "from". With a second "to", there'd be no telling where a name ends.
-fn read_journey(words: [Str], line: Int) -> Phrase {
+fn read_from_to(words: [Str], line: Int) -> Phrase {
   ends = words.split_where(word => word.equals_no_case_ascii("to"))
   if ends is [origin, goal] and not origin.is_empty() and not goal.is_empty() {
-    return :journey(read_end(origin, line), read_end(goal, line))
+    return :from_to(read_end(origin, line), read_end(goal, line))
   }
 
   fail Mistake { line, message: "write [from PLACE to PLACE], with just one \"to\"" }
@@ -131,7 +128,7 @@ pub fn read_mark(label: Str, line: Int) -> Part {
   keywords = words.map(word => unicode.lower(word))
   match keywords {
     [word] if Side.from_name(word) is some(side) => :phrase(:side(side))
-    ["from", ..] => :phrase(read_journey(words[1..], line))
+    ["from", ..] => :phrase(read_from_to(words[1..], line))
     ["km", _] => :at(read_km(words[1], line))
     [number, "km"] if number.starts_with("+") => :further(read_km(words[0][1..], line))
     ["start"] => :start(none)
@@ -185,7 +182,7 @@ fn Phrase.written(self) -> Text {
   match self {
     :words(text) => text
     :side(side) => "[{side.name}]"
-    :journey(origin, goal) => "[from {origin.written()} to {goal.written()}]"
+    :from_to(origin, goal) => "[from {origin.written()} to {goal.written()}]"
   }
 }
 
@@ -214,21 +211,21 @@ pub fn Part.written(self) -> Text {
   }
 }
 
-// The two ends of every journey in a part, in the order that they're written.
-pub fn Part.journeys(self) -> List<(End, End)> {
+// The two ends of every from-to mark in a part, in the order that they're written.
+pub fn Part.from_to_marks(self) -> List<(End, End)> {
   match self {
-    :phrase(phrase) => phrase.journeys()
-    :begins(_, remark) | :water(_, _, remark) => remark.flat_map(phrase => phrase.journeys())
+    :phrase(phrase) => phrase.from_to_marks()
+    :begins(_, remark) | :water(_, _, remark) => remark.flat_map(phrase => phrase.from_to_marks())
     :at(_) | :further(_) | :start(_) | :junction(_, _) | :finish | :ends(_) => []
   }
 }
 
-pub fn Part.journey_ends(self) -> List<End> {
-  @journeys().flat_map(((origin, goal)) => [origin, goal])
+pub fn Part.from_to_ends(self) -> List<End> {
+  @from_to_marks().flat_map(((origin, goal)) => [origin, goal])
 }
 
-fn Phrase.journeys(self) -> List<(End, End)> {
-  if self is :journey(origin, goal) { [(origin, goal)] } else { [] }
+fn Phrase.from_to_marks(self) -> List<(End, End)> {
+  if self is :from_to(origin, goal) { [(origin, goal)] } else { [] }
 }
 
 // The writer's own words are never rewritten. These are the ones in a part that may now mislead.
@@ -245,7 +242,7 @@ fn Phrase.words_to_check(self) -> List<Text> {
   match self {
     :words(text) => directions.words_in(text)
     :side(_) => []
-    :journey(origin, goal) => origin.words_to_check() + goal.words_to_check()
+    :from_to(origin, goal) => origin.words_to_check() + goal.words_to_check()
   }
 }
 

@@ -23,7 +23,7 @@ pub spec fn is_mirrored_phrase(finish: Int, phrase: Phrase, mirrored: Phrase) ->
   match phrase {
     :words(_) => mirrored == phrase
     :side(side) => mirrored is :side(other) and other != side
-    :journey(origin, goal) => mirrored is :journey(from, to)
+    :from_to(origin, goal) => mirrored is :from_to(from, to)
       and is_mirrored_end(finish, goal, from)
       and is_mirrored_end(finish, origin, to)
   }

@@ -37,18 +37,18 @@ test "distances that don't make a route are refused" {
   expect mistake_in("[km 1] [start]\n[+9223372036854775 km]") == "2: the distance is too large"
 }
 
-test "a marked side swaps wherever it stands, and so do the ends of a journey" {
+test "a marked side swaps wherever it stands, and so do the ends of a from-to mark" {
   expect told("[from A to B]\n\n[km 0] [start] [left]\n\nLake [right]\n\n[km 1] [finish]\n\n[Left]")
     == ["[from B to A]", "[km 0] [start]", "Lake [left]", "[km 1] [finish] [right]", "[right]"]
 }
 
-test "a journey's distances are counted from the other end" {
+test "a from-to mark's distances are counted from the other end" {
   expect told(
     "[km 0] [start] Osh\n\nRoadworks [from km 30 to km 42].\n\n[km 100] [finish] Gulcha\n"
   ) == ["[km 0] [start] Gulcha", "Roadworks [from km 58 to km 70].", "[km 100] [finish] Osh"]
 }
 
-test "a journey's distances are counted as the places are, and one end may be a name" {
+test "a from-to mark's distances are counted as the places are, and one end may be a name" {
   text = """
     [km 200] [start] Osh
     [km 210] [gravel begins: sand [From KM 212.50 to km 215]]
@@ -63,7 +63,7 @@ test "a journey's distances are counted as the places are, and one end may be a 
   ]
 }
 
-test "a journey may reach the start and the finish" {
+test "a from-to mark may reach the start and the finish" {
   text = """
     Notes [from km 0 to km 60].
 
@@ -79,7 +79,7 @@ test "a journey may reach the start and the finish" {
   ]
 }
 
-test "a journey's distance that's off the route, or isn't a number, is refused" {
+test "a from-to mark's distance that's off the route, or isn't a number, is refused" {
   expect mistake_in(
     "[km 0] [start]\n[km 5] Shop.\n\nRoadworks [from km 30 to km 42].\n\n[km 40] [finish]\n"
   ) == "4: km 42 isn't on the route, which runs from km 0 to km 40"
@@ -91,8 +91,8 @@ test "a journey's distance that's off the route, or isn't a number, is refused" 
   ) == "3: \"1,200\" isn't a distance such as 12 or 12.345"
 }
 
-test "wherever a journey stands, only distances from the start to the finish are accepted" {
-  // Each * is somewhere for a journey, and each paragraph has two lines.
+test "wherever a from-to mark stands, only distances from the start to the finish are accepted" {
+  // Each * is somewhere for a from-to mark, and each paragraph has two lines.
   slots = """
     Title
     *.
@@ -114,8 +114,8 @@ test "wherever a journey stands, only distances from the start to the finish are
   line = [1, 3, 3, 6, 8, 8, 10, 10, 13][slot]
   (km, is_on_route) =
     each(("0", false), ("9.999", false), ("10", true), ("20", true), ("20.001", false))
-  journey = each("[from km {km} to Osh]", "[from km 15 to km {km}]")
-  text = slots[..slot + 1].join("*") + journey + slots[slot + 1..].join("*")
+  mark = each("[from km {km} to Osh]", "[from km 15 to km {km}]")
+  text = slots[..slot + 1].join("*") + mark + slots[slot + 1..].join("*")
   refusal = "{line}: km {km} isn't on the route, which runs from km 10 to km 20"
   expect mistake_in(text) == if is_on_route { "none" } else { refusal }
 }
@@ -325,7 +325,7 @@ test "unmarked direction words are left as written, and flagged below their para
   ]
 }
 
-test "the writer's own words in a journey are kept, and flagged in the order that they're printed" {
+test "the writer's own words in a from-to mark are kept, and flagged in the order that they're printed" {
   text = """
     [km 0] [start]
     [km 5] Mud [from the shop on the left to the 30 km post].
@@ -339,7 +339,7 @@ test "the writer's own words in a journey are kept, and flagged in the order tha
   ]
 }
 
-test "a number that's left as it was in a journey is flagged" {
+test "a number that's left as it was in a from-to mark is flagged" {
   expect told("[km 0] [start]\n[km 5] Roadworks [from km 30 to 42].\n[km 100] [finish]")[1]
     == "[km 95] Roadworks [from 42 to km 70].\n%% Check, not reversed: \"42\""
 }

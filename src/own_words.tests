@@ -340,10 +340,10 @@ test "a distance that a from-to mark keeps as it was has its number or its unit 
   for spelling in loose_distances {
     end = spelling.replace("*", number)
     for slot in ["*", "[water: *]", "[gravel begins: *]\n[km 2] [gravel ends]"] {
-      for journey in ["[from km 1 to {end}]", "[from {end} to km 1]", "[from {end} to Osh]"] {
-        text = "[km 0] [start] {slot.replace("*", journey)}\n[km 9] [finish]"
+      for mark in ["[from km 1 to {end}]", "[from {end} to km 1]", "[from {end} to Osh]"] {
+        text = "[km 0] [start] {slot.replace("*", mark)}\n[km 9] [finish]"
         (above, some(flag)) = notes.reversed(text, 1).cut_text("\n%% Check, not reversed: ")
-          else panic("nothing is flagged in {journey}")
+          else panic("nothing is flagged in {mark}")
         expect above.lines().last()?.contains(end) == true
         expect [number, "km", "mile"].any(
           word => end.contains(word) and flag.lines()[0].contains(word)

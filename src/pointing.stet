@@ -1,5 +1,5 @@
 // When a from-to mark is late, and where the rider must be pointed to it. This is worded apart from
-// the code, so keep it from calling the code's helpers, such as `Part.journeys`.
+// the code, so keep it from calling the code's helpers, such as `Part.from_to_marks`.
 //
 // `told` is the rider's paragraphs, and `printed` is the places among them.
 import ./added { LateMark }
@@ -15,13 +15,13 @@ pub spec fn holds(part: Part, phrase: Phrase) -> Bool {
 }
 
 pub spec fn names(printed: [List<Part>], phrase: Phrase, metres: Int) -> Bool {
-  phrase is :journey(origin, goal)
+  phrase is :from_to(origin, goal)
     and (metres_to(printed, origin) == metres or metres_to(printed, goal) == metres)
 }
 
 pub spec fn is_lowest(printed: [List<Part>], phrase: Phrase, metres: Int) -> Bool {
   names(printed, phrase, metres)
-    and phrase is :journey(origin, goal)
+    and phrase is :from_to(origin, goal)
     and metres <= (metres_to(printed, origin) else metres)
     and metres <= (metres_to(printed, goal) else metres)
 }

@@ -50,7 +50,7 @@ test "a distance that's accepted has only digits and a point, and is the number 
   expect paragraphs[0].parts is [:at(km)] and "{whole}{fraction[..3]}".parse_digits(10) == km.units
 }
 
-test "a journey has exactly two ends" {
+test "a from-to mark has exactly two ends" {
   expect rewritten("[From Sary  Tash TO Osh]") == ["[from Sary Tash to Osh]"]
   expect mistake_in(each("[from Osh]", "[from to Osh]", "[from a to]", "[from a to b to c]"))
     == "1: write [from PLACE to PLACE], with just one \"to\""
@@ -58,9 +58,9 @@ test "a journey has exactly two ends" {
 
 test "an end is a distance only if it's km and one more word" {
   expect read("[from kM\n012.50 to km 3 post]")[0].parts
-    == [:phrase(:journey(:at(12.5), :named("km 3 post")))]
+    == [:phrase(:from_to(:at(12.5), :named("km 3 post")))]
   name = each("km", "30", "30 km", "+3 km", "km30", "mile 3")
-  expect read("[from {name} to km 0]")[0].parts == [:phrase(:journey(:named(name), :at(0)))]
+  expect read("[from {name} to km 0]")[0].parts == [:phrase(:from_to(:named(name), :at(0)))]
 }
 
 test "half a turn isn't a mark" {

@@ -104,7 +104,7 @@ spec fn is_end_within(end: End, start: Km, finish: Km) -> Bool {
 }
 
 pub spec fn is_phrase_within(phrase: Phrase, start: Km, finish: Km) -> Bool {
-  if phrase is :journey(origin, goal) {
+  if phrase is :from_to(origin, goal) {
     is_end_within(origin, start, finish) and is_end_within(goal, start, finish)
   }
 }

@@ -18,7 +18,7 @@ table Mark       | text: Str {
   descent_ends   | "[descent ends]"
   water          | "[water]"
   maybe_water    | "[maybe water]"
-  journey        | "[from km 1 to km 3]"
+  from_to        | "[from km 1 to km 3]"
 }
 
 type Marks = List<Mark>
@@ -49,7 +49,7 @@ fn km_reached(paragraphs: [Marks]) -> Int {
 // Whether the last of these paragraphs can follow the others.
 fn can_follow(paragraphs: [Marks]) -> Bool {
   (above, marks) = (paragraphs[..paragraphs.size - 1], paragraphs[paragraphs.size - 1])
-  if not is_place(marks) { return marks.all(mark => mark is :journey) }
+  if not is_place(marks) { return marks.all(mark => mark is :from_to) }
 
   is_first = not above.any(is_place)
   marks.count(is_distance) == 1
@@ -90,7 +90,7 @@ fn first_mistake(paragraphs: [Marks]) -> Int? {
   }
 
   if paragraphs.filter(is_place)[0].has(:km_1) and km_reached(paragraphs) >= 3 { return none }
-  paragraphs.find_where(marks => marks.has(:journey))
+  paragraphs.find_where(marks => marks.has(:from_to))
 }
 
 // Returns whether the notes are sound.
@@ -119,7 +119,7 @@ const places: List<Marks> = [[:km_1, :start], [:plus_1], [:plus_0], [:plus_1, :f
 
 test "distances are accepted just when each place has one, and they never go down" {
   choices: List<Marks> = [[], [:km_1], [:km_2], [:plus_0], [:plus_1], [:km_2, :plus_0]]
-  expect check_all([[:start], [:journey], [], [:finish]], choices) > 0
+  expect check_all([[:start], [:from_to], [], [:finish]], choices) > 0
 }
 
 test "starts, turns and finishes are accepted just where they belong" {

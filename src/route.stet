@@ -88,7 +88,7 @@ fn Extent.has_end(self, end: End) -> Bool {
 fn Extent.has_phrase(self, phrase: Phrase) -> Bool {
   match phrase {
     :words(_) | :side(_) => true
-    :journey(origin, goal) => @has_end(origin) and @has_end(goal)
+    :from_to(origin, goal) => @has_end(origin) and @has_end(goal)
   }
 }
 
@@ -144,7 +144,7 @@ fn reversed_phrase(phrase: Phrase, extent: Extent) -> Phrase {
   match phrase {
     :words(text) => :words(text)
     :side(side) => :side(side.opposite)
-    :journey(origin, goal) => :journey(reversed_end(goal, extent), reversed_end(origin, extent))
+    :from_to(origin, goal) => :from_to(reversed_end(goal, extent), reversed_end(origin, extent))
   }
 }
 

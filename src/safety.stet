@@ -81,20 +81,20 @@ spec fn is_same_spot(written: [List<Part>], printed: [List<Part>], end: End, tol
 
 // A from-to mark never moves to other ground, whether its ends are distances, the start or the
 // finish.
-pub proof fn no_journey_is_moved(
+pub proof fn no_from_to_mark_is_moved(
   notes: [List<Part>],
   told: [List<Part>],
-  journey: Phrase,
+  mark: Phrase,
   retold: Phrase,
 ) {
   spec written = places_in(notes)
   spec printed = places_in(told)
 
   require is_safe(notes, told), written.size > 0
-  require mirror.is_mirrored_phrase(metres_at(written, written.size - 1), journey, retold)
+  require mirror.is_mirrored_phrase(metres_at(written, written.size - 1), mark, retold)
 
-  claim if journey is :journey(origin, goal) {
-    retold is :journey(from, to)
+  claim if mark is :from_to(origin, goal) {
+    retold is :from_to(from, to)
       and is_same_spot(written, printed, goal, from)
       and is_same_spot(written, printed, origin, to)
   }

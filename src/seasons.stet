@@ -17,7 +17,7 @@ fn has_month(end: End) -> Bool {
 
 // Fails if the mark, which begins on this line, is a season.
 pub fn check(mark: Part, line: Int) {
-  if mark is :phrase(:journey(origin, goal)) and has_month(origin) and has_month(goal) {
+  if mark is :phrase(:from_to(origin, goal)) and has_month(origin) and has_month(goal) {
     fail Mistake {
       line,
       message: "{mark.written()} looks like a season, and its ends would swap. "

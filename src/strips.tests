@@ -26,7 +26,7 @@ table Joint | text: Str {
   closing   | "]] "
 }
 
-type Piece = latin(WordLength) | cyrillic(WordLength) | anything(Text) | flagged | side | journey
+type Piece = latin(WordLength) | cyrillic(WordLength) | anything(Text) | flagged | side | from_to
 type Prose = List<(Piece?, Joint)> where it.size <= 8
 
 fn text_of(pieces: Prose, is_in_mark: Bool) -> Text {
@@ -38,7 +38,7 @@ fn text_of(pieces: Prose, is_in_mark: Bool) -> Text {
       some(:anything(text)) => unicode.split_where(text, c => c is '[' | ']' | '\n').join("")
       some(:flagged) => "500 m north"
       some(:side) => "[left]"
-      some(:journey) => "[from the old ford to km 3]"
+      some(:from_to) => "[from the old ford to km 3]"
       none => ""
     })
 

@@ -286,13 +286,13 @@ fn remark_in(paragraph: Paragraph) -> Remark {
   remark
 }
 
-// A journey may name any part of the route, so this has to wait until the finish is known.
-fn check_journeys(paragraph: Paragraph, start_km: Km, finish_km: Km) {
+// A from-to mark may name any part of the route, so this has to wait until the finish is known.
+fn check_from_to_marks(paragraph: Paragraph, start_km: Km, finish_km: Km) {
   claim succeeds == every part in paragraph.parts { reading.is_within(part, start_km, finish_km) }
 
   for part in paragraph.parts {
-    proof journey_ends_are_all_found(part, start_km, finish_km)
-    for end in part.journey_ends() {
+    proof from_to_ends_are_all_found(part, start_km, finish_km)
+    for end in part.from_to_ends() {
       if end is :at(km) and not (start_km <= km <= finish_km) {
         extent = "from km {km_text(start_km)} to km {km_text(finish_km)}"
         fail Mistake {
@@ -339,7 +339,7 @@ pub fn route_in(paragraphs: [Paragraph]) -> Route {
   prove survey.are_ended_as(stretches)
   survey.check_slopes(stretches)
   for paragraph in paragraphs {
-    check_journeys(paragraph, survey.places[0].km, survey.reached)
+    check_from_to_marks(paragraph, survey.places[0].km, survey.reached)
   }
 
   proof all_is_on_the_route(survey, notes, stretches)

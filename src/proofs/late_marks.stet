@@ -15,11 +15,14 @@ proof fn distances_are_told(route: Route, told: [List<Part>]) {
   }
 }
 
-proof fn journeys_are_all_found(part: Part) {
-  claim every (origin, goal) in part.journeys() { pointing.holds(part, :journey(origin, goal)) }
+proof fn from_to_marks_are_all_found(part: Part) {
+  claim every (origin, goal) in part.from_to_marks() {
+    pointing.holds(part, :from_to(origin, goal))
+  }
+
   claim every phrase: Phrase {
-    if pointing.holds(part, phrase) and phrase is :journey(origin, goal) {
-      part.journeys().has((origin, goal))
+    if pointing.holds(part, phrase) and phrase is :from_to(origin, goal) {
+      part.from_to_marks().has((origin, goal))
     }
   }
 }
@@ -28,27 +31,27 @@ proof fn lowest_is_right(route: Route, printed: [List<Part>], origin: End, goal:
   require has_distances(route, printed)
 
   claim (lowest_km(origin, goal, route) == km)
-    == pointing.is_lowest(printed, :journey(origin, goal), km.units)
+    == pointing.is_lowest(printed, :from_to(origin, goal), km.units)
 }
 
 proof fn lowest_are_all_found(route: Route, printed: [List<Part>], parts: [Part]) {
   require has_distances(route, printed)
 
-  spec journeys = parts.flat_map(part => part.journeys())
+  spec from_to_marks = parts.flat_map(part => part.from_to_marks())
   claim every km in lowest_distances(parts, route) {
     pointing.has_mark_from(printed, parts, km.units)
   } by {
-    prove every (origin, goal) in journeys {
-      any part in parts { pointing.holds(part, :journey(origin, goal)) }
+    prove every (origin, goal) in from_to_marks {
+      any part in parts { pointing.holds(part, :from_to(origin, goal)) }
     } by {
       prove every part in parts {
-        every (one, other) in part.journeys() { pointing.holds(part, :journey(one, other)) }
+        every (one, other) in part.from_to_marks() { pointing.holds(part, :from_to(one, other)) }
       } by {
-        journeys_are_all_found(part)
+        from_to_marks_are_all_found(part)
       }
     }
 
-    prove every (origin, goal) in journeys {
+    prove every (origin, goal) in from_to_marks {
       if lowest_km(origin, goal, route) == km { pointing.has_mark_from(printed, parts, km.units) }
     }
   }
@@ -63,7 +66,7 @@ proof fn lowest_are_all_found(route: Route, printed: [List<Part>], parts: [Part]
         }
       }
     } by {
-      journeys_are_all_found(part)
+      from_to_marks_are_all_found(part)
     }
   }
 }
@@ -88,7 +91,7 @@ proof fn spot_is_known(
   spec above = places_in(told[..paragraph + 1]).size
   if above > 0
       and route.places[above - 1].km.units > metres
-      and phrase is :journey(origin, goal)
+      and phrase is :from_to(origin, goal)
       and lowest_km(origin, goal, route) is some(from) {
     spec mark = LateMark {
       from,

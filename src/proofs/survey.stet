@@ -120,8 +120,8 @@ spec fn is_latest(stretches: [Stretch], kind: Kind, latest: Size?) -> Bool {
     }
 }
 
-proof fn journey_ends_are_all_found(part: Part, start: Km, finish: Km) {
-  claim reading.is_within(part, start, finish) == every end in part.journey_ends() {
+proof fn from_to_ends_are_all_found(part: Part, start: Km, finish: Km) {
+  claim reading.is_within(part, start, finish) == every end in part.from_to_ends() {
     if end is :at(km) { start <= km <= finish }
   }
 }

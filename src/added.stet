@@ -13,7 +13,7 @@ pub data LateMark { from: Km, words_at: Km, is_below: Bool }
 
 pub type Line =
   | flag(Set<Text>)
-  | pointer(Kind, words_at: Km)
+  | trailing_words(Kind, words_at: Km)
   | late_mark(LateMark)
   | fill_up(is_at_water: Bool, length: Km, to: GapEnd)
   | cover(length: Km, Kind)
@@ -30,7 +30,7 @@ fn GapEnd.written(self, if_dry: Str) -> Text {
 pub fn Line.written(self) -> Text {
   text = match self {
     :flag(words) => "Check, not reversed: {words.map(word => "\"{word}\"").join(", ")}"
-    :pointer(kind, words_at) =>
+    :trailing_words(kind, words_at) =>
       "Check, may be about this {kind.written()}: the words at km {km_text(words_at)}"
     :late_mark(mark) => {
       words = "the words {if mark.is_below { "below" } else { "at" }} km {km_text(mark.words_at)}"
@@ -88,7 +88,7 @@ fn read(line: Str) -> Line? {
   match line.words().list() {
     [_, "Check,", "not", ..] => read_flag(try line.cut_text(": ").1)
     [_, "Check,", "may", "be", "about", "this", name, .., words_at] =>
-      :pointer(try read_kind(try name.strip_suffix(":")), try parse_km(words_at))
+      :trailing_words(try read_kind(try name.strip_suffix(":")), try parse_km(words_at))
     [_, "Check,", "may", "apply", "from", "km", from, .., position, "km", words_at] => :late_mark(
       LateMark {
         from: try parse_km(try from.strip_suffix(":")),

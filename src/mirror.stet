@@ -6,14 +6,14 @@ import ./marks { End, Kind, Km, Phrase, Remark, Side, Turn }
 import ./route { Item, Place, Route, Stretch }
 
 // The rider has come as far as the writer still had to go.
-pub spec fn is_same_spot(finish: Int, km: Km, mirrored: Km) -> Bool {
+pub spec fn is_mirrored_km(finish: Int, km: Km, mirrored: Km) -> Bool {
   km.units + mirrored.units == finish
 }
 
 spec fn is_mirrored_end(finish: Int, end: End, mirrored: End) -> Bool {
   match end {
     :named(_) => mirrored == end
-    :at(km) => mirrored is :at(other) and is_same_spot(finish, km, other)
+    :at(km) => mirrored is :at(other) and is_mirrored_km(finish, km, other)
     :start => mirrored is :finish
     :finish => mirrored is :start
   }
@@ -72,7 +72,7 @@ pub spec fn is_mirrored_item(finish: Int, item: Item, mirrored: Item) -> Bool {
 }
 
 pub spec fn is_mirrored_place(finish: Int, place: Place, mirrored: Place) -> Bool {
-  is_same_spot(finish, place.km, mirrored.km)
+  is_mirrored_km(finish, place.km, mirrored.km)
     and mirrored.items.size == place.items.size
     and every i, item in place.items { is_mirrored_item(finish, item, mirrored.items[i]) }
 }

@@ -199,7 +199,7 @@ fn Rider.stretch_marks(self, spots: [Spot], all: [Ground], i: Int) -> Text {
 
 // The other rider entered each of these stretches at its far end, and may have said something
 // there.
-fn Rider.pointers(self, spots: [Spot], all: [Ground], i: Int) -> Text {
+fn Rider.trailing_words(self, spots: [Spot], all: [Ground], i: Int) -> Text {
   var said = ""
   for stretch in stretches_at(all, i) {
     if not @enters(stretch, i) or spots[stretch.west].has_warnings { continue }
@@ -350,7 +350,7 @@ fn ridden(spots: [Spot], is_eastbound: Bool, style: Style, gap_count: Int, carry
     said.add(rider.stretch_marks(spots, all, i))
     leg = if is_eastbound { i } else { i - 1 }
     if style is :printed {
-      said.add(rider.pointers(spots, all, i))
+      said.add(rider.trailing_words(spots, all, i))
       if ahead is not none {
         said.add(rider.late_marks(spots, all, i, covered, spots[leg].posts))
       }

@@ -5,7 +5,7 @@ import ./gaps { GapCount }
 import ./late_marks
 import ./marks { Km, Part }
 import ./narrate
-import ./pointers
+import ./trailing_words
 import ./prose
 import ./reading
 import ./reversal
@@ -49,14 +49,14 @@ fn retold(text: Str) -> (Route, List<List<Part>>) {
 // `carry` is how far the rider goes on their usual bottles, if they've said.
 pub fn reversed(text: Str, gap_count: GapCount, carry: Km? = none, width: Width? = none) -> Text {
   (route, told) = retold(text)
-  pointers_at = pointers.by_place(route)
+  trailing_words_at = trailing_words.by_place(route)
   late_marks_at = late_marks.by_place(route, told)
   fill_ups_at = if carry is some(km) { fill_ups.by_place(route, km) } else { Map() }
   var paragraphs = List<Text>(), place = 0
   for parts in take told {
     var paragraph = flagged(parts, width)
     if parts.any(part => part is :at(_)) {
-      for pointer in pointers_at[place] { paragraph.add("\n{pointer.written()}") }
+      for line in trailing_words_at[place] { paragraph.add("\n{line.written()}") }
       if late_marks_at.get(place) is some(late) {
         for mark in late { paragraph.add("\n{added.Line.late_mark(mark).written()}") }
       }

@@ -54,15 +54,15 @@ pub spec fn is_last_place_by(printed: [List<Part>], place: Int, metres: Int) -> 
     and every later in place + 1..printed.size { metres_at(printed, later) > metres }
 }
 
-pub spec fn is_under(pointers: Map<Size, Set<LateMark>>, place: Size, mark: LateMark) -> Bool {
-  pointers.get(place) is some(listed) and listed.has(mark)
+pub spec fn is_under(found: Map<Size, Set<LateMark>>, place: Size, mark: LateMark) -> Bool {
+  found.get(place) is some(listed) and listed.has(mark)
 }
 
 // Just the late marks among the first `count` paragraphs are pointed to, each from its place.
-pub spec fn points_out(told: [List<Part>], count: Int, pointers: Map<Size, Set<LateMark>>) -> Bool {
+pub spec fn points_out(told: [List<Part>], count: Int, found: Map<Size, Set<LateMark>>) -> Bool {
   every place: Size {
     every mark: LateMark {
-      is_under(pointers, place, mark)
+      is_under(found, place, mark)
         == (is_last_place_by(places_in(told), place, mark.from.units)
           and any paragraph in 0..count { is_late(told, paragraph, mark) })
     }
@@ -73,12 +73,12 @@ pub spec fn points_out(told: [List<Part>], count: Int, pointers: Map<Size, Set<L
 // it.
 pub spec fn is_known_by(
   told: [List<Part>],
-  pointers: Map<Size, Set<LateMark>>,
+  found: Map<Size, Set<LateMark>>,
   paragraph: Int,
   metres: Int,
 ) -> Bool {
   words_at = metres_reached(told, paragraph + 1)
-  words_at <= metres or any place, listed in pointers {
+  words_at <= metres or any place, listed in found {
     metres_at(places_in(told), place) <= metres and any mark in listed {
       mark.from.units <= metres and mark.words_at.units == words_at
     }
@@ -86,13 +86,13 @@ pub spec fn is_known_by(
 }
 
 // The rider never reaches a spot that a from-to mark names without having heard of the mark.
-pub spec fn is_all_in_time(told: [List<Part>], pointers: Map<Size, Set<LateMark>>) -> Bool {
+pub spec fn is_all_in_time(told: [List<Part>], found: Map<Size, Set<LateMark>>) -> Bool {
   every paragraph, parts in told {
     every part in parts {
       every phrase: Phrase {
         every metres: Int {
           if holds(part, phrase) and names(places_in(told), phrase, metres) {
-            is_known_by(told, pointers, paragraph, metres)
+            is_known_by(told, found, paragraph, metres)
           }
         }
       }

@@ -74,18 +74,18 @@ proof fn lowest_are_all_found(route: Route, printed: [List<Part>], parts: [Part]
 proof fn spot_is_known(
   route: Route,
   told: [List<Part>],
-  pointers: Map<Size, Set<LateMark>>,
+  found: Map<Size, Set<LateMark>>,
   paragraph: Size,
   part: Part,
   phrase: Phrase,
   metres: Int,
 ) {
   require has_distances(route, places_in(told)), route.start_km() == 0
-  require pointing.points_out(told, told.size, pointers)
+  require pointing.points_out(told, told.size, found)
   require paragraph < told.size, told[paragraph].has(part)
   require pointing.holds(part, phrase), pointing.names(places_in(told), phrase, metres)
 
-  claim pointing.is_known_by(told, pointers, paragraph, metres)
+  claim pointing.is_known_by(told, found, paragraph, metres)
 
   outline.next_paragraph(told, paragraph)
   spec above = places_in(told[..paragraph + 1]).size
@@ -102,25 +102,25 @@ proof fn spot_is_known(
     lowest_is_right(route, places_in(told), origin, goal, from)
     prove pointing.is_late(told, paragraph, mark)
     prove pointing.is_last_place_by(places_in(told), last_place_by(route, from), from.units)
-    prove pointing.is_under(pointers, last_place_by(route, from), mark)
+    prove pointing.is_under(found, last_place_by(route, from), mark)
   }
 }
 
-proof fn all_is_in_time(route: Route, told: [List<Part>], pointers: Map<Size, Set<LateMark>>) {
+proof fn all_is_in_time(route: Route, told: [List<Part>], found: Map<Size, Set<LateMark>>) {
   require has_distances(route, places_in(told)), route.start_km() == 0
-  require pointing.points_out(told, told.size, pointers)
+  require pointing.points_out(told, told.size, found)
 
   claim every paragraph, parts in told {
     every part in parts {
       every phrase: Phrase {
         every metres: Int {
           if pointing.holds(part, phrase) and pointing.names(places_in(told), phrase, metres) {
-            pointing.is_known_by(told, pointers, paragraph, metres)
+            pointing.is_known_by(told, found, paragraph, metres)
           }
         }
       }
     }
   } by {
-    spot_is_known(route, told, pointers, paragraph, part, phrase, metres)
+    spot_is_known(route, told, found, paragraph, part, phrase, metres)
   }
 }

@@ -1,5 +1,6 @@
-// Words that follow a stretch's first mark may be its warning, or may be about the place. So they
-// stay where they are, which is now where the stretch ends, and the rider is pointed to them.
+// Trailing words are those that follow a begin mark with no warning. They may be about the stretch
+// or about the place. So they stay where they are, which is now where the stretch ends, and the
+// rider is pointed to them.
 import unicode
 import ./added
 import ./marks { Remark }
@@ -14,7 +15,7 @@ fn is_blank(warning: Remark) -> Bool {
 }
 
 // Returns the indexes of the stretches that have no warning, and have words after their last mark.
-fn stretches_with_late_words(route: Route) -> Set<Size> {
+fn stretches_with_trailing_words(route: Route) -> Set<Size> {
   var found = Set<Size>()
   for at, place in route.places {
     last_words = place.items.find_last_where(has_words) else continue
@@ -30,11 +31,11 @@ fn stretches_with_late_words(route: Route) -> Set<Size> {
 
 // Returns the lines for each place of a route that has been reversed, in the order of its marks.
 pub fn by_place(route: Route) -> List<List<added.Line>> {
-  late = stretches_with_late_words(route)
+  with_words = stretches_with_trailing_words(route)
   List.filled_by(route.places.size, at => route.places[at].items.filter_map(item => {
     :boundary(index) = item else return none
     stretch = route.stretches[index]
-    if stretch.first != at or not late.has(index) { return none }
-    added.Line.pointer(stretch.kind, route.places[stretch.last].km)
+    if stretch.first != at or not with_words.has(index) { return none }
+    added.Line.trailing_words(stretch.kind, route.places[stretch.last].km)
   }))
 }

@@ -206,10 +206,9 @@ command is only tested for that.
 
 These claims are on `retold` in src/notes.stet, `longest` in src/gaps.stet, `by_place` in
 src/fill_ups.stet and in src/late_marks.stet, `broken` in src/wrapping.stet and `route_in` in
-src/survey.stet. What they mean is in src/reversal.stet, mark by mark, and in src/safety.stet, for
-the ground that's ridden. Both rest on src/outline.stet, which says how a reader follows notes. What
-the lines for `--carry` must say is in src/announcing.stet, when a mark is late is in
-src/pointing.stet, and where a line must be broken is in src/fitting.stet.
+src/survey.stet. What they mean is in src/specs/, where nothing runs. reversal.stet says it mark by
+mark, and safety.stet for the ground that's ridden. Both rest on outline.stet, which says how a
+reader follows notes. A file that ends in `_spec` specifies the module that it's named after.
 
 **Only tested:**
 - Splitting text into paragraphs, words and marks, which includes reading a number and telling a

@@ -1,9 +1,9 @@
 // A gap that's longer than the rider's bottles last is announced at the place where it begins.
 import ./added
-import ./announcing { announces, is_doubtful_within, metres_of }
 import ./gaps { Gap, is_gap_of }
 import ./marks { Kind, Km }
 import ./route { Route, Stretch, distances_never_go_down }
+import ./specs/fill_ups_spec { announces, is_doubtful_within, metres_of }
 
 // How much of a gap is of one kind, in all.
 data Cover { kind: Kind, length: Km }
@@ -58,7 +58,7 @@ fn ranked(totals: Map<Kind, Km>) -> List<Cover> {
 
   claim every j, later in result {
     every i in 0..j {
-      announcing.ranks_above(result[i].kind, result[i].length, later.kind, later.length)
+      fill_ups_spec.ranks_above(result[i].kind, result[i].length, later.kind, later.length)
     }
   }
 

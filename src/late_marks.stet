@@ -5,9 +5,9 @@ part proofs/late_marks
 import ./added { LateMark }
 import ./marks { End, Km, Part, Phrase }
 import ./narrate
-import ./outline { metres_at, places_in }
-import ./pointing
 import ./route { Route }
+import ./specs/late_marks_spec
+import ./specs/outline { metres_at, places_in }
 
 fn km_of(end: End, route: Route) -> Km? {
   match end {
@@ -34,15 +34,15 @@ fn lowest_distances(parts: [Part], route: Route) -> List<Km> {
 // anything, by the place's index.
 pub fn by_place(route: Route, told: [List<Part>]) -> Map<Size, Set<LateMark>> {
   proved require narrate.tells(told, route) and route.start_km() == 0
-  claim pointing.points_out(told, told.size, result)
-  claim pointing.is_all_in_time(told, result)
+  claim late_marks_spec.points_out(told, told.size, result)
+  claim late_marks_spec.is_all_in_time(told, result)
 
   proof distances_are_told(route, told)
   var found = Map<Size, Set<LateMark>>()
   var reached = route.start_km()  // so nothing at the top is late
   for at, parts in told {
-    invariant reached.units == pointing.metres_reached(told, at)
-    invariant pointing.points_out(told, at, found)
+    invariant reached.units == late_marks_spec.metres_reached(told, at)
+    invariant late_marks_spec.points_out(told, at, found)
 
     proof outline.next_paragraph(told, at)
     distance = parts.first_where(part => part is :at(_))
@@ -54,9 +54,9 @@ pub fn by_place(route: Route, told: [List<Part>]) -> Map<Size, Set<LateMark>> {
       // All that has been added for this paragraph is its late marks so far.
       invariant every place: Size {
         every mark: LateMark {
-          pointing.is_under(found, place, mark)
-            == (pointing.is_under(before, place, mark)
-              or (pointing.is_last_place_by(places_in(told), place, mark.from.units)
+          late_marks_spec.is_under(found, place, mark)
+            == (late_marks_spec.is_under(before, place, mark)
+              or (late_marks_spec.is_last_place_by(places_in(told), place, mark.from.units)
                 and lowest[..i].has(mark.from)
                 and mark.from < reached
                 and mark.words_at == reached

@@ -1,8 +1,8 @@
 // Tells a route as paragraphs of words and marks.
 import ./marks { Part, Remark }
-import ./outline { all_spell, places_in, remarks_in }
-import ./reading
 import ./route { Item, Route }
+import ./specs/outline { all_spell, places_in, remarks_in }
+import ./specs/survey_spec
 
 // What an item at this place says to a rider of this route.
 pub fn part_for(route: Route, place: Size, item: Item) -> Part {
@@ -37,7 +37,7 @@ spec fn tells_place(parts: [Part], route: Route, place: Int) -> Bool {
 pub spec fn tells(told: [List<Part>], route: Route) -> Bool {
   places_in(told).size == route.places.size
     and (every i, parts in places_in(told) { tells_place(parts, route, i) })
-    and reading.has_remarks(route, told)
+    and survey_spec.has_remarks(route, told)
 }
 
 pub fn paragraphs(route: Route) -> List<List<Part>> {

@@ -5,14 +5,14 @@ import ./gaps { GapCount }
 import ./late_marks
 import ./marks { Km, Part }
 import ./narrate
-import ./trailing_words
 import ./prose
-import ./reading
-import ./reversal
 import ./route { Route }
-import ./safety
+import ./specs/reversal
+import ./specs/safety
+import ./specs/survey_spec
 import ./summary
 import ./survey
+import ./trailing_words
 import ./wrapping { Width }
 
 // The flag goes just below its paragraph, where the rider will see it on the road.
@@ -26,10 +26,12 @@ fn flagged(parts: [Part], width: Width?) -> Text {
 // Returns the route for the other direction, and the paragraphs that tell it.
 fn retold(text: Str) -> (Route, List<List<Part>>) {
   claim if succeeds {
-    reversal.is_reversal(reading.notes_in(prose.read(text)), result.1)
+    reversal.is_reversal(survey_spec.notes_in(prose.read(text)), result.1)
   }
 
-  claim if succeeds { safety.is_safe(reading.notes_in(prose.read(text)), result.1) }
+  claim if succeeds {
+    safety.is_safe(survey_spec.notes_in(prose.read(text)), result.1)
+  }
 
   // The gaps and the late marks are worked out from this route, so it has to be the one that the
   // rider is told.
@@ -39,7 +41,7 @@ fn retold(text: Str) -> (Route, List<List<Part>>) {
   // Only the proof names the earlier stages, so their memory is freed before the next is built.
   back = survey.route_in(prose.read(text)).reversed()
   told = narrate.paragraphs(back)
-  spec notes = reading.notes_in(prose.read(text))
+  spec notes = survey_spec.notes_in(prose.read(text))
   spec route = survey.route_in(prose.read(text))
   proof reversal.the_steps_add_up(notes, route, back, told)
   proof safety.a_reversal_is_safe(notes, route, told)

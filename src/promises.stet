@@ -1,11 +1,11 @@
 // What a rider of the reversed route is told, set beside what the writer said. Most promises
 // are about any one item of any one place.
 import ./marks { Part }
-import ./mirror {
-  are_mirrored, is_mirrored, is_mirrored_kind, is_mirrored_phrase, is_mirrored_side,
-}
 import ./narrate { part_for }
 import ./route { Route }
+import ./specs/mirror {
+  are_mirrored, is_mirrored, is_mirrored_kind, is_mirrored_phrase, is_mirrored_side,
+}
 
 // The part at this position in a place's paragraph.
 fn said(route: Route, place: Size, position: Size) -> Part {

@@ -1,6 +1,6 @@
 // A route, and what it is to ride it the other way.
 import ./marks { End, Kind, Km, Phrase, Remark, Road, Side, Supply, Turn }
-import ./mirror
+import ./specs/mirror
 
 // What a place's paragraph holds, in the order that it was written.
 pub type Item =

@@ -2,10 +2,10 @@
 part proofs/survey
 
 import ./marks { Kind, Km, Mistake, Part, Remark, Road, km_text }
-import ./outline
 import ./prose { Paragraph }
-import ./reading
 import ./route { Item, Leg, Place, Route, Stretch }
+import ./specs/outline
+import ./specs/survey_spec
 
 // A stretch whose beginning has been read.
 data Begun { kind: Kind, first: Size, last: Size?, warning: Remark, line: Int }
@@ -30,7 +30,7 @@ fn Survey.distance_of(self, paragraph: Paragraph) -> Km? {
   claim if succeeds { (result is not none) == outline.is_place(paragraph.parts) }
   claim if succeeds and result is some(km) { km >= @reached }
   claim if succeeds and result is some(km) and @has_places() and @comes_to(paragraph.parts) {
-    reading.has_one_distance(paragraph.parts)
+    survey_spec.has_one_distance(paragraph.parts)
       and km.units == outline.metres_at(@written, @places.size)
   }
 
@@ -73,7 +73,7 @@ fn Survey.further(self, step: Km, line: Int) -> Km {
 fn Survey.check_junctions(self, paragraph: Paragraph) {
   claim if succeeds {
     not @is_finished
-      and reading.has_sound_waypoints(
+      and survey_spec.has_sound_waypoints(
         paragraph.parts,
         @places.is_empty(),
         paragraph.parts.has(:finish),
@@ -165,7 +165,7 @@ fn Begun.ended(self) -> Stretch {
 // Those of one kind follow each other, so the latest to begin is the one that reaches furthest.
 fn Survey.check_slopes(self, stretches: [Stretch]) {
   proved require @is_sound() and @places.size == @written.size and @are_ended_as(stretches)
-  claim if succeeds { reading.has_sound_slopes(@places, stretches) }
+  claim if succeeds { survey_spec.has_sound_slopes(@places, stretches) }
 
   var latest_climb: Size? = none, latest_descent: Size? = none
   for at, stretch in stretches {
@@ -202,7 +202,7 @@ fn Survey.check_apart(self, stretches: [Stretch], earlier: Size, later: Size) {
 // Takes note of what a part says about the way ahead, and returns what stays at its place.
 fn Survey.follow(edit self, part: Part, line: Int) -> Item {
   proved require @has_stretches() and @comes_upon(part)
-  claim if succeeds { reading.is_read_as(part, result) }
+  claim if succeeds { survey_spec.is_read_as(part, result) }
   claim if succeeds {
     @has_stretches()
       and are_kept(old @stretches, @stretches)
@@ -235,7 +235,7 @@ fn Survey.follow(edit self, part: Part, line: Int) -> Item {
 
 fn Survey.add_place(edit self, paragraph: Paragraph, km: Km) {
   proved require @is_sound() and @comes_to(paragraph.parts)
-  proved require reading.has_one_distance(paragraph.parts)
+  proved require survey_spec.has_one_distance(paragraph.parts)
     and km >= @reached
     and km.units == outline.metres_at(@written, @places.size)
   claim if succeeds { @is_sound() and @places.size == (old @places).size + 1 }
@@ -257,7 +257,7 @@ fn Survey.add_place(edit self, paragraph: Paragraph, km: Km) {
   var items = List<Item>()
   for at, part in paragraph.parts {
     invariant items.size == at
-      and every i in 0..at { reading.is_read_as(paragraph.parts[i], items[i]) }
+      and every i in 0..at { survey_spec.is_read_as(paragraph.parts[i], items[i]) }
     invariant @has_followed_waypoints(paragraph.parts[..at], old @road)
     invariant @has_stretches() and are_kept(old @stretches, @stretches)
     invariant are_paired(@stretches, @places.size, paragraph.parts, items)
@@ -288,7 +288,8 @@ fn remark_in(paragraph: Paragraph) -> Remark {
 
 // A from-to mark may name any part of the route, so this has to wait until the finish is known.
 fn check_from_to_marks(paragraph: Paragraph, start_km: Km, finish_km: Km) {
-  claim succeeds == every part in paragraph.parts { reading.is_within(part, start_km, finish_km) }
+  claim succeeds
+    == every part in paragraph.parts { survey_spec.is_within(part, start_km, finish_km) }
 
   for part in paragraph.parts {
     proof from_to_ends_are_all_found(part, start_km, finish_km)
@@ -305,8 +306,8 @@ fn check_from_to_marks(paragraph: Paragraph, start_km: Km, finish_km: Km) {
 }
 
 pub fn route_in(paragraphs: [Paragraph]) -> Route {
-  spec notes = reading.notes_in(paragraphs)
-  claim if succeeds { reading.describes(notes, result) }
+  spec notes = survey_spec.notes_in(paragraphs)
+  claim if succeeds { survey_spec.describes(notes, result) }
   claim never panics
 
   var survey = Survey { written: proof_only(outline.places_in(notes)) }

@@ -1,6 +1,8 @@
 // Fits a paragraph to a narrow strip of paper, by turning some of its spaces into line breaks.
-import ./fitting { can_begin_line, fits, is_loose_space, is_place_to_break, is_rightly_broken }
 import ./marks { Part }
+import ./specs/wrapping_spec {
+  can_begin_line, fits, is_loose_space, is_place_to_break, is_rightly_broken,
+}
 
 // In code points.
 pub type Width = Int where it >= 20
@@ -45,8 +47,8 @@ fn line_starts(line: [Letter]) -> List<Bool> {
 
   var can_begin = List.filled(line.size, false), has_text = false, is_at_distance = false
   for at, letter in reverse line {
-    invariant has_text == fitting.has_text(line, at, line.size)
-    invariant is_at_distance == fitting.is_at_distance(line, at)
+    invariant has_text == wrapping_spec.has_text(line, at, line.size)
+    invariant is_at_distance == wrapping_spec.is_at_distance(line, at)
 
     if not letter.char.is_space() { has_text = true }
     if not is_blank(letter.char) { is_at_distance = letter.role is :distance }
@@ -90,14 +92,14 @@ fn places_to_break(line: [Letter]) -> List<Span> {
 }
 
 fn end_of_indent(line: [Letter], from: Size) -> Int {
-  claim every to in 0..=line.size { fitting.has_text(line, from, to) == (result < to) }
+  claim every to in 0..=line.size { wrapping_spec.has_text(line, from, to) == (result < to) }
 
   from + (line[from..].find_where(letter => not letter.char.is_space()) else line.size - from)
 }
 
 // Returns the lines that one of the writer's is broken into.
 fn broken(line: [Letter], width: Width) -> List<Span> {
-  claim fitting.drops_only_spaces(line, result)
+  claim wrapping_spec.drops_only_spaces(line, result)
   claim every span in result { fits(line, width, span.from, span.to) }
   claim every i in 1..result.size {
     is_rightly_broken(line, width, result[i - 1], result[i].from)
@@ -107,7 +109,10 @@ fn broken(line: [Letter], width: Width) -> List<Span> {
   var lines = List<Span>(), from = 0, indent_end = end_of_indent(line, 0)
   for i, spaces in places {
     invariant 0 <= from <= (places.get(i)?.from else line.size) <= line.size
-    invariant every to in 0..=line.size { fitting.has_text(line, from, to) == (indent_end < to) }
+    invariant every to in 0..=line.size {
+      wrapping_spec.has_text(line, from, to) == (indent_end < to)
+    }
+
     invariant fits(line, width, from, places.get(i)?.from else line.size)
     invariant if lines.last() is some(above) { is_rightly_broken(line, width, above, from) }
 

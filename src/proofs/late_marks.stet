@@ -17,11 +17,11 @@ proof fn distances_are_told(route: Route, told: [List<Part>]) {
 
 proof fn from_to_marks_are_all_found(part: Part) {
   claim every (origin, goal) in part.from_to_marks() {
-    pointing.holds(part, :from_to(origin, goal))
+    late_marks_spec.holds(part, :from_to(origin, goal))
   }
 
   claim every phrase: Phrase {
-    if pointing.holds(part, phrase) and phrase is :from_to(origin, goal) {
+    if late_marks_spec.holds(part, phrase) and phrase is :from_to(origin, goal) {
       part.from_to_marks().has((origin, goal))
     }
   }
@@ -31,7 +31,7 @@ proof fn lowest_is_right(route: Route, printed: [List<Part>], origin: End, goal:
   require has_distances(route, printed)
 
   claim (lowest_km(origin, goal, route) == km)
-    == pointing.is_lowest(printed, :from_to(origin, goal), km.units)
+    == late_marks_spec.is_lowest(printed, :from_to(origin, goal), km.units)
 }
 
 proof fn lowest_are_all_found(route: Route, printed: [List<Part>], parts: [Part]) {
@@ -39,29 +39,36 @@ proof fn lowest_are_all_found(route: Route, printed: [List<Part>], parts: [Part]
 
   spec from_to_marks = parts.flat_map(part => part.from_to_marks())
   claim every km in lowest_distances(parts, route) {
-    pointing.has_mark_from(printed, parts, km.units)
+    late_marks_spec.has_mark_from(printed, parts, km.units)
   } by {
     prove every (origin, goal) in from_to_marks {
-      any part in parts { pointing.holds(part, :from_to(origin, goal)) }
+      any part in parts { late_marks_spec.holds(part, :from_to(origin, goal)) }
     } by {
       prove every part in parts {
-        every (one, other) in part.from_to_marks() { pointing.holds(part, :from_to(one, other)) }
+        every (one, other) in part.from_to_marks() {
+          late_marks_spec.holds(part, :from_to(one, other))
+        }
       } by {
         from_to_marks_are_all_found(part)
       }
     }
 
     prove every (origin, goal) in from_to_marks {
-      if lowest_km(origin, goal, route) == km { pointing.has_mark_from(printed, parts, km.units) }
+      if lowest_km(origin, goal, route) == km {
+        late_marks_spec.has_mark_from(printed, parts, km.units)
+      }
     }
   }
 
   claim every km: Km {
-    if pointing.has_mark_from(printed, parts, km.units) { lowest_distances(parts, route).has(km) }
+    if late_marks_spec.has_mark_from(printed, parts, km.units) {
+      lowest_distances(parts, route).has(km)
+    }
   } by {
     prove every part in parts {
       every phrase: Phrase {
-        if pointing.holds(part, phrase) and pointing.is_lowest(printed, phrase, km.units) {
+        if late_marks_spec.holds(part, phrase)
+            and late_marks_spec.is_lowest(printed, phrase, km.units) {
           lowest_distances(parts, route).has(km)
         }
       }
@@ -81,11 +88,12 @@ proof fn spot_is_known(
   metres: Int,
 ) {
   require has_distances(route, places_in(told)), route.start_km() == 0
-  require pointing.points_out(told, told.size, found)
+  require late_marks_spec.points_out(told, told.size, found)
   require paragraph < told.size, told[paragraph].has(part)
-  require pointing.holds(part, phrase), pointing.names(places_in(told), phrase, metres)
+  require late_marks_spec.holds(part, phrase),
+    late_marks_spec.names(places_in(told), phrase, metres)
 
-  claim pointing.is_known_by(told, found, paragraph, metres)
+  claim late_marks_spec.is_known_by(told, found, paragraph, metres)
 
   outline.next_paragraph(told, paragraph)
   spec above = places_in(told[..paragraph + 1]).size
@@ -100,22 +108,23 @@ proof fn spot_is_known(
     }
 
     lowest_is_right(route, places_in(told), origin, goal, from)
-    prove pointing.is_late(told, paragraph, mark)
-    prove pointing.is_last_place_by(places_in(told), last_place_by(route, from), from.units)
-    prove pointing.is_under(found, last_place_by(route, from), mark)
+    prove late_marks_spec.is_late(told, paragraph, mark)
+    prove late_marks_spec.is_last_place_by(places_in(told), last_place_by(route, from), from.units)
+    prove late_marks_spec.is_under(found, last_place_by(route, from), mark)
   }
 }
 
 proof fn all_is_in_time(route: Route, told: [List<Part>], found: Map<Size, Set<LateMark>>) {
   require has_distances(route, places_in(told)), route.start_km() == 0
-  require pointing.points_out(told, told.size, found)
+  require late_marks_spec.points_out(told, told.size, found)
 
   claim every paragraph, parts in told {
     every part in parts {
       every phrase: Phrase {
         every metres: Int {
-          if pointing.holds(part, phrase) and pointing.names(places_in(told), phrase, metres) {
-            pointing.is_known_by(told, found, paragraph, metres)
+          if late_marks_spec.holds(part, phrase)
+              and late_marks_spec.names(places_in(told), phrase, metres) {
+            late_marks_spec.is_known_by(told, found, paragraph, metres)
           }
         }
       }

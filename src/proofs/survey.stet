@@ -1,4 +1,4 @@
-// What holds of a survey after each paragraph. At the end, these add up to `reading.describes`.
+// What holds of a survey after each paragraph. At the end, these add up to `survey_spec.describes`.
 part of survey
 
 // This is the paragraph of the next place to be read.
@@ -12,7 +12,7 @@ spec fn Survey.has_places(self) -> Bool {
     and (every j, place in @places {
       place.km <= @reached and every i in 0..j { @places[i].km <= place.km }
     })
-    and every i, place in @places { reading.is_place_read(@written, i, place) }
+    and every i, place in @places { survey_spec.is_place_read(@written, i, place) }
 }
 
 spec fn Survey.has_remarks(self, notes: [List<Part>]) -> Bool {
@@ -28,7 +28,7 @@ spec fn Survey.has_roads(self) -> Bool {
     and @road == outline.road_from(@written, @places.size - 1)
     and (every i, leg in @legs { leg.road == outline.road_from(@written, i) })
     and every i in 0..@places.size {
-      reading.has_sound_waypoints(@written[i], i == 0, @is_finished and i == @places.size - 1)
+      survey_spec.has_sound_waypoints(@written[i], i == 0, @is_finished and i == @places.size - 1)
     }
 }
 
@@ -121,16 +121,16 @@ spec fn is_latest(stretches: [Stretch], kind: Kind, latest: Size?) -> Bool {
 }
 
 proof fn from_to_ends_are_all_found(part: Part, start: Km, finish: Km) {
-  claim reading.is_within(part, start, finish) == every end in part.from_to_ends() {
+  claim survey_spec.is_within(part, start, finish) == every end in part.from_to_ends() {
     if end is :at(km) { start <= km <= finish }
   }
 }
 
 proof fn remarks_are_within(notes: [List<Part>], n: Int, remarks: [Remark], start: Km, finish: Km) {
-  require reading.are_within(notes, start, finish),
+  require survey_spec.are_within(notes, start, finish),
     outline.all_spell(outline.remarks_in(notes, n), remarks)
 
-  claim every remark in remarks { reading.is_remark_within(remark, start, finish) }
+  claim every remark in remarks { survey_spec.is_remark_within(remark, start, finish) }
 }
 
 // These are the conditions that `Route` puts on its fields.
@@ -142,23 +142,23 @@ proof fn all_is_on_the_route(survey: Survey, notes: [List<Part>], stretches: [St
   spec start = survey.places[0].km
   spec finish = survey.reached
 
-  require reading.are_within(notes, start, finish)
+  require survey_spec.are_within(notes, start, finish)
 
   claim survey.places[survey.legs.size].km == finish
-  claim every remark in survey.preface { reading.is_remark_within(remark, start, finish) }
-  claim every remark in survey.remarks { reading.is_remark_within(remark, start, finish) }
+  claim every remark in survey.preface { survey_spec.is_remark_within(remark, start, finish) }
+  claim every remark in survey.remarks { survey_spec.is_remark_within(remark, start, finish) }
   claim every i, leg in survey.legs {
-    every remark in leg.remarks { reading.is_remark_within(remark, start, finish) }
+    every remark in leg.remarks { survey_spec.is_remark_within(remark, start, finish) }
   } by {
     remarks_are_within(notes, i + 1, leg.remarks, start, finish)
   }
 
-  claim every stretch in stretches { reading.is_remark_within(stretch.warning, start, finish) }
+  claim every stretch in stretches { survey_spec.is_remark_within(stretch.warning, start, finish) }
   claim every i, place in survey.places {
     every j, item in place.items {
-      reading.is_within(survey.written[i][j], start, finish) and match item {
-        :phrase(phrase) => reading.is_phrase_within(phrase, start, finish)
-        :water(_, _, remark) => reading.is_remark_within(remark, start, finish)
+      survey_spec.is_within(survey.written[i][j], start, finish) and match item {
+        :phrase(phrase) => survey_spec.is_phrase_within(phrase, start, finish)
+        :water(_, _, remark) => survey_spec.is_remark_within(remark, start, finish)
         :terminus => i == 0 or i == survey.legs.size
         :junction(_) => 0 < i < survey.legs.size
         :boundary(index) =>
@@ -168,5 +168,5 @@ proof fn all_is_on_the_route(survey: Survey, notes: [List<Part>], stretches: [St
     }
   }
 
-  prove reading.are_within(survey.written, start, finish)
+  prove survey_spec.are_within(survey.written, start, finish)
 }

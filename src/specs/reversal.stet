@@ -1,15 +1,16 @@
-// What the rider's paragraphs must say, given the writer's. It's all in terms of the two sets of
-// notes, so it covers reading a route from them, reversing it and telling it.
+// Specifies `retold` in src/notes.stet: what the rider's paragraphs must say, given the writer's.
+// It's all in terms of the two sets of notes, so it covers reading a route from them, reversing it
+// and telling it.
 //
 // `written` and `printed` are the writer's places and the rider's, without the remarks.
 part proofs/reversal
 
-import ./marks { Kind, Part, Remark }
+import ../marks { Kind, Part, Remark }
+import ../narrate
+import ../route { Route }
 import ./mirror
-import ./narrate
 import ./outline { metres_at, places_in, remarks_in, road_from, warning_from }
-import ./reading
-import ./route { Route }
+import ./survey_spec
 
 spec fn finish_of(written: [List<Part>]) -> Int { metres_at(written, written.size - 1) }
 

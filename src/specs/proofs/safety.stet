@@ -3,7 +3,7 @@
 part of safety
 
 proof fn road_is_the_same(written: [List<Part>], printed: [List<Part>], route: Route, leg: Int) {
-  require reading.has_roads(route, written),
+  require survey_spec.has_roads(route, written),
     reversal.are_places_retold(written, printed),
     0 <= leg < written.size - 1
   decreases written.size - leg
@@ -20,7 +20,7 @@ proof fn stretch_is_the_same(
   leg: Int,
   kind: Kind,
 ) {
-  require reading.has_stretches(route, written),
+  require survey_spec.has_stretches(route, written),
     reversal.are_places_retold(written, printed),
     0 <= leg < written.size
   decreases written.size - leg
@@ -40,8 +40,8 @@ proof fn stretch_is_the_same(
 }
 
 proof fn a_leg_has_one_slope(written: [List<Part>], route: Route, leg: Int) {
-  require reading.has_stretches(route, written), 0 <= leg < written.size - 1
-  require reading.has_sound_slopes(route.places, route.stretches)
+  require survey_spec.has_stretches(route, written), 0 <= leg < written.size - 1
+  require survey_spec.has_sound_slopes(route.places, route.stretches)
 
   claim has_one_slope(written, leg)
 
@@ -51,7 +51,7 @@ proof fn a_leg_has_one_slope(written: [List<Part>], route: Route, leg: Int) {
 }
 
 pub proof fn a_reversal_is_safe(notes: [List<Part>], route: Route, told: [List<Part>]) {
-  require reading.describes(notes, route), reversal.is_reversal(notes, told)
+  require survey_spec.describes(notes, route), reversal.is_reversal(notes, told)
 
   claim is_safe(notes, told)
 
@@ -84,7 +84,7 @@ pub proof fn a_reversal_is_safe(notes: [List<Part>], route: Route, told: [List<P
 }
 
 proof fn stops_are_the_same(written: [List<Part>], route: Route, back: Route, place: Int) {
-  require reading.has_places(route, written),
+  require survey_spec.has_places(route, written),
     mirror.is_mirrored_route(route, back),
     0 <= place < written.size
 
@@ -100,7 +100,7 @@ proof fn a_leg_counts_once(
   leg: Size,
   count: Size,
 ) {
-  require reading.has_stretches(route, written), first <= leg < route.last()
+  require survey_spec.has_stretches(route, written), first <= leg < route.last()
   require count <= route.stretches.size
   decreases count
 
@@ -109,8 +109,8 @@ proof fn a_leg_counts_once(
     stretch.kind == kind and stretch.first <= leg < stretch.last
   }
 
-  claim announcing.metres_of(route, stretches, kind, first, leg + 1)
-    == announcing.metres_of(route, stretches, kind, first, leg)
+  claim fill_ups_spec.metres_of(route, stretches, kind, first, leg + 1)
+    == fill_ups_spec.metres_of(route, stretches, kind, first, leg)
       + if is_on_it { route.places[leg + 1].km.units - route.places[leg].km.units } else { 0 }
 
   distances_never_go_down(route)
@@ -120,11 +120,11 @@ proof fn a_leg_counts_once(
 }
 
 proof fn legs_add_up(written: [List<Part>], route: Route, kind: Kind, first: Size, last: Size) {
-  require reading.has_stretches(route, written), first <= last <= route.last()
+  require survey_spec.has_stretches(route, written), first <= last <= route.last()
   decreases last
 
   claim metres_ridden_on(written, kind, first, last)
-    == announcing.metres_of(route, route.stretches, kind, first, last)
+    == fill_ups_spec.metres_of(route, route.stretches, kind, first, last)
 
   if first < last {
     legs_add_up(written, route, kind, first, last - 1)
@@ -145,8 +145,8 @@ proof fn totals_are_mirrored(
   require count <= route.stretches.size
   decreases count
 
-  claim announcing.metres_of(route, route.stretches[..count], kind, first, last)
-    == announcing.metres_of(
+  claim fill_ups_spec.metres_of(route, route.stretches[..count], kind, first, last)
+    == fill_ups_spec.metres_of(
       back,
       back.stretches[..count],
       opposite_of(kind),

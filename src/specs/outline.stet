@@ -1,6 +1,6 @@
 // How a reader finds the way around notes, whether a rider wrote them or the program did. Claims
 // use these terms and the code doesn't, so that one slip can't change both.
-import ./marks { End, Kind, Part, Remark, Road }
+import ../marks { End, Kind, Part, Remark, Road }
 
 pub spec fn is_distance(part: Part) -> Bool { part is :at(_) | :further(_) }
 

@@ -1,9 +1,9 @@
-// What the lines that announce a gap must say. This is worded apart from the code, so keep it from
-// calling the code's helpers, such as `Place.is_doubtful`.
-import ./added { Line }
-import ./gaps { Gap, is_stop }
-import ./marks { Kind, Km }
-import ./route { Route, Stretch }
+// Specifies src/fill_ups.stet: what the lines that announce a gap must say. This is worded apart
+// from the code, so keep it from calling the code's helpers, such as `Place.is_doubtful`.
+import ../added { Line }
+import ../gaps { Gap, is_stop }
+import ../marks { Kind, Km }
+import ../route { Route, Stretch }
 
 spec fn metres_at(route: Route, place: Int) -> Int { route.places.get(place)?.km.units else 0 }
 

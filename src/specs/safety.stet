@@ -1,18 +1,18 @@
-// What must never happen to a rider who trusts the reversed notes. These are about the ground
-// that's ridden, and not about how any one mark is rewritten.
+// Specifies `retold` in src/notes.stet: what must never happen to a rider who trusts the reversed
+// notes. These are about the ground that's ridden, and not about how any one mark is rewritten.
 //
 // `written` and `printed` are the writer's places and the rider's, without the remarks.
 part proofs/safety
 
-import ./announcing
-import ./fill_ups
-import ./gaps { GapCount }
-import ./marks { End, Kind, Km, Part, Phrase }
+import ../fill_ups
+import ../gaps { GapCount }
+import ../marks { End, Kind, Km, Part, Phrase }
+import ../route { Route, distances_never_go_down }
+import ./fill_ups_spec
 import ./mirror
 import ./outline { is_beginning, metres_at, metres_to, places_in, road_from, warning_from }
-import ./reading
 import ./reversal
-import ./route { Route, distances_never_go_down }
+import ./survey_spec
 
 spec fn has_water(parts: [Part]) -> Bool {
   any part in parts { part is :water(:sure, _, _) }
@@ -111,7 +111,7 @@ pub proof fn no_dry_run_is_hidden(
 ) {
   spec written = places_in(notes)
 
-  require reading.describes(notes, route), first < last < written.size
+  require survey_spec.describes(notes, route), first < last < written.size
   require every i in first + 1..last { not has_water(written[i]) }
 
   spec back = route.reversed()
@@ -138,7 +138,7 @@ pub proof fn no_dry_run_is_unannounced(
   spec written = places_in(notes)
   spec metres = metres_at(written, last) - metres_at(written, first)
 
-  require reading.describes(notes, route), first < last < written.size, metres > carry.units
+  require survey_spec.describes(notes, route), first < last < written.size, metres > carry.units
   require every i in first + 1..last { not has_water(written[i]) }
   require has_water(written[last]) or last == route.last()
 
@@ -177,10 +177,10 @@ pub proof fn totals_are_the_ground_ridden(
 ) {
   spec written = places_in(notes)
 
-  require reading.describes(notes, route), first <= last < written.size
+  require survey_spec.describes(notes, route), first <= last < written.size
 
   spec back = route.reversed()
-  claim metres_ridden_on(written, kind, first, last) == announcing.metres_of(
+  claim metres_ridden_on(written, kind, first, last) == fill_ups_spec.metres_of(
     back,
     back.stretches,
     opposite_of(kind),

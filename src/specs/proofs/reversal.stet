@@ -8,7 +8,7 @@ pub proof fn warnings_follow_stretches(
   place: Int,
   kind: Kind,
 ) {
-  require reading.has_stretches(route, written), place < written.size
+  require survey_spec.has_stretches(route, written), place < written.size
   decreases place + 1
 
   claim every stretch in route.stretches {
@@ -31,7 +31,7 @@ proof fn part_is_retold(
   place: Size,
   position: Size,
 ) {
-  require reading.has_roads(route, written), reading.has_stretches(route, written)
+  require survey_spec.has_roads(route, written), survey_spec.has_stretches(route, written)
   require mirror.is_mirrored_route(route, back)
   require place < written.size, position < written[place].size
 
@@ -63,7 +63,7 @@ proof fn remarks_are_retold(
 }
 
 pub proof fn the_steps_add_up(notes: [List<Part>], route: Route, back: Route, told: [List<Part>]) {
-  require reading.describes(notes, route),
+  require survey_spec.describes(notes, route),
     mirror.is_mirrored_route(route, back),
     narrate.tells(told, back)
 

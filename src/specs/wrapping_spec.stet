@@ -1,6 +1,6 @@
-// What it is for a line to be wrapped. This is worded apart from the code, so keep it from calling
-// the code's helpers, such as `end_of_indent`.
-import ./wrapping { Letter, Span }
+// Specifies src/wrapping.stet: what it is for a line to be wrapped. This is worded apart from the
+// code, so keep it from calling the code's helpers, such as `end_of_indent`.
+import ../wrapping { Letter, Span }
 
 // Whether there's an ordinary space here, among the writer's words.
 pub spec fn is_loose_space(line: [Letter], at: Int) -> Bool {

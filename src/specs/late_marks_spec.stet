@@ -1,9 +1,10 @@
-// When a from-to mark is late, and where the rider must be pointed to it. This is worded apart from
-// the code, so keep it from calling the code's helpers, such as `Part.from_to_marks`.
+// Specifies src/late_marks.stet: when a from-to mark is late, and where the rider must be pointed
+// to it. This is worded apart from the code, so keep it from calling the code's helpers, such as
+// `Part.from_to_marks`.
 //
 // `told` is the rider's paragraphs, and `printed` is the places among them.
-import ./added { LateMark }
-import ./marks { Part, Phrase }
+import ../added { LateMark }
+import ../marks { Part, Phrase }
 import ./outline { is_place, metres_at, metres_to, places_in }
 
 pub spec fn holds(part: Part, phrase: Phrase) -> Bool {

@@ -1,9 +1,10 @@
-// What it is for one thing to be another, seen from the opposite direction. This is worded apart
-// from the code, so keep it from calling the code's helpers, such as `Side.opposite`.
+// Specifies reversing in src/route.stet: what it is for one thing to be another, seen from the
+// opposite direction. This is worded apart from the code, so keep it from calling the code's
+// helpers, such as `Side.opposite`.
 //
 // `finish` is the writer's distance at their finish, in metres.
-import ./marks { End, Kind, Km, Phrase, Remark, Side, Turn }
-import ./route { Item, Place, Route, Stretch }
+import ../marks { End, Kind, Km, Phrase, Remark, Side, Turn }
+import ../route { Item, Place, Route, Stretch }
 
 // The rider has come as far as the writer still had to go.
 pub spec fn is_mirrored_km(finish: Int, km: Km, mirrored: Km) -> Bool {

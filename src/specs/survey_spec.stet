@@ -1,9 +1,9 @@
-// What it is for a route to be the one that some notes describe. `written` is always the notes'
-// places, without their remarks.
-import ./marks { End, Km, Part, Phrase, Remark }
+// Specifies src/survey.stet: what it is for a route to be the one that some notes describe.
+// `written` is always the notes' places, without their remarks.
+import ../marks { End, Km, Part, Phrase, Remark }
+import ../prose { Paragraph }
+import ../route { Item, Place, Route, Stretch }
 import ./outline { all_spell, is_distance, metres_at, places_in, remarks_in, road_from }
-import ./prose { Paragraph }
-import ./route { Item, Place, Route, Stretch }
 
 pub spec fn notes_in(paragraphs: [Paragraph]) -> List<List<Part>> {
   paragraphs.map(paragraph => paragraph.parts)

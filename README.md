@@ -201,8 +201,8 @@ sentence has put a turn or a water stop at the wrong place.
 
 It's also proved that notes are refused if their distances go down, a from-to distance is off the
 route, a start, turn or finish is out of place, a stretch's marks don't pair up, or a climb and a
-descent share ground. Building the route and reversing it are proved never to crash. The rest of the
-command is only tested for that.
+descent share ground. Building the route, reversing it and telling it as marks are proved never to
+crash. The rest of the command is only tested for that.
 
 These claims are on `retold` in src/notes.stet, `longest` in src/gaps.stet, `by_place` in
 src/fill_ups.stet and in src/late_marks.stet, `broken` in src/wrapping.stet and `route_in` in

@@ -42,6 +42,7 @@ pub spec fn tells(told: [List<Part>], route: Route) -> Bool {
 
 pub fn paragraphs(route: Route) -> List<List<Part>> {
   claim tells(result, route)
+  claim never panics
 
   var told = List<List<Part>>()
   add_remarks(edit told, route.preface)

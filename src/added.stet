@@ -23,6 +23,9 @@ pub type Line =
   | gap(length: Km, from: GapEnd, to: GapEnd)
   | long_gaps(carry: Km, count: Int)
 
+// The lines to print below each place that has any, by the place's index.
+pub type LinesByPlace = Map<Size, List<Line>>
+
 fn GapEnd.written(self, if_dry: Str) -> Text {
   "{if @has_water { "water" } else { if_dry }} at km {km_text(@km)}"
 }

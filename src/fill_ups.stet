@@ -1,5 +1,5 @@
 // A gap that's longer than the rider's bottles last is announced at the place where it begins.
-import ./added
+import ./added { LinesByPlace }
 import ./gaps { Gap, is_gap_of }
 import ./marks { Kind, Km }
 import ./route { Route, Stretch, distances_never_go_down }
@@ -113,8 +113,8 @@ fn lines_for(route: Route, gap: Gap, totals: Map<Kind, Km>) -> List<added.Line> 
     + doubtful_within(route, gap).map(km => added.Line.maybe_water(km))
 }
 
-// Returns the lines for each place where such a gap begins, by the place's index.
-pub fn by_place(route: Route, carry: Km) -> Map<Size, List<added.Line>> {
+// Returns the lines for each place where such a gap begins.
+pub fn by_place(route: Route, carry: Km) -> LinesByPlace {
   claim every gap: Gap {
     if is_gap_of(route, gap) and gap.length > carry {
       result.get(gap.first) is some(lines) and announces(route, gap, lines)
@@ -129,7 +129,7 @@ pub fn by_place(route: Route, carry: Km) -> Map<Size, List<added.Line>> {
 
   long_gaps = gaps.longer_than(route, carry)
   totals = totals_by_gap(route, long_gaps)
-  var found = Map<Size, List<added.Line>>()
+  var found: LinesByPlace = Map()
   for at, gap in long_gaps {
     invariant every done in long_gaps[..at] {
       found.get(done.first) is some(lines) and announces(route, done, lines)

@@ -2,7 +2,7 @@
 // the rider is pointed to it from the last place before that ground.
 part proofs/late_marks
 
-import ./added { LateMark }
+import ./added { LateMark, LinesByPlace }
 import ./marks { End, Km, Part, Phrase }
 import ./narrate
 import ./route { Route }
@@ -30,44 +30,66 @@ fn lowest_distances(parts: [Part], route: Route) -> List<Km> {
     .filter_map(((origin, goal)) => lowest_km(origin, goal, route))
 }
 
-// `told` is the paragraphs that tell this route. Returns what to point to from each place that has
-// anything, by the place's index.
-pub fn by_place(route: Route, told: [List<Part>]) -> Map<Size, Set<LateMark>> {
+// Returns them in the order that they're printed. `told` is the paragraphs that tell this route.
+fn late_marks_in(route: Route, told: [List<Part>]) -> Set<LateMark> {
   proved require narrate.tells(told, route) and route.start_km() == 0
-  claim late_marks_spec.points_out(told, told.size, result)
-  claim late_marks_spec.is_all_in_time(told, result)
+  claim are_late_among(told, told.size, result)
 
   proof distances_are_told(route, told)
-  var found = Map<Size, Set<LateMark>>()
+  var late = Set<LateMark>()
   var reached = route.start_km()  // so nothing at the top is late
   for at, parts in told {
     invariant reached.units == late_marks_spec.metres_reached(told, at)
-    invariant late_marks_spec.points_out(told, at, found)
+    invariant are_late_among(told, at, late)
 
     proof outline.next_paragraph(told, at)
     distance = parts.first_where(part => part is :at(_))
     if distance is some(:at(km)) { reached = km }
-    spec before = found
+    spec before = late
     lowest = lowest_distances(parts, route)
     proof lowest_are_all_found(route, places_in(told), parts)
     for i, from in lowest {
       // All that has been added for this paragraph is its late marks so far.
-      invariant every place: Size {
-        every mark: LateMark {
-          late_marks_spec.is_under(found, place, mark)
-            == (late_marks_spec.is_under(before, place, mark)
-              or (late_marks_spec.is_last_place_by(places_in(told), place, mark.from.units)
-                and lowest[..i].has(mark.from)
-                and mark.from < reached
-                and mark.words_at == reached
-                and mark.is_below == (distance is none)))
-        }
+      invariant every mark: LateMark {
+        late.has(mark)
+          == (before.has(mark)
+            or (lowest[..i].has(mark.from)
+              and mark.from < reached
+              and mark.words_at == reached
+              and mark.is_below == (distance is none)))
       }
 
-      if from >= reached { continue }
-      mark = LateMark { from, words_at: reached, is_below: distance is none }
-      found.get_or_insert(last_place_by(route, from), Set()).add(mark)
+      if from < reached {
+        late.add(LateMark { from, words_at: reached, is_below: distance is none })
+      }
     }
+  }
+
+  late
+}
+
+// A place's lines are in the order of their marks.
+pub fn by_place(route: Route, told: [List<Part>]) -> LinesByPlace {
+  proved require narrate.tells(told, route) and route.start_km() == 0
+  claim late_marks_spec.points_out(told, result)
+  claim late_marks_spec.are_listed_once(result)
+  claim late_marks_spec.is_all_in_time(told, result)
+
+  proof distances_are_told(route, told)
+  late = late_marks_in(route, told)
+  var found: LinesByPlace = Map()
+  for mark in late {
+    invariant late_marks_spec.are_listed_once(found)
+    invariant every place: Size {
+      every other: LateMark {
+        late_marks_spec.is_under(found, place, other)
+          == (late.has(other)
+            and not _rest.has(other)
+            and late_marks_spec.is_last_place_by(places_in(told), place, other.from.units))
+      }
+    }
+
+    found.get_or_insert(last_place_by(route, mark.from), []).push(:late_mark(mark))
   }
 
   proof all_is_in_time(route, told, found)

@@ -78,3 +78,11 @@ fn add_remarks(edit told: List<List<Part>>, remarks: [Remark]) {
   proof outline.adding_remarks(told, more)
   told.append(more)
 }
+
+// For each of the paragraphs, the index of the place that it tells, or none if it's a remark.
+pub fn place_indexes(told: [List<Part>]) -> List<Size?> {
+  places = List.filled_by(told.size, at => at).filter(at => told[at].any(part => part is :at(_)))
+  var indexes = List<Size?>.filled(told.size, none)
+  for index, at in places { indexes[at] = index }
+  indexes
+}

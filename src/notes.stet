@@ -1,5 +1,5 @@
 // The whole job, from one rider's notes to the other's.
-import ./added
+import ./added { LinesByPlace }
 import ./fill_ups
 import ./gaps { GapCount }
 import ./late_marks
@@ -14,14 +14,6 @@ import ./summary
 import ./survey
 import ./trailing_words
 import ./wrapping { Width }
-
-// The flag goes just below its paragraph, where the rider will see it on the road.
-fn flagged(parts: [Part], width: Width?) -> Text {
-  var words = Set<Text>()
-  for part in parts { words.extend(part.words_to_check()) }
-  paragraph = if width is some(most) { wrapping.wrapped(parts, most) } else { prose.written(parts) }
-  if words.is_empty() { paragraph } else { "{paragraph}\n{added.Line.flag(words).written()}" }
-}
 
 // Returns the route for the other direction, and the paragraphs that tell it.
 fn retold(text: Str) -> (Route, List<List<Part>>) {
@@ -48,26 +40,39 @@ fn retold(text: Str) -> (Route, List<List<Part>>) {
   (back, told)
 }
 
+fn flag_for(parts: [Part]) -> added.Line? {
+  var words = Set<Text>()
+  for part in parts { words.extend(part.words_to_check()) }
+  if words.is_empty() { none } else { :flag(words) }
+}
+
 // `carry` is how far the rider goes on their usual bottles, if they've said.
 pub fn reversed(text: Str, gap_count: GapCount, carry: Km? = none, width: Width? = none) -> Text {
   (route, told) = retold(text)
-  trailing_words_at = trailing_words.by_place(route)
-  late_marks_at = late_marks.by_place(route, told)
-  fill_ups_at = if carry is some(km) { fill_ups.by_place(route, km) } else { Map() }
-  var paragraphs = List<Text>(), place = 0
-  for parts in take told {
-    var paragraph = flagged(parts, width)
-    if parts.any(part => part is :at(_)) {
-      for line in trailing_words_at[place] { paragraph.add("\n{line.written()}") }
-      if late_marks_at.get(place) is some(late) {
-        for mark in late { paragraph.add("\n{added.Line.late_mark(mark).written()}") }
-      }
 
-      if fill_ups_at.get(place) is some(lines) {
+  // A paragraph's flag goes just below it, where the rider will see it on the road. If it's a
+  // place, its lines from each of these follow, in this order.
+  sources: List<LinesByPlace> = [
+    trailing_words.by_place(route),
+    late_marks.by_place(route, told),
+    if carry is some(km) { fill_ups.by_place(route, km) } else { Map() },
+  ]
+
+  place_indexes = narrate.place_indexes(told)
+  var paragraphs = List<Text>()
+  for at, parts in take told {
+    var paragraph = if width is some(most) {
+      wrapping.wrapped(parts, most)
+    } else {
+      prose.written(parts)
+    }
+
+    if flag_for(parts) is some(flag) { paragraph.add("\n{flag.written()}") }
+    if place_indexes[at] is some(place) {
+      for source in sources {
+        lines = source.get(place) else continue
         for line in lines { paragraph.add("\n{line.written()}") }
       }
-
-      place += 1
     }
 
     paragraphs.push(paragraph)

@@ -2,7 +2,7 @@
 // or about the place. So they stay where they are, which is now where the stretch ends, and the
 // rider is pointed to them.
 import unicode
-import ./added
+import ./added { LinesByPlace }
 import ./marks { Remark }
 import ./route { Item, Route }
 
@@ -29,13 +29,18 @@ fn stretches_with_trailing_words(route: Route) -> Set<Size> {
   found
 }
 
-// Returns the lines for each place of a route that has been reversed, in the order of its marks.
-pub fn by_place(route: Route) -> List<List<added.Line>> {
+// The route has been reversed. A place's lines are in the order of its marks.
+pub fn by_place(route: Route) -> LinesByPlace {
   with_words = stretches_with_trailing_words(route)
-  List.filled_by(route.places.size, at => route.places[at].items.filter_map(item => {
-    :boundary(index) = item else return none
-    stretch = route.stretches[index]
-    if stretch.first != at or not with_words.has(index) { return none }
-    added.Line.trailing_words(stretch.kind, route.places[stretch.last].km)
-  }))
+  var found: LinesByPlace = Map()
+  for at, place in route.places {
+    for item in place.items {
+      :boundary(index) = item else continue
+      stretch = route.stretches[index]
+      if stretch.first != at or not with_words.has(index) { continue }
+      found.get_or_insert(at, []).push(:trailing_words(stretch.kind, route.places[stretch.last].km))
+    }
+  }
+
+  found
 }

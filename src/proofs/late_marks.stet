@@ -6,6 +6,13 @@ spec fn has_distances(route: Route, printed: [List<Part>]) -> Bool {
     and every i, place in route.places { metres_at(printed, i) == place.km.units }
 }
 
+// These are just the late marks among the first `count` paragraphs.
+spec fn are_late_among(told: [List<Part>], count: Int, late: Set<LateMark>) -> Bool {
+  every mark: LateMark {
+    late.has(mark) == any paragraph in 0..count { late_marks_spec.is_late(told, paragraph, mark) }
+  }
+}
+
 proof fn distances_are_told(route: Route, told: [List<Part>]) {
   require narrate.tells(told, route)
 
@@ -81,14 +88,14 @@ proof fn lowest_are_all_found(route: Route, printed: [List<Part>], parts: [Part]
 proof fn spot_is_known(
   route: Route,
   told: [List<Part>],
-  found: Map<Size, Set<LateMark>>,
+  found: LinesByPlace,
   paragraph: Size,
   part: Part,
   phrase: Phrase,
   metres: Int,
 ) {
   require has_distances(route, places_in(told)), route.start_km() == 0
-  require late_marks_spec.points_out(told, told.size, found)
+  require late_marks_spec.points_out(told, found)
   require paragraph < told.size, told[paragraph].has(part)
   require late_marks_spec.holds(part, phrase),
     late_marks_spec.names(places_in(told), phrase, metres)
@@ -114,9 +121,9 @@ proof fn spot_is_known(
   }
 }
 
-proof fn all_is_in_time(route: Route, told: [List<Part>], found: Map<Size, Set<LateMark>>) {
+proof fn all_is_in_time(route: Route, told: [List<Part>], found: LinesByPlace) {
   require has_distances(route, places_in(told)), route.start_km() == 0
-  require late_marks_spec.points_out(told, told.size, found)
+  require late_marks_spec.points_out(told, found)
 
   claim every paragraph, parts in told {
     every part in parts {

@@ -3,7 +3,7 @@
 // `Part.from_to_marks`.
 //
 // `told` is the rider's paragraphs, and `printed` is the places among them.
-import ../added { LateMark }
+import ../added { LateMark, LinesByPlace }
 import ../marks { Part, Phrase }
 import ./outline { is_place, metres_at, metres_to, places_in }
 
@@ -55,17 +55,26 @@ pub spec fn is_last_place_by(printed: [List<Part>], place: Int, metres: Int) -> 
     and every later in place + 1..printed.size { metres_at(printed, later) > metres }
 }
 
-pub spec fn is_under(found: Map<Size, Set<LateMark>>, place: Size, mark: LateMark) -> Bool {
-  found.get(place) is some(listed) and listed.has(mark)
+pub spec fn is_under(found: LinesByPlace, place: Size, mark: LateMark) -> Bool {
+  found.get(place) is some(lines) and lines.has(:late_mark(mark))
 }
 
-// Just the late marks among the first `count` paragraphs are pointed to, each from its place.
-pub spec fn points_out(told: [List<Part>], count: Int, found: Map<Size, Set<LateMark>>) -> Bool {
+// No line is of another kind, or is there twice.
+pub spec fn are_listed_once(found: LinesByPlace) -> Bool {
+  every _, lines in found {
+    every j, line in lines {
+      line is :late_mark(_) and every i in 0..j { lines[i] != line }
+    }
+  }
+}
+
+// Just the late marks are pointed to, each from its place.
+pub spec fn points_out(told: [List<Part>], found: LinesByPlace) -> Bool {
   every place: Size {
     every mark: LateMark {
       is_under(found, place, mark)
         == (is_last_place_by(places_in(told), place, mark.from.units)
-          and any paragraph in 0..count { is_late(told, paragraph, mark) })
+          and any paragraph in 0..told.size { is_late(told, paragraph, mark) })
     }
   }
 }
@@ -74,20 +83,20 @@ pub spec fn points_out(told: [List<Part>], count: Int, found: Map<Size, Set<Late
 // it.
 pub spec fn is_known_by(
   told: [List<Part>],
-  found: Map<Size, Set<LateMark>>,
+  found: LinesByPlace,
   paragraph: Int,
   metres: Int,
 ) -> Bool {
   words_at = metres_reached(told, paragraph + 1)
-  words_at <= metres or any place, listed in found {
-    metres_at(places_in(told), place) <= metres and any mark in listed {
-      mark.from.units <= metres and mark.words_at.units == words_at
+  words_at <= metres or any place, lines in found {
+    metres_at(places_in(told), place) <= metres and any line in lines {
+      line is :late_mark(mark) and mark.from.units <= metres and mark.words_at.units == words_at
     }
   }
 }
 
 // The rider never reaches a spot that a from-to mark names without having heard of the mark.
-pub spec fn is_all_in_time(told: [List<Part>], found: Map<Size, Set<LateMark>>) -> Bool {
+pub spec fn is_all_in_time(told: [List<Part>], found: LinesByPlace) -> Bool {
   every paragraph, parts in told {
     every part in parts {
       every phrase: Phrase {

@@ -22,45 +22,57 @@ const units = """
   mi mile miles yd yds yard yards ft feet
   """
 
-// These are units in "500 m" and "5k", but not in "I'm" or "M41".
-const unit_letters = "m k"
+// Where some free text stands: in an end of a from-to mark, in a road's name, or anywhere else.
+pub type Setting = end | road | prose
 
-// In an end of a from-to mark, these may stand for the writer's start or finish.
-const end_words = "start finish beginning end"
+// What a listed word is, which decides where it's flagged.
+type Category =
+  | direction
+  | unit
+  | unit_letter  // a unit in "500 m" and "5k", but not in "I'm" or "M41"
+  | shorthand    // cue sheets put these in capitals, and in "E40" or "5L" they mean something else
+  | end_word     // in an end of a from-to mark, it may stand for the writer's start or finish
+  | road_word    // a road's name moves to its other end, where "the road to Osh" leads from Osh
 
-// A road's name moves to the junction at its other end, where "the road to Osh" leads from Osh, and
-// "M41 at the mosque" has no mosque.
-const road_words = "to at"
+// Every word that can be flagged, in lower case.
+const listed: Map<Text, Category> = listed_words()
 
-fn listed_words() -> Set<Text> {
-  var words = Set<Text>()
-  for word in "{sides} {slopes} {order} {compass} {units}".words() {
-    words.add(word)
-    if word.ends_with("ward") { words.add("{word}s") }
-  }
-
+fn listed_words() -> Map<Text, Category> {
+  var words = Map<Text, Category>()
+  add_words(edit words, :direction, "{sides} {slopes} {order} {compass}")
+  add_forms(edit words, "toward forward onward backward afterward", "s")
   add_forms(edit words, "left right up down {compass}", "ward wards bound erly")
   add_forms(edit words, "left right", "s most hand hander handers")
   add_forms(edit words, "up down", "hill slope stream river wind")
   add_forms(edit words, compass, "ern ernmost most")
+  add_words(edit words, :unit, units)
+  add_words(edit words, :unit_letter, "m k")
+  add_words(edit words, :shorthand, "l r n s e w ne nw se sw")
+  add_words(edit words, :end_word, "start finish beginning end")
+  add_words(edit words, :road_word, "to at")
   words
 }
 
-fn add_forms(edit words: Set<Text>, stems: Str, endings: Str) {
-  for stem in stems.words() {
-    for ending in endings.words() { words.add("{stem}{ending}") }
+fn add_words(edit words: Map<Text, Category>, category: Category, more: Str) {
+  for word in more.words() {
+    if words.has(word) {
+      panic("a word is listed twice, and would lose its first category")
+    }
+
+    words[word] = category
   }
 }
 
-const direction_words: Set<Text> = listed_words()
-
-fn is_direction_word(word: Str) -> Bool { direction_words.has(word.lower_ascii()) }
-
-fn is_among(words: Str, word: Str) -> Bool {
-  words.words().any(listed => listed.equals_no_case_ascii(word))
+fn add_forms(edit words: Map<Text, Category>, stems: Str, endings: Str) {
+  for stem in stems.words() {
+    for ending in endings.words() { add_words(edit words, :direction, "{stem}{ending}") }
+  }
 }
 
-fn is_unit(word: Str) -> Bool { is_among(units, word) or is_among(unit_letters, word) }
+fn category_of(word: Str) -> Category? {
+  category = try listed.get(word.lower_ascii())
+  if category is :shorthand and word != word.upper_ascii() { none } else { category }
+}
 
 fn starts_with_digit(text: Str) -> Bool { text.bytes.first()?.is_digit() else false }
 
@@ -69,31 +81,32 @@ fn ends_with_number(text: Str) -> Bool {
   rest.bytes.last()?.is_digit() else false
 }
 
-// Cue sheets put these in capitals. In "E40" or "5L" they mean something else.
-fn is_shorthand(before: Str, word: Str, after: Str) -> Bool {
-  word is "L" | "R" | "N" | "S" | "E" | "W" | "NE" | "NW" | "SE" | "SW"
-    and unicode.split_suffix_where(before, c => unicode.is_digit(c)).1.is_empty()
-    and unicode.split_prefix_where(after, c => unicode.is_digit(c)).0.is_empty()
+fn has_digit_beside(before: Str, after: Str) -> Bool {
+  not unicode.split_suffix_where(before, c => unicode.is_digit(c)).1.is_empty()
+    or not unicode.split_prefix_where(after, c => unicode.is_digit(c)).0.is_empty()
 }
 
-// Returns them as they were written. Anything but a letter ends a word, as in "left-hand" or
-// "40km". `also` lists any that mislead just where this text stands.
-pub fn words_in(text: Str, also: Str = "") -> List<Text> {
+// Anything but a letter ends a word, as in "left-hand" or "40km".
+fn listed_words_in(text: Str, setting: Setting) -> List<Text> {
   var found = List<Text>(), rest = text
   while not rest.is_empty() {
     (before, from_word) = unicode.split_prefix_where(rest, c => not unicode.is_letter(c))
     (word, after) = unicode.split_prefix_where(from_word, c => unicode.is_letter(c))
-    is_unit_letter =
-      ends_with_number(before) and is_among(unit_letters, word) and not starts_with_digit(after)
-    is_listed = is_direction_word(word) or is_among(also, word)
-    if is_listed or is_unit_letter or is_shorthand(before, word, after) { found.push(word) }
     rest = after
+    category = category_of(word) else continue
+    is_flagged = match category {
+      :direction | :unit => true
+      :unit_letter => ends_with_number(before) and not starts_with_digit(after)
+      :shorthand => not has_digit_beside(before, after)
+      :end_word => setting is :end
+      :road_word => setting is :road
+    }
+
+    if is_flagged { found.push(word) }
   }
 
   found
 }
-
-pub fn words_in_road(name: Str) -> List<Text> { words_in(name, road_words) }
 
 // Digits that are joined to a letter before them are part of a name, as in "M41".
 fn has_number(word: Str) -> Bool {
@@ -102,25 +115,29 @@ fn has_number(word: Str) -> Bool {
     .any(run => starts_with_digit(run))
 }
 
-// This is for a name that stands where a distance could, as the 42 does in [from km 30 to 42]. If
-// the name has a unit, that's flagged in place of its numbers.
-pub fn words_in_end(name: Str) -> List<Text> {
-  found = words_in(name, end_words)
-  if found.any(word => is_unit(word)) { return found }
-  unicode.words(name)
-    .flat_map(word => words_in(word, end_words) + if has_number(word) { [word] } else { [] })
+// Returns the words to flag, as they were written. An end stands where a distance could, as the 42
+// does in [from km 30 to 42], so its numbers are flagged too, unless it has a unit to flag instead.
+pub fn words_in(text: Str, setting: Setting) -> List<Text> {
+  found = listed_words_in(text, setting)
+  if setting is not :end or found.any(word => category_of(word) is some(:unit | :unit_letter)) {
+    return found
+  }
+
+  unicode.words(text)
+    .flat_map(word => listed_words_in(word, setting) + if has_number(word) { [word] } else { [] })
 }
 
-// Whether the functions above find this word in any text.
+// Whether `words_in` finds this word in any text. A flag is read again only if this is true of its
+// words, so if it missed one, the command would refuse its own output. It goes by `listed` and by
+// `words_in` itself, so a new word or setting needs no change here.
 pub fn can_be_flagged(word: Str) -> Bool {
-  is_direction_word(word)
-    or is_among(unit_letters, word)
-    or is_among(road_words, word)
-    or words_in_end(word).has(word)
+  category_of(word) is not none or Setting.all.any(setting => words_in(word, setting).has(word))
 }
 
-expect words_in("Left-hand bend, then 40km NORTHWARDS") == ["Left", "then", "km", "NORTHWARDS"]
-expect words_in("Bright, upright, cleft, leftovers, éleft").is_empty()
-expect words_in("I'm on route 5 M41, by plan K").is_empty()
-expect words_in_end("about 42.5 up the M41") == ["42.5", "up"]
-expect words_in_end("the 30 km post") == ["km"]
+expect words_in("Left-hand bend, then 40km NORTHWARDS", :prose)
+  == ["Left", "then", "km", "NORTHWARDS"]
+
+expect words_in("Bright, upright, cleft, leftovers, éleft", :prose).is_empty()
+expect words_in("I'm on route 5 M41, by plan K", :prose).is_empty()
+expect words_in("about 42.5 up the M41", :end) == ["42.5", "up"]
+expect words_in("the 30 km post", :end) == ["km"]

@@ -111,7 +111,7 @@ fn read_kind(word: Str, line: Int) -> Kind {
   match word {
     "climb" => :climb
     "descent" => :descent
-    _ if directions.words_in(word).is_empty() => :other(word)
+    _ if directions.words_in(word, :prose).is_empty() => :other(word)
     else => fail Mistake {
       line,
       message: "a stretch called \"{word}\" can't be reversed. Use climb, descent or warning",
@@ -232,7 +232,7 @@ fn Phrase.from_to_marks(self) -> List<(End, End)> {
 pub fn Part.words_to_check(self) -> List<Text> {
   match self {
     :phrase(phrase) => phrase.words_to_check()
-    :start(road) | :junction(_, road) => directions.words_in_road(road else "")
+    :start(road) | :junction(_, road) => directions.words_in(road else "", :road)
     :begins(_, remark) | :water(_, _, remark) => remark.flat_map(phrase => phrase.words_to_check())
     :at(_) | :further(_) | :finish | :ends(_) => []
   }
@@ -240,7 +240,7 @@ pub fn Part.words_to_check(self) -> List<Text> {
 
 fn Phrase.words_to_check(self) -> List<Text> {
   match self {
-    :words(text) => directions.words_in(text)
+    :words(text) => directions.words_in(text, :prose)
     :side(_) => []
     :from_to(origin, goal) => origin.words_to_check() + goal.words_to_check()
   }
@@ -248,7 +248,7 @@ fn Phrase.words_to_check(self) -> List<Text> {
 
 fn End.words_to_check(self) -> List<Text> {
   match self {
-    :named(name) => directions.words_in_end(name)
+    :named(name) => directions.words_in(name, :end)
     :at(_) | :start | :finish => []
   }
 }

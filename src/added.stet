@@ -75,9 +75,11 @@ fn read_flag(list: Str) -> Line? {
 
 fn read_count(number: Str) -> Int? { number.replace(",", "").parse_digits(10) }
 
+// The program prints only the names that a mark can give a stretch. Reading the name in a mark
+// keeps those rules in one place: it's one word, isn't a direction word, and isn't "from".
 fn read_kind(name: Str) -> Kind? {
   if name.find_in(marks.label_ends) is not none { return none }
-  mark = marks.read_mark("{name} ends", 0) catch _ { return none }
+  mark = marks.read_mark("{name} ends") catch _ { return none }
   if mark is :ends(kind) { kind } else { none }
 }
 

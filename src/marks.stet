@@ -56,6 +56,9 @@ pub type Part =
 // Something that's wrong with the notes, and that only their owner can mend.
 pub data Mistake { line: Int, message: Text }
 
+// Why the text between two brackets can't be read. Only the caller knows its line.
+pub data BadMark { message: Text }
+
 pub fn km_text(km: Km) -> Text { km.text().without_trailing_zeros() }
 
 // `Distance.read` also takes a sign or an exponent, and would make km 20 of a mistyped "2e1".
@@ -65,15 +68,13 @@ pub fn parse_km(number: Str) -> Km? {
   if is_plain { km } else { none }
 }
 
-fn read_km(number: Str, line: Int) -> Km {
+fn read_km(number: Str) -> Km {
   parse_km(number)
-    else fail Mistake { line, message: "\"{number}\" isn't a distance such as 12 or 12.345" }
+    else fail BadMark { message: "\"{number}\" isn't a distance such as 12 or 12.345" }
 }
 
-fn read_end(words: [Str], line: Int) -> End {
-  if words is [unit, number] and unit.equals_no_case_ascii("km") {
-    return :at(read_km(number, line))
-  }
+fn read_end(words: [Str]) -> End {
+  if words is [unit, number] and unit.equals_no_case_ascii("km") { return :at(read_km(number)) }
 
   name = words.join(" ")
   match name.lower_ascii() {
@@ -84,13 +85,13 @@ fn read_end(words: [Str], line: Int) -> End {
 }
 
 // Reads the words after "from". With a second "to", there'd be no telling where a name ends.
-fn read_from_to(words: [Str], line: Int) -> Phrase {
+fn read_from_to(words: [Str]) -> Phrase {
   ends = words.split_where(word => word.equals_no_case_ascii("to"))
   if ends is [origin, goal] and not origin.is_empty() and not goal.is_empty() {
-    return :from_to(read_end(origin, line), read_end(goal, line))
+    return :from_to(read_end(origin), read_end(goal))
   }
 
-  fail Mistake { line, message: "write [from PLACE to PLACE], with just one \"to\"" }
+  fail BadMark { message: "write [from PLACE to PLACE], with just one \"to\"" }
 }
 
 fn read_turn(keywords: [Text]) -> Turn? {
@@ -107,13 +108,12 @@ fn read_junction(words: [Str], keywords: [Text]) -> Part? {
   :junction(try read_turn(keywords[..onto]), words[onto + 1..].join(" "))
 }
 
-fn read_kind(word: Str, line: Int) -> Kind {
+fn read_kind(word: Str) -> Kind {
   match word {
     "climb" => :climb
     "descent" => :descent
     _ if directions.words_in(word, :prose).is_empty() => :other(word)
-    else => fail Mistake {
-      line,
+    else => fail BadMark {
       message: "a stretch called \"{word}\" can't be reversed. Use climb, descent or warning",
     }
   }
@@ -123,14 +123,14 @@ fn read_kind(word: Str, line: Int) -> Kind {
 pub const label_ends = ascii_set("[]:")
 
 // Reads the text of a mark, up to any colon. Its keywords may be in either case.
-pub fn read_mark(label: Str, line: Int) -> Part {
+pub fn read_mark(label: Str) -> Part {
   words = unicode.words(label)
   keywords = words.map(word => unicode.lower(word))
   match keywords {
     [word] if Side.from_name(word) is some(side) => :phrase(:side(side))
-    ["from", ..] => :phrase(read_from_to(words[1..], line))
-    ["km", _] => :at(read_km(words[1], line))
-    [number, "km"] if number.starts_with("+") => :further(read_km(words[0][1..], line))
+    ["from", ..] => :phrase(read_from_to(words[1..]))
+    ["km", _] => :at(read_km(words[1]))
+    [number, "km"] if number.starts_with("+") => :further(read_km(words[0][1..]))
     ["start"] => :start(none)
     ["start", "on", _, ..] => :start(words[2..].join(" "))
     ["finish"] => :finish
@@ -139,10 +139,9 @@ pub fn read_mark(label: Str, line: Int) -> Part {
     ["maybe", "water"] => :water(:doubtful, none, [])
     ["maybe", "water", "on", "the", word] if Side.from_name(word) is some(side) =>
       :water(:doubtful, side, [])
-    [kind, "begins"] => :begins(read_kind(kind, line), [])
-    [kind, "ends"] => :ends(read_kind(kind, line))
-    else => read_junction(words, keywords) else fail Mistake {
-      line,
+    [kind, "begins"] => :begins(read_kind(kind), [])
+    [kind, "ends"] => :ends(read_kind(kind))
+    else => read_junction(words, keywords) else fail BadMark {
       message: "[{words.join(" ")}] isn't a mark. For plain brackets, write [[ and ]]",
     }
   }

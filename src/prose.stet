@@ -80,6 +80,17 @@ fn Reader.close_mark(edit self, line: Int) {
   if not @scanner.eat("]") { fail Mistake { line, message: "a [ has no ] after it" } }
 }
 
+// Every mark in the notes is read by this. If it's within another, which began on `outer_line`, a
+// misspelling is reported there, but a season is still reported at its own line.
+fn mark_for(label: Str, line: Int, outer_line: Int) -> Part {
+  mark = marks.read_mark(label) catch bad {
+    fail Mistake { line: outer_line, message: bad.message }
+  }
+
+  seasons.check(mark, line)
+  mark
+}
+
 // Reads what follows the colon in a mark that began on this line.
 fn Reader.read_remark(edit self, line: Int) -> Remark {
   var remark: Remark = []
@@ -95,9 +106,8 @@ fn Reader.read_remark(edit self, line: Int) -> Remark {
     inner_line = @line()
     label = @read_until(label_ends)
     @close_mark(line)
-    :phrase(phrase) = marks.read_mark(label, line)
+    :phrase(phrase) = mark_for(label, inner_line, outer_line: line)
       else fail Mistake { line, message: "a [ has no ] before the next mark" }
-    seasons.check(:phrase(phrase), inner_line)
     remark.push(phrase)
   }
 }
@@ -110,8 +120,7 @@ fn Reader.read_mark(edit self) -> Part {
   remark = if has_remark { @read_remark(line) } else { [] }
   @close_mark(line)
 
-  mark = marks.read_mark(label, line)
-  seasons.check(mark, line)
+  mark = mark_for(label, line, outer_line: line)
   if not has_remark { return mark }
   mark.with_remark(remark)
     else fail Mistake { line, message: "{mark.written()} can't have a remark after a colon" }

@@ -108,6 +108,17 @@ fn read_junction(words: [Str], keywords: [Text]) -> Part? {
   :junction(try read_turn(keywords[..onto]), words[onto + 1..].join(" "))
 }
 
+fn read_supply(keywords: [Text]) -> Supply? {
+  name = keywords.join(" ")
+  Supply.all.first_where(supply => supply.keywords == name)
+}
+
+// Reads a mark such as "maybe water on the left".
+fn read_water(keywords: [Text]) -> Part? {
+  [.., "on", "the", word] = keywords else return :water(try read_supply(keywords), none, [])
+  :water(try read_supply(keywords[..keywords.size - 3]), try Side.from_name(word), [])
+}
+
 fn read_kind(word: Str) -> Kind {
   match word {
     "climb" => :climb
@@ -134,14 +145,9 @@ pub fn read_mark(label: Str) -> Part {
     ["start"] => :start(none)
     ["start", "on", _, ..] => :start(words[2..].join(" "))
     ["finish"] => :finish
-    ["water"] => :water(:sure, none, [])
-    ["water", "on", "the", word] if Side.from_name(word) is some(side) => :water(:sure, side, [])
-    ["maybe", "water"] => :water(:doubtful, none, [])
-    ["maybe", "water", "on", "the", word] if Side.from_name(word) is some(side) =>
-      :water(:doubtful, side, [])
     [kind, "begins"] => :begins(read_kind(kind), [])
     [kind, "ends"] => :ends(read_kind(kind))
-    else => read_junction(words, keywords) else fail BadMark {
+    else => read_junction(words, keywords) else read_water(keywords) else fail BadMark {
       message: "[{words.join(" ")}] isn't a mark. For plain brackets, write [[ and ]]",
     }
   }

@@ -35,6 +35,14 @@ pub type Remark = List<Phrase>
 // What a stretch is. Any other kind, such as gravel or a tunnel, is the same in both directions.
 pub type Kind = climb | descent | other(Text)
 
+pub fn Kind.opposite(self) -> Kind {
+  match self {
+    :climb => :descent
+    :descent => :climb
+    :other(name) => :other(name)
+  }
+}
+
 // Whether a rider can count on some water.
 pub table Supply | keywords: Str {
   sure           | "water"

@@ -193,20 +193,12 @@ fn Leg.reversed(self, extent: Extent) -> Leg {
   Leg { road: @road, remarks: @remarks.map(remark => reversed_remark(remark, extent)) }
 }
 
-fn reversed_kind(kind: Kind) -> Kind {
-  match kind {
-    :climb => :descent
-    :descent => :climb
-    :other(name) => :other(name)
-  }
-}
-
 fn Stretch.reversed(self, finish: Size, extent: Extent) -> Stretch {
   require @last <= finish
   require extent.has_remark(@warning)
 
   Stretch {
-    kind: reversed_kind(@kind),
+    kind: @kind.opposite(),
     first: finish - @last,
     last: finish - @first,
     warning: reversed_remark(@warning, extent),

@@ -161,41 +161,40 @@ fn Begun.ended(self) -> Stretch {
   Stretch { kind: @kind, first: @first, last, warning: @warning }
 }
 
-// No ground is both uphill and downhill. These are the survey's stretches, once all have ended.
-// Those of one kind follow each other, so the latest to begin is the one that reaches furthest.
-fn Survey.check_slopes(self, stretches: [Stretch]) {
-  proved require @is_sound() and @places.size == @written.size and @are_ended_as(stretches)
-  claim if succeeds { survey_spec.has_sound_slopes(@places, stretches) }
+// A climb and a descent that share this much ground, by their indexes among the stretches.
+data Clash { earlier: Size, later: Size, length: Km }
 
-  var latest_climb: Size? = none, latest_descent: Size? = none
-  for at, stretch in stretches {
-    invariant is_latest(stretches[..at], :climb, latest_climb)
-    invariant is_latest(stretches[..at], :descent, latest_descent)
+// No ground is both uphill and downhill. Stretches of one kind follow each other, so the latest to
+// begin is the one that reaches furthest.
+fn first_clash(places: [Place], stretches: [Stretch]) -> Clash? {
+  proved require are_in_order(places, stretches)
+  claim if result is none { survey_spec.has_sound_slopes(places, stretches) }
+  claim if result is some(clash) { clash.earlier < clash.later < stretches.size }
 
-    match stretch.kind {
-      :climb => {
-        if latest_descent is some(earlier) { @check_apart(stretches, earlier, at) }
-        latest_climb = at
-      }
-      :descent => {
-        if latest_climb is some(earlier) { @check_apart(stretches, earlier, at) }
-        latest_descent = at
-      }
-      :other(_) => {}
+  var latest = Map<Kind, Size>()
+  for later, slope in stretches {
+    invariant is_latest(stretches[..later], :climb, latest.get(:climb))
+    invariant is_latest(stretches[..later], :descent, latest.get(:descent))
+
+    if slope.kind is :other(_) { continue }
+    if latest.get(slope.kind.opposite()) is some(earlier) {
+      from = places[slope.first].km
+      to = places[min(stretches[earlier].last, slope.last)].km
+      if from < to { return Clash { earlier, later, length: to - from } }
     }
+
+    latest[slope.kind] = later
   }
+
+  none
 }
 
-fn Survey.check_apart(self, stretches: [Stretch], earlier: Size, later: Size) {
-  from = @places[stretches[later].first].km
-  to = @places[min(stretches[earlier].last, stretches[later].last)].km
-  if from < to {
-    (one, other) = (@stretches[later], @stretches[earlier])
-    fail Mistake {
-      line: one.line,
-      message: "this {one.kind.written()} shares {km_text(to - from)} km with the "
-        + "{other.kind.written()} that began on line {other.line}. End one before the other begins",
-    }
+fn Survey.mistake_for(self, clash: Clash) -> Mistake {
+  (one, other) = (@stretches[clash.later], @stretches[clash.earlier])
+  Mistake {
+    line: one.line,
+    message: "this {one.kind.written()} shares {km_text(clash.length)} km with the "
+      + "{other.kind.written()} that began on line {other.line}. End one before the other begins",
   }
 }
 
@@ -338,7 +337,7 @@ pub fn route_in(paragraphs: [Paragraph]) -> Route {
 
   stretches = survey.stretches.map(begun => begun.ended())
   prove survey.are_ended_as(stretches)
-  survey.check_slopes(stretches)
+  if first_clash(survey.places, stretches) is some(clash) { fail survey.mistake_for(clash) }
   for paragraph in paragraphs {
     check_from_to_marks(paragraph, survey.places[0].km, survey.reached)
   }

@@ -112,6 +112,18 @@ spec fn Survey.are_ended_as(self, stretches: [Stretch]) -> Bool {
     and every i, stretch in stretches { @stretches[i].is_ended_as(stretch) }
 }
 
+// Distances never go down, and the stretches of one kind follow each other among these places.
+spec fn are_in_order(places: [Place], stretches: [Stretch]) -> Bool {
+  (every j, place in places {
+    every i in 0..j { places[i].km <= place.km }
+  })
+    and every j, later in stretches {
+      later.last < places.size and every i in 0..j {
+        stretches[i].kind != later.kind or stretches[i].last < later.first
+      }
+    }
+}
+
 // Whether this is the index of the last stretch of the kind, or none if there's none of it.
 spec fn is_latest(stretches: [Stretch], kind: Kind, latest: Size?) -> Bool {
   (if latest is some(at) { at < stretches.size and stretches[at].kind == kind })

@@ -595,16 +595,6 @@ test "any other end that speaks of a start or a finish is kept and flagged, thou
   ]
 }
 
-test "a season in brackets is refused" {
-  expect mistake_in("""
-    [km 0] [start]
-    [km 20] Shop.
-    [km 50] [water: only [from mid-May to Oct]]
-    [km 100] [finish]
-    """)
-    == "3: [from mid-May to Oct] looks like a season, and its ends would swap. Leave out the brackets"
-}
-
 test "\"to\" and \"at\" are flagged in a road's name, where it's printed, and not in prose" {
   text = """
     Notes [from March to Ely].

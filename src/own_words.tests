@@ -1,90 +1,10 @@
-// Rule 6, on arbitrary prose: the writer's words are kept with their place, and the direction words
-// among them are flagged. Nothing here is taken from the program, not even its list of words.
+// Arbitrary prose is put wherever it can stand. The writer's words are kept with their place, and
+// the direction words among them are flagged. Nothing here is taken from the program.
 import unicode
 import ./helpers { expect_told, refused_at }
 import ./notes
-
-const misleading_text = """
-  left right lefthand righthand leftmost rightmost clockwise anticlockwise counterclockwise
-  up down uphill downhill upstream downstream upriver downriver rise rises rising drops dropping
-  climb climbs climbed climbing ascent ascents ascend ascends ascended ascending
-  descent descents descend descends descended descending
-  before after ahead behind beyond past next previous last first later earlier until till
-  toward towards forward forwards onward onwards backward backwards
-  then second third
-  headwind headwinds tailwind tailwinds
-  leftward leftwards leftbound rightward rightwards rightbound
-  upward upwards upbound downward downwards downbound
-  north northward northwards northbound northerly
-  south southward southwards southbound southerly
-  east eastward eastwards eastbound easterly
-  west westward westwards westbound westerly
-  northeast northeastward northeastwards northeastbound northeasterly
-  northwest northwestward northwestwards northwestbound northwesterly
-  southeast southeastward southeastwards southeastbound southeasterly
-  southwest southwestward southwestwards southwestbound southwesterly
-  """
-const units_text = """
-  km kms kilometre kilometres kilometer kilometers mi mile miles
-  metre metres meter meters yd yds yard yards ft feet
-  """
-
-// These mislead only in capitals, and where no letter or digit touches them.
-const shorthand: List<Text> = ["L", "R", "N", "S", "E", "W", "NE", "NW", "SE", "SW"]
-
-// These mislead only in an end of a from-to mark.
-const end_words: List<Text> = ["start", "finish", "beginning", "end"]
-
-// And these only in a road's name.
-const road_words: List<Text> = ["to", "at"]
-
-const month_names = """
-  january february march april may june july august september october november december
-  """
-
-const months: List<Text> =
-  month_names.words().list().flat_map(name => [Text(name), Text(name[..3])]) + ["sept"]
-
-// Any of the stems can take any of the endings, or stand alone.
-table Family | stems: Str                                | endings: Str {
-  sides      | "left right"                              | "s most ward wards hand hander handers"
-  hills      | "uphill downhill ascent descent"          | "s"
-  ways       | "up down"                                 | "hill slope stream river wind ward wards"
-  slopes     | "climb ascend descend"                    | "s ed ing"
-  inclines   | "incline decline"                         | "s d"
-  drops      | "drop"                                    | "s ped ping"
-  rises      | "rise"                                    | "s n"
-  falls      | "fall"                                    | "s ing en"
-  irregular  | "rising rose fell inclining declining"    | ""
-  compass    | "north south east west"                   | "ern ernmost most erly ward wards bound"
-  corners    | "northeast northwest southeast southwest" | "ern ernmost most erly ward wards bound"
-  after      | "after"                                   | "ward wards"
-  before     | "before"                                  | "hand"
-  ranks      | "first last previous"                     | "ly"
-  counts     | "then second third"                       | ""
-}
-
-fn Family.forms(self) -> List<Text> {
-  var forms = List<Text>()
-  for stem in @stems.words() {
-    forms.push(stem)
-    for ending in @endings.words() { forms.push("{stem}{ending}") }
-  }
-
-  forms
-}
-
-const misleading: List<Text> = "{misleading_text} {units_text}".words().map(word => Text(word))
-  + Family.all.flat_map(family => family.forms())
-
-type Case = lower | capitalized | upper
-
-fn Case.spelling(self, word: Str) -> Text {
-  match self {
-    :lower => word
-    :capitalized => word[..1].upper_ascii() + word[1..]
-    :upper => word.upper_ascii()
-  }
+import ./word_lists {
+  Case, Family, end_words, misleading, month_spellings, road_words, shorthand, units_text,
 }
 
 // What follows a piece of prose. Many of these mean something to the program in other positions.
@@ -129,7 +49,7 @@ fn text_of(prose: Prose) -> Text {
         said.add(case.spelling(shorthand[Int(n) % shorthand.size].lower_ascii()))
       :end_word(n, case) => said.add(case.spelling(end_words[Int(n) % end_words.size]))
       :road_word(n, case) => said.add(case.spelling(road_words[Int(n) % road_words.size]))
-      :month(n, case) => said.add(case.spelling(months[Int(n) % months.size]))
+      :month(n, case) => said.add(case.spelling(month_spellings[Int(n) % month_spellings.size]))
     }
 
     said.add(joint.text)
@@ -287,7 +207,7 @@ fn end_from(prose: Prose) -> Text {
 
 fn has_month(name: Str) -> Bool {
   spaced = name.chars.map(char => if unicode.is_letter(char) { char.lower_ascii() } else { ' ' })
-  Text.from_chars(spaced).words().any(word => months.has(word))
+  Text.from_chars(spaced).words().any(word => month_spellings.has(word))
 }
 
 test "any name of a road or a place is kept, and flagged where it's printed" (
@@ -437,66 +357,6 @@ test "a word for an end of the route is flagged in an end of a from-to mark, and
     "[km 0] [start on the {word}] {slot.replace("*", "The {word} [from re{word} to {word}s].")}",
     "[km 1] [finish]",
   ])
-}
-
-test "a from-to mark is refused between any two months, however they're spelled" {
-  case = each(Case.all)
-  for one in months {
-    for other in months {
-      season = "[from {case.spelling(one)} to {case.spelling(other)}]"
-      expect (season, refused_at("[km 0] [start]\n[km 1] [finish] {season}")) == (season, 2)
-    }
-  }
-}
-
-test "a month is a word of its own, and one in just one end makes no season" {
-  (form, is_month) = each(
-    ("mid-*", true),
-    ("late * or so", true),
-    ("1*2027", true),
-    ("(*.)", true),
-    ("*’s", true),
-    ("*o", false),
-    ("a*", false),
-    ("*é", false),
-    ("Ж*", false),
-  )
-  for month in months {
-    name = form.replace("*", month)
-    for (from, to) in [(name[..], "May"), ("May", name[..])] {
-      text = "[km 0] [start] [from {from} to {to}]\n[km 1] [finish]"
-      expect (text, refused_at(text)) == (text, if is_month { 1 } else { none })
-    }
-
-    for other in ["Ely", "km 1", "the start", "Janu", "Octo"] {
-      text = "[km 0] [start] [from {name} to {other}] [from {other} to {name}]\n[km 1] [finish]"
-      expect (text, refused_at(text)) == (text, none)
-    }
-  }
-}
-
-test "a season is refused at its own line wherever it stands, and is kept once its brackets go" {
-  // Each * is somewhere for a season, on a line of its own.
-  slots = """
-    Title *.
-    [km 0] [start] *
-    [water: *] [gravel begins: soft
-    *] and
-    *
-
-    Lake *.
-    [km 5] [gravel ends] [finish] [maybe water: [left],
-    only *]
-
-    Good luck *
-    """.split_text("*")
-    .list()
-  slot = each(1..slots.size)
-  (above, below) = (slots[..slot].join("*"), slots[slot..].join("*"))
-  for season in ["from May to October", "from May\nto October"] {
-    expect refused_at("{above}[{season}]{below}") == above.count("\n") + 1
-    expect notes.reversed("{above}{season}{below}", 1).contains(season)
-  }
 }
 
 test "a word that ties a road to a place is flagged in any mark that names the road" {

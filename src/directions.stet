@@ -141,3 +141,17 @@ expect words_in("Bright, upright, cleft, leftovers, éleft", :prose).is_empty()
 expect words_in("I'm on route 5 M41, by plan K", :prose).is_empty()
 expect words_in("about 42.5 up the M41", :end) == ["42.5", "up"]
 expect words_in("the 30 km post", :end) == ["km"]
+
+test "whatever is flagged, in any setting, can be read again in a flag" (
+  before: Text,
+  after: Text,
+) {
+  setting = each(Setting.all)
+  for word in listed.keys() + ["42.5"] {
+    for text in ["{before}{word}{after}", "{before} 5 {word.upper_ascii()} {after}"] {
+      for found in words_in(text, setting) {
+        expect (found, can_be_flagged(found)) == (found, true)
+      }
+    }
+  }
+}

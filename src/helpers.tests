@@ -42,3 +42,11 @@ pub fn refused_at(text: Str) -> Int? {
 pub fn words_by_paragraph(text: Str) -> List<Text> {
   text.split_text("\n\n").map(paragraph => unicode.words(paragraph).join(" "))
 }
+
+// A paragraph as it should be printed, if these are its words to flag.
+pub fn with_flag(paragraph: Str, words: [Text]) -> Text {
+  var quoted = List<Text>()
+  for word in words { quoted.push_unique("\"{word}\"") }
+  if quoted.is_empty() { return paragraph }
+  "{paragraph}\n%% Check, not reversed: {quoted.join(", ")}"
+}

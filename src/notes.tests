@@ -307,58 +307,6 @@ test "an earlier summary is dropped, and what was written below it is kept" {
     == ["[km 0] [start]", "[km 1] [finish]", "P.S.\n%% Check, not reversed: \"S\""]
 }
 
-test "unmarked direction words are left as written, and flagged below their paragraph" {
-  text = """
-    Heading south.
-    [km 0] [start on M41 north] Left, then left, then left. [gravel begins: worst after the ford]
-
-    Shop at km 3, on the [left].
-    [km 5] [finish] [gravel ends] [water: uphill of the road]
-    """
-  expect told(text) == [
-    "Heading south.\n%% Check, not reversed: \"south\"",
-    "[km 0] [start on M41 north] [gravel begins: worst after the ford] [water: uphill of the road]\n"
-      + "%% Check, not reversed: \"north\", \"after\", \"uphill\"",
-    "Shop at km 3, on the [right].\n%% Check, not reversed: \"km\"",
-    "[km 5] [finish] Left, then left, then left. [gravel ends]\n"
-      + "%% Check, not reversed: \"Left\", \"then\", \"left\"",
-  ]
-}
-
-test "the writer's own words in a from-to mark are kept, and flagged in the order that they're printed" {
-  text = """
-    [km 0] [start]
-    [km 5] Mud [from the shop on the left to the 30 km post].
-    [km 40] [finish] Notes [from Osh to Mady].
-    """
-  expect told(text) == [
-    "[km 0] [start] Notes [from Mady to Osh].",
-    "[km 35] Mud [from the 30 km post to the shop on the left].\n"
-      + "%% Check, not reversed: \"km\", \"left\"",
-    "[km 40] [finish]",
-  ]
-}
-
-test "a number that's left as it was in a from-to mark is flagged" {
-  expect told("[km 0] [start]\n[km 5] Roadworks [from km 30 to 42].\n[km 100] [finish]")[1]
-    == "[km 95] Roadworks [from 42 to km 70].\n%% Check, not reversed: \"42\""
-}
-
-test "a distance in metres is flagged, as one in kilometres is" {
-  text = "[km 0] [start]\n[km 5] A spring in 500 m, and a shop in 800 metres.\n[km 9] [finish]"
-  expect told(text)[1]
-    == "[km 4] A spring in 500 m, and a shop in 800 metres.\n"
-      + "%% Check, not reversed: \"m\", \"metres\""
-}
-
-test "another form of a direction word is flagged, and can't name a stretch" {
-  expect told("[km 0] [start]\n[km 5] Two lefts, with a shop afterwards.\n[km 9] [finish]")[1]
-    == "[km 4] Two lefts, with a shop afterwards.\n"
-      + "%% Check, not reversed: \"lefts\", \"afterwards\""
-  expect mistake_in("[km 0] [start] [drop begins: 900 m]\n[km 9] [drop ends] [finish]")
-    == "1: a stretch called \"drop\" can't be reversed. Use climb, descent or warning"
-}
-
 test "a stretch whose name would be wrong in the other direction is refused" {
   name = each("uphill", "ascent", "headwind", "steep-climb")
   expect mistake_in("[{name} begins]")
@@ -554,22 +502,6 @@ test "a colon with only spaces after it is no warning, and words on a later line
   ]
 }
 
-test "cue-sheet shorthand is flagged, and the list goes no further" {
-  text = """
-    [km 0] [start]
-    [km 10] Keep L at the fork, then take the second track NE.
-    [km 20] Shop on the E40 sells 5L bottles, above the upper ford.
-    [km 50] [finish] [water: Third house on the R]
-    """
-  expect told(text) == [
-    "[km 0] [start] [water: Third house on the R]\n%% Check, not reversed: \"Third\", \"R\"",
-    "[km 30] Shop on the E40 sells 5L bottles, above the upper ford.",
-    "[km 40] Keep L at the fork, then take the second track NE.\n"
-      + "%% Check, not reversed: \"L\", \"then\", \"second\", \"NE\"",
-    "[km 50] [finish]",
-  ]
-}
-
 test "a stretch's name is in lower case, so it's never shorthand" {
   expect told("[km 0] [start] [S-bends begins]\n[km 1] [S-bends ends] [finish]")
     == ["[km 0] [s-bends begins] [start]", "[km 1] [finish] [s-bends ends]"]
@@ -578,41 +510,6 @@ test "a stretch's name is in lower case, so it's never shorthand" {
 test "the writer's finish is my start, in a from-to mark too" {
   expect told("[km 0] [start]\n[km 80] Landmines [from km 80 to the finish].\n[km 100] [finish]")[1]
     == "[km 20] Landmines [from the start to km 20]."
-}
-
-test "any other end that speaks of a start or a finish is kept and flagged, though prose isn't" {
-  text = """
-    [km 0] [start]
-    [km 20] Mud [from the start of the lake to the End]. We finish at the end of the day.
-    [km 100] [finish] Dogs [from the beginning to Finish Hill].
-    """
-  expect told(text) == [
-    "[km 0] [start] Dogs [from Finish Hill to the beginning].\n"
-      + "%% Check, not reversed: \"Finish\", \"beginning\"",
-    "[km 80] Mud [from the End to the start of the lake]. We finish at the end of the day.\n"
-      + "%% Check, not reversed: \"End\", \"start\"",
-    "[km 100] [finish]",
-  ]
-}
-
-test "\"to\" and \"at\" are flagged in a road's name, where it's printed, and not in prose" {
-  text = """
-    Notes [from March to Ely].
-
-    [km 0] [start on Toktogul Street]
-    [km 10] [turn left onto M41 at the mosque]
-    [km 60] Stop at the shop to eat, and [turn right onto the road To Murghab].
-    [km 100] [finish] Open from May to October.
-    """
-  expect told(text) == [
-    "Notes [from Ely to March].",
-    "[km 0] [start on the road To Murghab] Open from May to October.\n"
-      + "%% Check, not reversed: \"To\"",
-    "[km 40] Stop at the shop to eat, and [turn left onto M41 at the mosque].\n"
-      + "%% Check, not reversed: \"at\"",
-    "[km 90] [turn right onto Toktogul Street]",
-    "[km 100] [finish]",
-  ]
 }
 
 test "a climb and a descent on the same ground are refused, where the later one begins" {

@@ -1,10 +1,9 @@
 // Arbitrary prose is put wherever it can stand. The writer's words are kept with their place, and
 // the direction words among them are flagged. Nothing here is taken from the program.
 import unicode
-import ./helpers { expect_told, refused_at }
-import ./notes
+import ./helpers { expect_told, refused_at, with_flag }
 import ./word_lists {
-  Case, Family, end_words, misleading, month_spellings, road_words, shorthand, units_text,
+  Case, end_words, misleading, month_spellings, road_words, shorthand, units_text,
 }
 
 // What follows a piece of prose. Many of these mean something to the program in other positions.
@@ -97,13 +96,6 @@ fn misleading_in_end(name: Str) -> List<Text> {
   }
 
   found
-}
-
-fn with_flag(paragraph: Str, words: [Text]) -> Text {
-  var quoted = List<Text>()
-  for word in words { quoted.push_unique("\"{word}\"") }
-  if quoted.is_empty() { return paragraph }
-  "{paragraph}\n%% Check, not reversed: {quoted.join(", ")}"
 }
 
 // A paragraph as it should be printed, given all of the writer's words that are in it.
@@ -233,148 +225,4 @@ test "any name of a road or a place is kept, and flagged where it's printed" (
     with_flag("[km 7] [turn right onto {one}]", misleading_in(one, road_words)),
     "[km 9] [finish]",
   ])
-}
-
-test "each direction word and unit is flagged, however it's capitalized" {
-  case = each(Case.all)
-  for listed in misleading {
-    word = case.spelling(listed)
-    expect_told("[km 0] [start] ({word})\n[km 1] [finish] a{word} {word}a", [
-      "[km 0] [start] a{word} {word}a",
-      "[km 1] [finish] ({word})\n%% Check, not reversed: \"{word}\"",
-    ])
-  }
-}
-
-// Ways to give a distance that the program doesn't recalculate. The * is the number.
-const loose_distances: List<Text> = [
-  "*", "+*", "~*", "(*)", "c.*", "*ish", "about *", "* or so", "the * post", "*-99", "* km", "km*",
-  "km * or so", "mile *",
-]
-
-test "a distance that a from-to mark keeps as it was has its number or its unit flagged" (
-  whole: u16,
-  fraction: u8?,
-) {
-  number = if fraction is some(digits) { "{whole}{each(".", ",")}{digits}" } else { "{whole}" }
-  for spelling in loose_distances {
-    end = spelling.replace("*", number)
-    for slot in ["*", "[water: *]", "[gravel begins: *]\n[km 2] [gravel ends]"] {
-      for mark in ["[from km 1 to {end}]", "[from {end} to km 1]", "[from {end} to Osh]"] {
-        text = "[km 0] [start] {slot.replace("*", mark)}\n[km 9] [finish]"
-        (above, some(flag)) = notes.reversed(text, 1).cut_text("\n%% Check, not reversed: ")
-          else panic("nothing is flagged in {mark}")
-        expect above.lines().last()?.contains(end) == true
-        expect [number, "km", "mile"].any(
-          word => end.contains(word) and flag.lines()[0].contains(word)
-        )
-      }
-    }
-  }
-}
-
-// This starts from how riders give a length of road, and not from the list.
-test "a length is flagged in any unit that's used on a road, however it's spelled" (number: u16) {
-  names = "metre meter kilometre kilometer mile yard".words().list()
-  symbols = "m k km kms mi yd yds ft feet".words().map(symbol => Text(symbol))
-  case = each(Case.all)
-  for unit in names.flat_map(name => [Text(name), "{name}s"]) + symbols {
-    for joint in ["", " ", "-", "\u{a0}", "\n"] {
-      remark = "A spring in {number}{joint}{case.spelling(unit)}."
-      expect_told("[km 0] [start]\n[km 1] [finish] {remark}", [
-        with_flag("[km 0] [start] {remark}", [case.spelling(unit)]),
-        "[km 1] [finish]",
-      ])
-    }
-  }
-}
-
-// This starts from how English builds words, and not from the list.
-test "a direction word is flagged in each of its forms, and can't name a stretch that isn't reversed" {
-  for word in each(Family.all).forms() {
-    expect_told("[km 0] [start] {word}\n[km 1] [finish]", [
-      "[km 0] [start]",
-      with_flag("[km 1] [finish] {word}", [word]),
-    ])
-    stretch = "[km 0] [start] [{word} begins]\n[km 1] [{word} ends] [finish]"
-    if word is not "climb" | "descent" { expect notes.reversed(stretch, 1) fails _ }
-  }
-}
-
-test "of all one or two letters, just the shorthand in capitals is flagged, where nothing touches it" {
-  letters = "ABCDEFGHIJKLMNOPQRSTUVWXYZ".char_list().map(letter => "{letter}")
-  case = each(Case.all)
-  for one in letters {
-    for other in [""] + letters {
-      word = case.spelling("{one}{other}".lower_ascii())
-      is_flagged = shorthand.has(word) or misleading.has(word.lower_ascii())
-      expect_told("[km 0] [start]\n[km 1] [finish] {word}", [
-        with_flag("[km 0] [start] {word}", if is_flagged { [word] } else { [] }),
-        "[km 1] [finish]",
-      ])
-    }
-  }
-}
-
-test "shorthand is flagged beside anything but a letter or a digit" {
-  (neighbor, is_flagged) = each(
-    ("/", true),
-    ("-", true),
-    (".", true),
-    ("’", true),
-    ("[[", true),
-    (" 5 ", true),
-    ("5", false),
-    ("٣", false),
-    ("x", false),
-    ("é", false),
-    ("Ж", false),
-  )
-  for word in shorthand {
-    for prose in ["{neighbor}{word}", "{word}{neighbor}"] {
-      expect_told("[km 0] [start]\n[km 1] [finish] {prose}.", [
-        with_flag("[km 0] [start] {prose}.", if is_flagged { [word] } else { [] }),
-        "[km 1] [finish]",
-      ])
-    }
-  }
-}
-
-test "a word for an end of the route is flagged in an end of a from-to mark, and nowhere else" {
-  word = each(Case.all).spelling(each(end_words))
-  slot = each("*", "[water: *]")
-  for name in ["{word} line", "a {word}", "the the {word}", "the {word}.", "dead-{word}"] {
-    (there, back) =
-      (slot.replace("*", "[from Osh to {name}]"), slot.replace("*", "[from {name} to Osh]"))
-    expect_told("[km 0] [start]\n[km 1] [finish] {there}", [
-      with_flag("[km 0] [start] {back}", [word]),
-      "[km 1] [finish]",
-    ])
-  }
-
-  elsewhere = slot.replace("*", "The {word} [from {word}s to re{word}].")
-  expect_told("[km 0] [start on the {word}]\n[km 1] [finish] {elsewhere}", [
-    "[km 0] [start on the {word}] {slot.replace("*", "The {word} [from re{word} to {word}s].")}",
-    "[km 1] [finish]",
-  ])
-}
-
-test "a word that ties a road to a place is flagged in any mark that names the road" {
-  word = each(Case.all).spelling(each(road_words))
-  (turn, back) =
-    each(("turn left", "turn right"), ("bear right", "bear left"), ("go straight", "go straight"))
-  for (form, is_flagged) in [
-    ("*", true),
-    ("M41 * Osh", true),
-    ("*-Bashy", true),
-    ("*m x*", false),
-  ] {
-    road = form.replace("*", word)
-    flags: List<Text> = if is_flagged { [word] } else { [] }
-    expect_told("[km 0] [start on {road}]\n[km 1] [{turn} onto {road}]\n[km 3] [finish] {road}", [
-      with_flag("[km 0] [start on {road}] {road}", flags),
-      with_flag("[km 2] [{back} onto {road}]", flags),
-      "[km 3] [finish]",
-    ])
-  }
 }

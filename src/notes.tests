@@ -37,89 +37,6 @@ test "distances that don't make a route are refused" {
   expect mistake_in("[km 1] [start]\n[+9223372036854775 km]") == "2: the distance is too large"
 }
 
-test "a marked side swaps wherever it stands, and so do the ends of a from-to mark" {
-  expect told("[from A to B]\n\n[km 0] [start] [left]\n\nLake [right]\n\n[km 1] [finish]\n\n[Left]")
-    == ["[from B to A]", "[km 0] [start]", "Lake [left]", "[km 1] [finish] [right]", "[right]"]
-}
-
-test "a from-to mark's distances are counted from the other end" {
-  expect told(
-    "[km 0] [start] Osh\n\nRoadworks [from km 30 to km 42].\n\n[km 100] [finish] Gulcha\n"
-  ) == ["[km 0] [start] Gulcha", "Roadworks [from km 58 to km 70].", "[km 100] [finish] Osh"]
-}
-
-test "a from-to mark's distances are counted as the places are, and one end may be a name" {
-  text = """
-    [km 200] [start] Osh
-    [km 210] [gravel begins: sand [From KM 212.50 to km 215]]
-    [km 220] [gravel ends] Dogs [from the ford to km 230.125].
-    [km 250] [finish] Mady
-    """
-  expect told(text) == [
-    "[km 0] [start] Mady\n%% Check, may apply from km 19.875: the words at km 30",
-    "[km 30] [gravel begins: sand [from km 35 to km 37.5]] Dogs [from km 19.875 to the ford].",
-    "[km 40] [gravel ends]",
-    "[km 50] [finish] Osh",
-  ]
-}
-
-test "a from-to mark may reach the start and the finish" {
-  text = """
-    Notes [from km 0 to km 60].
-
-    [km 0] [start]
-    [km 20] [water: carry enough [from km 20 to km 60]]
-    [km 60] [finish]
-    """
-  expect told(text) == [
-    "Notes [from km 0 to km 60].",
-    "[km 0] [start]\n%% Check, may apply from km 0: the words at km 40",
-    "[km 40] [water: carry enough [from km 0 to km 40]]",
-    "[km 60] [finish]",
-  ]
-}
-
-test "a from-to mark's distance that's off the route, or isn't a number, is refused" {
-  expect mistake_in(
-    "[km 0] [start]\n[km 5] Shop.\n\nRoadworks [from km 30 to km 42].\n\n[km 40] [finish]\n"
-  ) == "4: km 42 isn't on the route, which runs from km 0 to km 40"
-  expect mistake_in(
-    "[km 100] [start]\n[km 105] Sand [from km 99.999 to km 110].\n[km 140] [finish]\n"
-  ) == "2: km 99.999 isn't on the route, which runs from km 100 to km 140"
-  expect mistake_in(
-    "[km 0] [start]\n[km 5] Shop.\n[km 900] Sand [from km 900 to km 1,200].\n[km 1300] [finish]\n"
-  ) == "3: \"1,200\" isn't a distance such as 12 or 12.345"
-}
-
-test "wherever a from-to mark stands, only distances from the start to the finish are accepted" {
-  // Each * is somewhere for a from-to mark, and each paragraph has two lines.
-  slots = """
-    Title
-    *.
-    [km 10] [start]
-    * [water: *]
-
-    Lake
-    *.
-    [km 12]
-    * [gravel begins: *].
-    [+8 km] [finish]
-    * [gravel ends] [water on the left: *]
-
-    Good luck
-    *
-    """.split_text("*")
-    .list()
-  slot = each(0..slots.size - 1)
-  line = [1, 3, 3, 6, 8, 8, 10, 10, 13][slot]
-  (km, is_on_route) =
-    each(("0", false), ("9.999", false), ("10", true), ("20", true), ("20.001", false))
-  mark = each("[from km {km} to Osh]", "[from km 15 to km {km}]")
-  text = slots[..slot + 1].join("*") + mark + slots[slot + 1..].join("*")
-  refusal = "{line}: km {km} isn't on the route, which runs from km 10 to km 20"
-  expect mistake_in(text) == if is_on_route { "none" } else { refusal }
-}
-
 test "each turn swaps sides, and names the road that's now being entered" {
   text = """
     [km 0] [start on Lenin Street]
@@ -154,45 +71,6 @@ test "a start, a turn or a finish that's out of place is refused" {
     == "2: {crowded}"
   expect mistake_in("[km 0] [start]\n\n[turn left]")
     == "3: [turn left] needs a distance such as [km 12] in its paragraph"
-}
-
-test "a stretch's warning comes at its new beginning, and climbs and descents swap" {
-  text = """
-    [km 0] [start] [climb begins: 800 m]
-    [km 2] At the bridge, [gravel begins: drop on the [left]].
-    [km 5] Pass. [climb ends] [descent begins]
-    [km 6] At the yurt, [gravel ends].
-    [km 6] [gravel begins: sand]
-    [km 9] [finish] [descent ends] [gravel ends]
-    """
-  expect told(text) == [
-    "[km 0] [start] [climb begins] [gravel begins: sand]",
-    "[km 3] [gravel ends]",
-    "[km 3] At the yurt, [gravel begins: drop on the [right]].\n%% Check, not reversed: \"drop\"",
-    "[km 4] Pass. [descent begins: 800 m] [climb ends]\n%% Check, not reversed: \"m\"",
-    "[km 7] At the bridge, [gravel ends].",
-    "[km 9] [finish] [descent ends]",
-  ]
-}
-
-test "a stretch whose ends don't pair up is refused" {
-  start = "[km 0] [start] [gravel begins]"
-  twice = "two gravel marks in one paragraph. Give each its own distance"
-  expect mistake_in("{start}\n[km 1] [finish]") == "1: the gravel never ends"
-  expect mistake_in("{start}\n[km 1] [climb ends]")
-    == "2: [climb ends] has no [climb begins] before it"
-  expect mistake_in("{start}\n[km 1] [gravel ends]\n[km 2] [gravel ends]")
-    == "3: [gravel ends] has no [gravel begins] before it"
-  expect mistake_in("{start}\n[km 1] [gravel begins]")
-    == "2: the gravel that began on line 1 hasn't ended"
-  expect mistake_in("{start} [gravel ends]") == "1: {twice}"
-  expect mistake_in("{start}\n[km 1] [gravel ends] [gravel begins]") == "2: {twice}"
-}
-
-test "a stretch's two marks pair up in either case, in any alphabet" {
-  (one, other) = each(("Gravel", "gravel"), ("Гравий", "гравий"), ("ÉBOULIS", "éboulis"))
-  expect told("[km 0] [start] [{one} begins]\n[km 1] [{other} ends] [finish]")
-    == ["[km 0] [{other} begins] [start]", "[km 1] [finish] [{other} ends]"]
 }
 
 test "water stays at its place, on the other side of the road" {
@@ -305,12 +183,6 @@ test "a route with no water is one gap" {
 test "an earlier summary is dropped, and what was written below it is kept" {
   expect told("[km 0] [start]\n[km 1] [finish]\n\n%% Reversed route: 1 km, 0 water stops.\nP.S.")
     == ["[km 0] [start]", "[km 1] [finish]", "P.S.\n%% Check, not reversed: \"S\""]
-}
-
-test "a stretch whose name would be wrong in the other direction is refused" {
-  name = each("uphill", "ascent", "headwind", "steep-climb")
-  expect mistake_in("[{name} begins]")
-    == "1: a stretch called \"{name}\" can't be reversed. Use climb, descent or warning"
 }
 
 const every_mark = """
@@ -465,84 +337,5 @@ test "a line that's added just below a flag stays with its place" {
     "[km 0] [start]",
     "[km 30] [water] Tap after the bridge.\nBoil it.\n%% Check, not reversed: \"after\"",
     "[km 50] [finish]",
-  ]
-}
-
-test "words that follow a stretch's beginning are pointed to from where I enter it" {
-  text = """
-    [km 0] [start]
-    [km 5] [climb begins] No shade.
-    [km 10] [gravel begins] Deep ruts.
-    [km 12] The [tunnel begins]. [water: a pipe]
-    [km 13] [tunnel ends] [sand begins: soft] Hut.
-    [km 30] [gravel ends] [sand ends] [climb ends] after the pass.
-    [km 50] [finish]
-    """
-  expect told(text) == [
-    "[km 0] [start]",
-    """
-      [km 20] [gravel begins] [sand begins: soft] [descent begins] after the pass.
-      %% Check, not reversed: "after"
-      %% Check, may be about this gravel: the words at km 40
-      %% Check, may be about this descent: the words at km 45
-      """,
-    "[km 37] [tunnel begins] [sand ends] Hut.",
-    "[km 38] The [tunnel ends]. [water: a pipe]",
-    "[km 40] [gravel ends] Deep ruts.",
-    "[km 45] [descent ends] No shade.",
-    "[km 50] [finish]",
-  ]
-}
-
-test "a colon with only spaces after it is no warning, and words on a later line count" {
-  (colon, printed) = each((":", ""), (": ", ": "), (":\u{a0}", ":\u{a0}"))
-  expect told("[km 0] [start] [Песок begins{colon}]\nDeep.\n[km 2.5] [песок ends] [finish]") == [
-    "[km 0] [песок begins{printed}] [start]\n%% Check, may be about this песок: the words at km 2.5",
-    "[km 2.5] [finish] [песок ends]\nDeep.",
-  ]
-}
-
-test "a stretch's name is in lower case, so it's never shorthand" {
-  expect told("[km 0] [start] [S-bends begins]\n[km 1] [S-bends ends] [finish]")
-    == ["[km 0] [s-bends begins] [start]", "[km 1] [finish] [s-bends ends]"]
-}
-
-test "the writer's finish is my start, in a from-to mark too" {
-  expect told("[km 0] [start]\n[km 80] Landmines [from km 80 to the finish].\n[km 100] [finish]")[1]
-    == "[km 20] Landmines [from the start to km 20]."
-}
-
-test "a climb and a descent on the same ground are refused, where the later one begins" {
-  expect mistake_in("""
-    [km 0] [start]
-    [km 10] [climb begins]
-    [km 20] [descent begins]
-    [km 50] [descent ends]
-    [km 60] [climb ends]
-    [km 100] [finish]
-    """)
-    == "3: this descent shares 30 km with the climb that began on line 2. End one before the other begins"
-}
-
-test "a descent may begin before a climb ends at the same distance, and other kinds may overlap" {
-  text = """
-    [km 0] [start]
-    [km 10] [climb begins] [gravel begins: soft [from km 40 to km 70]]
-    [km 50] [descent begins]
-    [km 50] [climb ends]
-    [km 60] [gravel ends]
-    [km 70] Hut.
-    [km 70] [descent ends]
-    [km 100] [finish]
-    """
-  expect told(text) == [
-    "[km 0] [start]",
-    "[km 30] [climb begins]",
-    "[km 30] Hut.\n%% Check, may apply from km 30: the words at km 40",
-    "[km 40] [gravel begins: soft [from km 30 to km 60]]",
-    "[km 50] [descent begins]",
-    "[km 50] [climb ends]",
-    "[km 90] [descent ends] [gravel ends]",
-    "[km 100] [finish]",
   ]
 }

@@ -227,7 +227,7 @@ reader follows notes. A file that ends in `_spec` specifies the module that it's
 - That you're pointed to the words after a begin mark. Those two riders write such words too.
 - Where a paragraph begins, and when a wrapped line is refused. Lines that begin and end in each way
   are compared with a plain model of the rule, and the command's own lines are put anywhere among
-  them (src/lines.tests).
+  them (src/paragraphs.tests).
 - That the writer's words survive reading and spelling out, and that direction words are flagged.
   Arbitrary prose is put in paragraphs, warnings, water remarks and names. Each word on the list is
   tried in its forms, each unit after a number, shorthand beside each kind of character, and loose

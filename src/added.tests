@@ -1,7 +1,52 @@
 // The command's own lines, tried on what it really prints. Little here knows their forms.
 import unicode
-import ./helpers { refused_at }
+import ./helpers { mistake_in, refused_at, told }
 import ./notes
+
+const not_printed =
+  "the command doesn't print this %% line, and would lose it. Put your words on a line without %%"
+
+test "a rider's words on a %% line are refused" {
+  expect mistake_in("""
+    [km 0] [start]
+    %% Longest gaps without water:
+
+    [km 20] [water] Tap after the bridge.
+    %% Check, not reversed: "after" dry in August
+
+    [km 50] [finish]
+    """)
+    == "5: {not_printed}"
+  expect mistake_in("[km 0] [start]\n%% Ask for Aziz at the homestay\n[km 50] [finish]\n")
+    == "2: {not_printed}"
+}
+
+test "a line that's added just below a flag stays with its place" {
+  text = """
+    [km 0] [start]
+
+    [km 20] [water] Tap after the bridge.
+    %% Check, not reversed: "after"
+    Boil it.
+
+    [km 50] [finish]
+
+    %% Reversed route: 50 km, 1 water stop.
+    %% Longest gaps without water:
+    %%   30 km, from water at km 20 to the finish at km 50
+    %%   20 km, from the start at km 0 to water at km 20
+    """
+  expect told(text) == [
+    "[km 0] [start]",
+    "[km 30] [water] Tap after the bridge.\nBoil it.\n%% Check, not reversed: \"after\"",
+    "[km 50] [finish]",
+  ]
+}
+
+test "an earlier summary is dropped, and what was written below it is kept" {
+  expect told("[km 0] [start]\n[km 1] [finish]\n\n%% Reversed route: 1 km, 0 water stops.\nP.S.")
+    == ["[km 0] [start]", "[km 1] [finish]", "P.S.\n%% Check, not reversed: \"S\""]
+}
 
 // Reversing these prints every form of line, and flags every kind of word.
 const sample = """

@@ -1,5 +1,41 @@
-// Where paragraphs begin, against a plain reading of the rule in README.md, a line at a time.
+// Where paragraphs begin: two cases, and then a plain reading of the rule in README.md.
+import ./helpers { mistake_in, told }
 import ./prose
+
+const wrapped = "a distance begins this line, but the line above doesn't end a sentence. "
+  + "Add a blank line between them, or join the two"
+
+test "a sentence that wraps just before its distance is refused" {
+  expect mistake_in("""
+    [km 0] [start on M41] in Osh.
+    [km 5] Shop.
+    At the mosque, [turn left] at
+    [km 20], by the bridge.
+    [km 50] [finish]
+    """)
+    == "4: {wrapped}"
+  expect mistake_in(
+    "[km 0] [start]\n\nNever camp by the river at\n[km 20], which floods.\n\n[km 50] [finish]\n"
+  ) == "4: {wrapped}"
+}
+
+test "a place needs no blank line below a sentence, or below a line that begins with a distance" {
+  text = """
+    Marta's notes.
+    [km 0] [start on M41] in Osh
+    [km 20] At the mosque, [turn left onto the old road] by
+    the bridge!
+    [+5 km] Shop
+    [km 50] [finish] in Mady
+    """
+  expect told(text) == [
+    "Marta's notes.",
+    "[km 0] [start on the old road] in Mady",
+    "[km 25] Shop",
+    "[km 30] At the mosque, [turn right onto M41] by\nthe bridge!",
+    "[km 50] [finish] in Osh",
+  ]
+}
 
 table Opening | text: Str             | is_distance: Bool {
   nothing     | ""                    | false

@@ -62,7 +62,6 @@ No question about the spec is open.
   Likewise, water at the start's distance gets "Fill up", and the start then gets no "Start full".
 - Under a "Fill up" line, kinds of equal length go by name, in the order of character codes, and
   doubtful water at the distance of either end of the gap isn't listed.
-- Three gaps are listed by default.
 - Every count in the summary has commas from 1,000 on. Distances have none.
 - A `%%` line is the command's own only if it's spelled just as the command spells it, apart from
   spaces at its end, and a flag quotes only words that could be flagged. It needn't be true of the

@@ -26,6 +26,35 @@ test "the notes come from a file or from standard input" with scenarios {
   })
 }
 
+test "the example in README.md runs as shown" with scenarios {
+  input = """
+    [km 0] [start on Lenin Avenue] in Osh.
+    [km 4] At the mosque, [turn left onto M41]. There's [water on the right: a tap].
+    [km 24] The [climb begins: no shade]. Tea house after the bridge.
+    [km 61] The [climb ends] at the pass. [finish]
+
+    """
+  stdout = """
+    [km 0] The [descent begins: no shade] at the pass. [start on M41]
+
+    [km 37] The [descent ends]. Tea house after the bridge.
+    %% Check, not reversed: "after"
+
+    [km 57] At the mosque, [turn right onto Lenin Avenue]. There's [water on the left: a tap].
+
+    [km 61] [finish] in Osh.
+
+    %% Reversed route: 61 km, 1 water stop.
+    %% Longest gaps without water:
+    %%   57 km, from the start at km 0 to water at km 57
+    %%   4 km, from water at km 57 to the finish at km 61
+
+    """
+  with_tool(() => {
+    expect run_command("", input: input) == CommandResult { stdout }
+  })
+}
+
 test "a file in a folder is reversed, with its named and unnamed roads" with scenarios {
   text = """
     [km 0] [start on Lenin Street] at the bazaar.

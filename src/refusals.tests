@@ -1,5 +1,5 @@
-// Rule 7, and its converse: the proofs would all hold of a program that refused everything. This
-// tries every small arrangement of marks against a plain reading of the rules in NOTES.md.
+// Mistakes are refused, and nothing else is: the proofs would hold if everything were refused. This
+// tries every small arrangement of marks against a plain reading of README.md and NOTES.md.
 import ./helpers { refused_at }
 
 table Mark       | text: Str {

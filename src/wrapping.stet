@@ -114,6 +114,8 @@ fn broken(line: [Letter], width: Width) -> List<Span> {
     }
 
     invariant fits(line, width, from, places.get(i)?.from else line.size)
+
+    // The latest break is where the rule puts it.
     invariant if lines.last() is some(above) { is_rightly_broken(line, width, above, from) }
 
     next_end = places.get(i + 1)?.from else line.size

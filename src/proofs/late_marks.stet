@@ -102,7 +102,6 @@ proof fn spot_is_known(
 
   claim late_marks_spec.is_known_by(told, found, paragraph, metres)
 
-  outline.next_paragraph(told, paragraph)
   spec above = places_in(told[..paragraph + 1]).size
   if above > 0
       and route.places[above - 1].km.units > metres
@@ -116,7 +115,6 @@ proof fn spot_is_known(
 
     lowest_is_right(route, places_in(told), origin, goal, from)
     prove late_marks_spec.is_late(told, paragraph, mark)
-    prove late_marks_spec.is_last_place_by(places_in(told), last_place_by(route, from), from.units)
     prove late_marks_spec.is_under(found, last_place_by(route, from), mark)
   }
 }
